@@ -1,0 +1,48 @@
+// The ways to divide a well into standard sizes.
+import json { Json }
+import ./sizes { PanSize, cells }
+
+pub type Cell = Int where 0 <= it < cells
+
+// The space for one pan or cover. Columns count from the student's left, and rows from the front.
+pub data Slot { size: PanSize, column: Cell, row: Cell }
+
+pub fn Slot.end_column(self) -> Int { @column + @size.columns }
+pub fn Slot.end_row(self) -> Int { @row + @size.rows }
+
+pub fn Slot.covers(self, column: Int, row: Int) -> Bool {
+  @column <= column < @end_column() and @row <= row < @end_row()
+}
+
+fn Slot.is_inside_well(self) -> Bool { @end_column() <= cells and @end_row() <= cells }
+
+// Slots that fill a well exactly: none sticks out, and every cell is under just one.
+pub type Layout { pub readonly slots: List<Slot> }
+  claim every slot in @slots { slot.end_column() <= cells and slot.end_row() <= cells }
+  claim every row in 0..cells {
+    every column in 0..cells { @slots.count(slot => slot.covers(column, row)) == 1 }
+  }
+
+pub Layout is Json
+
+pub fn Layout.undivided() -> Layout { Layout { slots: [Slot { size: :full, column: 0, row: 0 }] } }
+
+// There are few enough layouts to find them all when the page is built. Each lists its slots from
+// front to back, and then from left to right.
+pub const layouts: List<Layout> = completions([])
+
+// Returns every layout that begins with these slots, by trying each size in the first gap.
+fn completions(slots: [Slot]) -> List<Layout> {
+  if not slots.all(slot => slot.is_inside_well()) { return [] }
+  for row in 0..cells {
+    for column in 0..cells {
+      layers = slots.count(slot => slot.covers(column, row))
+      if layers > 1 { return [] }
+      if layers == 0 {
+        return PanSize.all.flat_map(size => completions(slots + [Slot { size, column, row }]))
+      }
+    }
+  }
+
+  [Layout { slots }]
+}
