@@ -34,8 +34,6 @@ const ounces_per_quart = 32
 // Nobody can carry a pan that's filled to the brim.
 const percent_filled = 90
 
-pub fn PanSize.area(self) -> Int { @columns * @rows }
-
 // Returns how many whole portions a freshly filled pan holds.
 pub fn portions_in(size: PanSize, depth: Depth, portion: Ounces) -> Int {
   claim result >= 1
