@@ -1,0 +1,101 @@
+// One well of a counter. Its type keeps the two rules that no arrangement may break.
+import json { Json }
+import ./dish { Dish, Heat }
+import ./fitting { Wish, fit }
+import ./layout { Layout, Slot }
+import ./sizes { Depth }
+
+pub data Pan { dish: Dish, depth: Depth }
+pub data Request { pan: Pan, wish: Wish }
+pub type Refusal = wrong_heat(Dish) | no_room
+
+// `pans` has an entry for each of the layout's slots, where none stands for a blanking cover.
+pub type Well {
+  pub readonly heat: Heat,
+  pub readonly layout: Layout,
+  pub readonly pans: List<Pan?>,
+}
+  // A Layout fills a well exactly, so with one in every slot, the pans and covers do too.
+  claim @pans.size == @layout.slots.size
+  claim every entry in @pans {
+    if entry is some(pan) { pan.dish.heat == @heat }
+  }
+
+pub Well is Json
+
+pub fn Well.covered(heat: Heat) -> Well { Well { heat, layout: Layout.undivided(), pans: [none] } }
+
+pub fn Well.is_empty(self) -> Bool { @pans.all(pan => pan is none) }
+
+// Fits these pans into a well, with covers over the rest. It also returns the slot that each got.
+pub fn arrange(heat: Heat, requests: [Request]) -> (Well, List<Size>) {
+  claim if succeeds { result.0.heat == heat and result.1.size == requests.size }
+  claim if succeeds {
+    every index, request in requests {
+      result.0.pans.get(result.1[index]) == some(some(request.pan))
+    }
+  }
+
+  if requests.first_where(request => request.pan.dish.heat != heat) is some(misfit) {
+    fail Refusal.wrong_heat(misfit.pan.dish)
+  }
+
+  seating = fit(requests.map(request => request.wish)) else fail Refusal.no_room
+  var pans: List<Pan?> = List.filled(seating.layout.slots.size, none)
+  for index, request in requests { pans[seating.seats[index]] = request.pan }
+
+  (Well { heat, layout: seating.layout, pans }, seating.seats)
+}
+
+// Returns a request for each pan to stay as it is, apart from those in the slots `leaving`.
+pub fn Well.residents(self, leaving: [Int]) -> List<Request> {
+  var requests = List<Request>()
+  for index, slot in @layout.slots {
+    if @pans[index] is some(pan) and not leaving.has(index) {
+      requests.push(Request {
+        pan,
+        wish: Wish { size: slot.size, near: slot, priority: :resident },
+      })
+    }
+  }
+
+  requests
+}
+
+// Puts a pan in a slot, in place of the pan or the cover that's there.
+pub fn Well.fill(edit self, index: Size, take pan: Pan) {
+  claim fails == (pan.dish.heat != @heat)
+  claim if fails { identical(self, old self) }
+
+  if pan.dish.heat != @heat { fail Refusal.wrong_heat(pan.dish) }
+  @pans[index] = pan
+}
+
+// Brings the pans of a dish up to date. If it no longer suits this well, covers replace them.
+pub fn Well.update_dish(edit self, dish: Dish) {
+  claim every entry in @pans {
+    if entry is some(pan) and pan.dish.id == dish.id { pan.dish == dish }
+  }
+
+  @pans = @pans.map(entry => updated(try entry, dish, @heat))
+}
+
+fn updated(pan: Pan, dish: Dish, heat: Heat) -> Pan? {
+  if pan.dish.id != dish.id { return pan }
+  if dish.heat == heat { Pan { dish, depth: pan.depth } } else { none }
+}
+
+// These two say the rules again, from the side of someone who looks into the well.
+pub proof fn hot_and_cold_never_meet(well: Well, first: Size, second: Size) {
+  require first < well.pans.size and second < well.pans.size
+  claim if well.pans[first] is some(a) and well.pans[second] is some(b) {
+    a.dish.heat == b.dish.heat
+  }
+}
+
+pub proof fn no_steam_escapes(well: Well, column: Int, row: Int) {
+  require 0 <= column < 6 and 0 <= row < 6
+  claim any index in 0..well.pans.size { well.layout.slots[index].covers(column, row) }
+
+  prove well.layout.slots.count(slot => slot.covers(column, row)) == 1
+}
