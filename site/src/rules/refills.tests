@@ -1,0 +1,53 @@
+import ./service { Rush, Service }
+
+// One portion a minute, for 100 minutes.
+fn steady() -> Demand {
+  Service { opens: 0, closes: 100, students: 100 }.demand(100, 1)
+}
+
+fn outline(loads: [Load]) -> List<(Int, Int, Ending)> {
+  loads.map(load => (load.until, load.served, load.ending))
+}
+
+expect outline(schedule(steady(), 40, 60))
+  == [(40, 40, :emptied), (80, 40, :emptied), (100, 20, :closed)]
+
+test "a pan that empties just at the limit is in time, and one with a portion left isn't" {
+  expect not times_out(schedule(steady(), 60, 60))
+  expect outline(schedule(steady(), 61, 60)) == [(60, 60, :timed_out), (100, 40, :closed)]
+}
+
+test "a pan that reaches the limit just at closing is in time" {
+  expect outline(schedule(steady(), 500, 100)) == [(100, 100, :closed)]
+  expect times_out(schedule(steady(), 500, 99))
+}
+
+test "a dish that nobody takes is pulled at every limit" {
+  nobody = Service { opens: 0, closes: 100 }.demand(0, 1)
+  expect outline(schedule(nobody, 9, 45))
+    == [(45, 0, :timed_out), (90, 0, :timed_out), (100, 0, :closed)]
+}
+
+test "a refill that comes after the rush can outstay, though the first pan didn't" {
+  rush = Service { opens: 0, closes: 80, students: 320, rush: :early }.demand(100, 1)
+  expect outline(schedule(rush, 160, 30))
+    == [(20, 160, :emptied), (50, 120, :timed_out), (80, 40, :closed)]
+}
+
+test "a pan times out just when watching the counter would find stale food" (
+  rush: Rush,
+  students: u8,
+  size: u8,
+  minutes: u8,
+) {
+  (portions, limit) = (Int(size) + 1, Int(minutes) + 1)
+  demand = Service { students, rush }.demand(70, 1)
+  var age = 0, is_stale = false
+  for minute in 1..demand.closing() {
+    is_new_pan = demand.taken[minute] / portions != demand.taken[minute - 1] / portions
+    age = if is_new_pan { 0 } else { age + 1 }
+    if age >= limit { is_stale = true }
+  }
+
+  expect times_out(schedule(demand, portions, limit)) == is_stale
+}
