@@ -1,0 +1,101 @@
+// A spoon may be lifted from anywhere in its pan, and goes straight to the middle of the plate. So
+// its possible paths make a fan, which is as wide as the pan and narrows to a point.
+import json { Json }
+import ./measures { Area, Point }
+
+// Where students hold the plate, and how far that is to the right of the pan's middle.
+pub table Plate | label: Str                | offset: Int {
+  left          | "To the left of the pan"  | -200
+  ahead         | "In front of the pan"     | 0
+  right         | "To the right of the pan" | 200
+}
+
+pub Plate is Json
+
+// The plate is on the tray slide, this far in front of the wells.
+const reach = 140
+
+pub fn Plate.position(self, pan: Area) -> Point { Point { x: pan.middle().x + @offset, y: -reach } }
+
+// Whether any path from `pan` to the plate goes over `other`. Touching its edge doesn't count.
+pub fn passes_over(pan: Area, plate: Point, other: Area) -> Bool {
+  is_within_bounds = other.front < pan.back
+    and other.left < max(pan.right, plate.x)
+    and other.right > min(pan.left, plate.x)
+  is_within_bounds and starts_before_end(pan, other, plate) and starts_before_end(other, pan, plate)
+}
+
+// As seen from the plate, whether some of `a` is to the left of some of `b`. It compares the
+// bearings of their corners, multiplied out so that nothing is rounded.
+fn starts_before_end(a: Area, b: Area, plate: Point) -> Bool {
+  (start, end) = (a.left - plate.x, b.right - plate.x)
+  to_start = (if start < 0 { a.front } else { a.back }) - plate.y
+  to_end = (if end > 0 { b.front } else { b.back }) - plate.y
+  start * to_end < end * to_start
+}
+
+// One moment of one spoonful. It was lifted at `from`, and has `to_go / whole` of its way left.
+pub data Spoonful { from: Point, to_go: Int, whole: Int } where 0 < to_go <= whole
+
+pub spec fn Spoonful.is_from(self, pan: Area) -> Bool {
+  pan.left <= @from.x <= pan.right and pan.front <= @from.y <= pan.back
+}
+
+pub spec fn Spoonful.is_over(self, plate: Point, other: Area) -> Bool {
+  (x, y) = ((@from.x - plate.x) * @to_go, (@from.y - plate.y) * @to_go)
+  (other.left - plate.x) * @whole < x < (other.right - plate.x) * @whole
+    and (other.front - plate.y) * @whole < y < (other.back - plate.y) * @whole
+}
+
+pub proof fn no_path_is_missed(spoonful: Spoonful, pan: Area, plate: Point, other: Area) {
+  require plate.y < pan.front and plate.y < other.front
+  require spoonful.is_from(pan) and spoonful.is_over(plate, other)
+  claim passes_over(pan, plate, other)
+
+  (x, y) =
+    ((spoonful.from.x - plate.x) * spoonful.to_go, (spoonful.from.y - plate.y) * spoonful.to_go)
+  share_a_bearing(pan, spoonful.to_go, other, spoonful.whole, plate, x, y)
+  share_a_bearing(other, spoonful.whole, pan, spoonful.to_go, plate, x, y)
+}
+
+// The line from the plate toward (x, y) goes through both areas, each at its own scale.
+proof fn share_a_bearing(
+  a: Area,
+  a_scale: Int,
+  b: Area,
+  b_scale: Int,
+  plate: Point,
+  x: Int,
+  y: Int,
+) {
+  spec start = a.left - plate.x
+  spec end = b.right - plate.x
+
+  require a_scale > 0 and b_scale > 0 and plate.y < a.front and plate.y < b.front
+  require (a.front - plate.y) * a_scale <= y <= (a.back - plate.y) * a_scale
+  require (b.front - plate.y) * b_scale <= y <= (b.back - plate.y) * b_scale
+  require start * a_scale <= x <= end * b_scale and start * a_scale < end * b_scale
+
+  claim starts_before_end(a, b, plate)
+
+  to_start = (if start < 0 { a.front } else { a.back }) - plate.y
+  to_end = (if end > 0 { b.front } else { b.back }) - plate.y
+  corner_is_outermost(start, a.front - plate.y, a.back - plate.y, a_scale, x, y)
+  corner_is_outermost(-end, b.front - plate.y, b.back - plate.y, b_scale, -x, y)
+  bearings_are_ordered(start, to_start, x, y, end, to_end)
+}
+
+proof fn corner_is_outermost(side: Int, near: Int, far: Int, scale: Int, x: Int, y: Int) {
+  spec to_corner = if side < 0 { near } else { far }
+
+  require scale > 0 and near > 0 and side * scale <= x and near * scale <= y <= far * scale
+
+  claim y > 0 and to_corner > 0 and side * y <= x * to_corner
+  claim if side * scale < x { side * y < x * to_corner }
+}
+
+proof fn bearings_are_ordered(x1: Int, y1: Int, x2: Int, y2: Int, x3: Int, y3: Int) {
+  require y1 > 0 and y2 > 0 and y3 > 0 and x1 * y2 <= x2 * y1 and x2 * y3 <= x3 * y2
+  require x1 * y2 < x2 * y1 or x2 * y3 < x3 * y2
+  claim x1 * y3 < x3 * y1
+}
