@@ -2,8 +2,8 @@
 import json { Json }
 import ./dish { Dish, Heat }
 import ./fitting { Wish, fit }
-import ./layout { Layout, Slot }
-import ./sizes { Depth }
+import ./layout { Layout, layouts }
+import ./sizes { Depth, PanSize }
 
 pub data Pan { dish: Dish, depth: Depth }
 pub data Request { pan: Pan, wish: Wish }
@@ -28,7 +28,7 @@ pub fn Well.covered(heat: Heat) -> Well { Well { heat, layout: Layout.undivided(
 pub fn Well.is_empty(self) -> Bool { @pans.all(pan => pan is none) }
 
 // Fits these pans into a well, with covers over the rest. It also returns the slot that each got.
-pub fn arrange(heat: Heat, requests: [Request]) -> (Well, List<Size>) {
+fn arrange(heat: Heat, requests: [Request]) -> (Well, List<Size>) {
   claim if succeeds { result.0.heat == heat and result.1.size == requests.size }
   claim if succeeds {
     every index, request in requests {
@@ -47,8 +47,25 @@ pub fn arrange(heat: Heat, requests: [Request]) -> (Well, List<Size>) {
   (Well { heat, layout: seating.layout, pans }, seating.seats)
 }
 
+// Returns a well that's filled by these pans, which are in the order of a layout's slots.
+pub fn Well.holding(heat: Heat, pans: [(Dish, PanSize, Depth)]) -> Well {
+  sizes = pans.map(pan => pan.1)
+  layout =
+    layouts.first_where(it => it.slots.map(slot => slot.size) == sizes) else fail Refusal.no_room
+  var well = Well { heat, layout, pans: List.filled(layout.slots.size, none) }
+  for index, (dish, _, depth) in pans { well.fill(index, Pan { dish, depth }) }
+
+  well
+}
+
+// Returns this well after the pans in some slots leave and others arrive. The slots that the new
+// ones got come first in the list.
+pub fn Well.refitted(self, leaving: [Int], arriving: [Request]) -> (Well, List<Size>) {
+  arrange(@heat, arriving + @residents(leaving))
+}
+
 // Returns a request for each pan to stay as it is, apart from those in the slots `leaving`.
-pub fn Well.residents(self, leaving: [Int]) -> List<Request> {
+fn Well.residents(self, leaving: [Int]) -> List<Request> {
   var requests = List<Request>()
   for index, slot in @layout.slots {
     if @pans[index] is some(pan) and not leaving.has(index) {

@@ -1,5 +1,6 @@
 import json
 import ./fixtures { rice, slaw, tofu }
+import ./layout { Slot }
 
 fn half_of(dish: Dish) -> Request {
   near = Slot { size: :half, column: 0, row: 0 }

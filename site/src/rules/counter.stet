@@ -1,0 +1,135 @@
+// A row of wells, and the changes that a supervisor makes to it. A change that's refused leaves the
+// counter as it was.
+import json { Json }
+import ./dish { Dish, Name }
+import ./fitting { Priority, Wish }
+import ./layout { Slot }
+import ./measures { Area, slot_area }
+import ./service { Service }
+import ./sizes { PanSize }
+import ./spoon { Plate }
+import ./well { Pan, Refusal, Request, Well }
+
+pub data Counter {
+  name: Name,
+  wells: List<Well>,
+  service: Service = Service {},
+  plate: Plate = :ahead,
+} where not wells.is_empty()
+
+pub Counter is Json
+
+pub data Place { well: Size, slot: Size }
+
+// Wells are numbered from the student's left, and their slots are lettered from the front.
+pub fn Place.label(self) -> Text { "{@well + 1}{Char(u8(Int('A') + @slot))}" }
+
+// A pan, and where it is.
+pub data Placed { key place: Place, slot: Slot, pan: Pan }
+
+pub fn Placed.area(self) -> Area { slot_area(@place.well, @slot) }
+
+fn Placed.request(self, near: Slot, priority: Priority) -> Request {
+  Request { pan: @pan, wish: Wish { size: @slot.size, near, priority } }
+}
+
+pub fn Counter.slot_at(self, place: Place) -> Slot? {
+  (try @wells.get(place.well)).layout.slots.get(place.slot)
+}
+
+// Returns none for a cover, or a place that isn't on this counter.
+pub fn Counter.pan_at(self, place: Place) -> Placed? {
+  slot = try @slot_at(place)
+  Placed { place, slot, pan: try @wells[place.well].pans[place.slot] }
+}
+
+pub fn Counter.places(self) -> List<Place> {
+  claim every place: Place { result.has(place) == (@slot_at(place) is not none) }
+
+  var places = List<Place>()
+  for well in 0..@wells.size {
+    invariant every place: Place {
+      places.has(place) == (place.well < well and @slot_at(place) is not none)
+    }
+
+    spec before = places
+    for slot in 0..@wells[well].pans.size {
+      invariant every place: Place {
+        places.has(place) == (before.has(place) or (place.well == well and place.slot < slot))
+      }
+
+      places.push(Place { well, slot })
+    }
+  }
+
+  places
+}
+
+pub fn Counter.pans(self) -> List<Placed> {
+  claim every place: Place {
+    if @pan_at(place) is some(placed) { result.has(placed) }
+  }
+
+  @places().filter_map(place => @pan_at(place))
+}
+
+// A dish takes the place of a cover, or else shares the room of the pan that's there. Like the
+// changes below, this returns where the pan ends up.
+pub fn Counter.add_dish(edit self, target: Place, dish: Dish) -> Place {
+  claim if fails { identical(self, old self) }
+
+  near = @slot_at(target) else panic("there's no such place")
+  size = if @pan_at(target) is none { near.size } else { halved(near.size) }
+  wish = Wish { size, near, priority: :newcomer }
+  (well, seats) =
+    @wells[target.well].refitted([], [Request { pan: Pan { dish, depth: :medium }, wish }])
+  @wells[target.well] = well
+  Place { well: target.well, slot: seats[0] }
+}
+
+table halved(size: PanSize) -> PanSize {
+  :full               => :half
+  :two_thirds         => :third
+  :half or :half_long => :quarter
+  :third or :quarter  => :sixth
+  :sixth or :ninth    => :ninth
+}
+
+// The well's other pans change size too, if they have to.
+pub fn Counter.resize(edit self, placed: Placed, size: PanSize) -> Place {
+  claim if fails { identical(self, old self) } else { @slot_at(result)?.size == size }
+
+  Place { well: index, slot: old_slot } = placed.place
+  request = Request { pan: placed.pan, wish: Wish { size, near: placed.slot, priority: :chosen } }
+  (well, seats) = @wells[index].refitted([old_slot], [request])
+  if well.layout.slots[seats[0]].size != size { fail Refusal.no_room }
+  @wells[index] = well
+  Place { well: index, slot: seats[0] }
+}
+
+pub fn Counter.remove(edit self, place: Place) {
+  @wells[place.well] = @wells[place.well].refitted([place.slot], []).0
+}
+
+// Moves a pan onto a cover, or swaps it with the pan that's there.
+pub fn Counter.move(edit self, mover: Placed, to: Place) -> Place {
+  claim if fails { identical(self, old self) }
+
+  from = mover.place
+  if from == to { return to }
+  near = @slot_at(to) else panic("there's no such place")
+  var returning = List<Request>()
+  if @pan_at(to) is some(other) { returning.push(other.request(mover.slot, :newcomer)) }
+
+  if from.well == to.well {
+    (well, seats) =
+      @wells[to.well].refitted([from.slot, to.slot], [mover.request(near, :chosen)] + returning)
+    @wells[to.well] = well
+    return Place { well: to.well, slot: seats[0] }
+  }
+
+  (target, seats) = @wells[to.well].refitted([to.slot], [mover.request(near, :newcomer)])
+  @wells[from.well] = @wells[from.well].refitted([from.slot], returning).0
+  @wells[to.well] = target
+  Place { well: to.well, slot: seats[0] }
+}
