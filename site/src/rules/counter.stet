@@ -43,6 +43,8 @@ pub fn Counter.pan_at(self, place: Place) -> Placed? {
   Placed { place, slot, pan: try @wells[place.well].pans[place.slot] }
 }
 
+pub spec fn Counter.has(self, placed: Placed) -> Bool { @pan_at(placed.place) == placed }
+
 pub fn Counter.places(self) -> List<Place> {
   claim every place: Place { result.has(place) == (@slot_at(place) is not none) }
 
@@ -66,8 +68,8 @@ pub fn Counter.places(self) -> List<Place> {
 }
 
 pub fn Counter.pans(self) -> List<Placed> {
-  claim every place: Place {
-    if @pan_at(place) is some(placed) { result.has(placed) }
+  claim every placed: Placed {
+    if @has(placed) { result.has(placed) }
   }
 
   @places().filter_map(place => @pan_at(place))

@@ -1,0 +1,58 @@
+// Which spoons pass over which dishes, and what they could drop into them.
+import ./counter { Placed }
+import ./dish { Allergen }
+import ./spoon { Plate, passes_over }
+
+pub type Risk = allergen | diet | harmless
+
+// The spoon of one pan can pass over another.
+pub data Drip { from: Placed, over: Placed }
+
+// Returns the allergens that the spoon carries and the dish below doesn't list.
+pub fn Drip.allergens(self) -> List<Allergen> {
+  claim every allergen: Allergen {
+    result.has(allergen)
+      == (@from.pan.dish.allergens.has(allergen) and not @over.pan.dish.allergens.has(allergen))
+  }
+
+  @from.pan.dish.allergens.filter(allergen => not @over.pan.dish.allergens.has(allergen))
+}
+
+pub fn Drip.breaks_diet(self) -> Bool { Int(@from.pan.dish.diet) > Int(@over.pan.dish.diet) }
+
+pub fn Drip.risk(self) -> Risk {
+  if not @allergens().is_empty() { :allergen } else if @breaks_diet() { :diet } else { :harmless }
+}
+
+pub fn crosses(from: Placed, over: Placed, plate: Plate) -> Bool {
+  from.place != over.place and passes_over(from.area(), plate.position(from.area()), over.area())
+}
+
+pub fn find_drips(pans: [Placed], plate: Plate) -> List<Drip> {
+  claim every drip: Drip {
+    if pans.has(drip.from) and pans.has(drip.over) and crosses(drip.from, drip.over, plate) {
+      result.has(drip)
+    }
+  }
+
+  var drips = List<Drip>()
+  for index, from in pans {
+    invariant every done in pans[..index] {
+      every over in pans {
+        if crosses(done, over, plate) { drips.has(Drip { from: done, over }) }
+      }
+    }
+
+    drips += drips_from(from, pans, plate)
+  }
+
+  drips
+}
+
+fn drips_from(from: Placed, pans: [Placed], plate: Plate) -> List<Drip> {
+  claim every over in pans {
+    if crosses(from, over, plate) { result.has(Drip { from, over }) }
+  }
+
+  pans.filter(over => crosses(from, over, plate)).map(over => Drip { from, over })
+}

@@ -1,0 +1,58 @@
+// How one pan will fare through a service.
+import ./counter { Counter, Placed }
+import ./dish { Dish, Holding }
+import ./refills { Load, schedule, times_out, would_outstay }
+import ./service { Demand }
+import ./sizes { Depth, portions_in }
+
+// A runner can't keep up with a pan that empties in fewer minutes than this.
+pub const shortest_refill = 8
+
+pub data Outlook { placed: Placed, portions: Int, limit: Int, demand: Demand, loads: List<Load> }
+
+pub fn demand_for(counter: Counter, dish: Dish) -> Demand {
+  pan_count = counter.pans().count(other => other.pan.dish.id == dish.id)
+  counter.service.demand(dish.popularity, max(pan_count, 1))
+}
+
+pub fn outlook_for(placed: Placed, counter: Counter, holding: Holding) -> Outlook {
+  claim result.placed == placed
+  claim if food_would_outstay(placed, counter, holding) { result.outstays() }
+
+  dish = placed.pan.dish
+  portions = portions_in(placed.slot.size, placed.pan.depth, dish.portion)
+  (demand, limit) = (demand_for(counter, dish), holding.limit_for(dish))
+  Outlook { placed, portions, limit, demand, loads: schedule(demand, portions, limit) }
+}
+
+pub spec fn food_would_outstay(placed: Placed, counter: Counter, holding: Holding) -> Bool {
+  dish = placed.pan.dish
+  portions = portions_in(placed.slot.size, placed.pan.depth, dish.portion)
+  would_outstay(demand_for(counter, dish), portions, holding.limit_for(dish))
+}
+
+pub fn Outlook.outstays(self) -> Bool { times_out(@loads) }
+
+// Returns the fewest minutes that any pan takes to empty, or none if none does.
+pub fn Outlook.fastest(self) -> Int? {
+  @loads.filter(load => load.ending == :emptied).map(load => load.until - load.from).min()
+}
+
+pub fn Outlook.is_rushed(self) -> Bool {
+  @loads.size > 1 and @fastest() is some(minutes) and minutes < shortest_refill
+}
+
+// Returns the depth that needs the fewest refills without outstaying or being rushed, if any does.
+pub fn Outlook.best_depth(self) -> Depth? {
+  Depth.all.last_where(depth => {
+    portions = portions_in(@placed.slot.size, depth, @placed.pan.dish.portion)
+    trial = Outlook { ..self, portions, loads: schedule(@demand, portions, @limit) }
+    not trial.outstays() and not trial.is_rushed()
+  })
+}
+
+// Returns the portions that are left in whichever pan is out at this minute of the service.
+pub fn Outlook.left_at(self, minute: Int) -> Int {
+  replaced = @loads[..@loads.size - 1].filter(load => load.until <= minute)
+  max(@portions + replaced.sum(load => load.served) - @demand.taken[minute], 0)
+}

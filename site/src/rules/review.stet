@@ -1,0 +1,78 @@
+// Everything that the page has to say about an arrangement.
+import ./counter { Counter, Place, Placed }
+import ./dish { Allergen, Holding }
+import ./drips { Drip, crosses, find_drips }
+import ./outlook { Outlook, food_would_outstay, outlook_for }
+import ./spoon { Spoonful, no_path_is_missed }
+
+// The first two kinds are about safety, and the others are advice.
+pub type Flag = allergen(Drip) | outstays(Outlook) | diet(Drip) | rushed(Outlook)
+
+pub data Review { outlooks: List<Outlook>, drips: List<Drip>, flags: List<Flag> }
+
+pub fn review(counter: Counter, holding: Holding) -> Review {
+  claim every placed: Placed {
+    if counter.has(placed) and food_would_outstay(placed, counter, holding) {
+      any outlook in result.outlooks {
+        outlook.placed == placed and result.flags.has(:outstays(outlook))
+      }
+    }
+  }
+
+  claim every drip: Drip {
+    if counter.has(drip.from)
+        and counter.has(drip.over)
+        and crosses(drip.from, drip.over, counter.plate) {
+      drip.allergens().is_empty() or result.flags.has(:allergen(drip))
+    }
+  }
+
+  pans = counter.pans()
+  drips = find_drips(pans, counter.plate)
+  outlooks = pans.map(placed => outlook_for(placed, counter, holding))
+  Review { outlooks, drips, flags: flags_for(drips, outlooks) }
+}
+
+fn flags_for(drips: [Drip], outlooks: [Outlook]) -> List<Flag> {
+  claim every drip in drips { drip.allergens().is_empty() or result.has(:allergen(drip)) }
+
+  claim every outlook in outlooks {
+    if outlook.outstays() { result.has(:outstays(outlook)) }
+  }
+
+  var flags = drips.filter(drip => drip.risk() == :allergen).map(drip => Flag.allergen(drip))
+  flags += outlooks.filter(outlook => outlook.outstays()).map(outlook => Flag.outstays(outlook))
+  flags += drips.filter(drip => drip.risk() == :diet).map(drip => Flag.diet(drip))
+  flags + outlooks.filter(outlook => outlook.is_rushed()).map(outlook => Flag.rushed(outlook))
+}
+
+// Returns the pan to change in order to clear this flag.
+pub fn Flag.culprit(self) -> Placed {
+  match self {
+    :allergen(drip) | :diet(drip) => drip.from
+    :outstays(outlook) | :rushed(outlook) => outlook.placed
+  }
+}
+
+// If a spoonful is ever above a dish that lacks one of its allergens, a flag names both pans and
+// that allergen.
+pub proof fn every_allergen_drip_is_flagged(
+  counter: Counter,
+  holding: Holding,
+  drip: Drip,
+  spoonful: Spoonful,
+  allergen: Allergen,
+) {
+  spec plate = counter.plate.position(drip.from.area())
+
+  require counter.has(drip.from) and counter.has(drip.over)
+  require drip.from.pan.dish.allergens.has(allergen)
+    and not drip.over.pan.dish.allergens.has(allergen)
+  require spoonful.is_from(drip.from.area()) and spoonful.is_over(plate, drip.over.area())
+
+  claim if review(counter, holding) returns found {
+    found.flags.has(:allergen(drip)) and drip.allergens().has(allergen)
+  }
+
+  no_path_is_missed(spoonful, drip.from.area(), plate, drip.over.area())
+}
