@@ -1,0 +1,81 @@
+// Turns places on the counter into places in its picture, as seen by a student who stands at the
+// middle of the tray slide.
+import ../rules/layout { Slot }
+import ../rules/measures { Area, Point, slot_area }
+
+// The eye is farther off than a real student's, so that the back pans stay large enough to label.
+const eye_distance = 3600.0
+const eye_height = 2500.0
+
+// The picture's origin is the middle of the wells' front edge.
+pub const top = -440.0
+pub const height = 668.0
+const side_margin = 150.0
+
+pub data Spot { x: F64, y: F64 }
+
+pub fn Spot.text(self) -> Text { "{@x.to_fixed(1)},{@y.to_fixed(1)}" }
+
+// A box in the picture, in percentages of the picture's size.
+pub data Frame { left: F64, top: F64, width: F64, height: F64 }
+
+// `length` runs from the first well's left edge to the last one's right edge.
+pub data Camera { length: Int }
+
+pub fn well_area(well: Int) -> Area { slot_area(well, Slot { size: :full, column: 0, row: 0 }) }
+
+pub fn Camera.new(well_count: Int) -> Camera { Camera { length: well_area(well_count - 1).right } }
+
+pub fn Camera.width(self) -> F64 { F64(@length) * 1.08 + side_margin }
+
+pub fn Camera.project(self, point: Point) -> Spot {
+  scale = eye_distance / (eye_distance + F64(point.y))
+  Spot { x: (F64(point.x) - F64(@length) / 2.0) * scale, y: eye_height * (scale - 1.0) }
+}
+
+// Returns the path of a line through these points.
+pub fn Camera.line(self, points: [Point]) -> Text {
+  "M{points.map(point => @project(point).text()).join(" L")}"
+}
+
+pub fn Camera.outline(self, area: Area) -> Text { "{@line(corners(area))} Z" }
+
+// Returns an area's corners, from the front left, by way of the back.
+pub fn corners(area: Area) -> [Point; 4] {
+  [
+    Point { x: area.left, y: area.front },
+    Point { x: area.left, y: area.back },
+    Point { x: area.right, y: area.back },
+    Point { x: area.right, y: area.front },
+  ]
+}
+
+pub fn inset(area: Area, by: Int) -> Area {
+  Area {
+    left: area.left + by,
+    right: area.right - by,
+    front: area.front + by,
+    back: area.back - by,
+  }
+}
+
+// Returns the upright box that best covers an area, for a label or a button.
+pub fn Camera.frame(self, area: Area) -> Frame {
+  middle = area.middle()
+  left = @project(Point { x: area.left, y: middle.y }).x
+  right = @project(Point { x: area.right, y: middle.y }).x
+  back = @project(Point { x: middle.x, y: area.back }).y
+  front = @project(Point { x: middle.x, y: area.front }).y
+  Frame {
+    left: 50.0 + 100.0 * left / @width(),
+    top: 100.0 * (back - top) / height,
+    width: 100.0 * (right - left) / @width(),
+    height: 100.0 * (front - back) / height,
+  }
+}
+
+test "what's farther from the student is higher, and nearer the middle" {
+  camera = Camera(2)
+  expect camera.project(Point { x: 0, y: 0 }).text() == "-344.0,0.0"
+  expect camera.project(Point { x: 0, y: 400 }).text() == "-309.6,-250.0"
+}

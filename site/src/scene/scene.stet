@@ -1,0 +1,40 @@
+// The counter from the student's side.
+import ../plan
+import ../rules/bars { bars_for }
+import ../rules/counter { Place }
+import ../rules/measures { slot_area }
+import ../rules/well { Well }
+import ./camera { Camera, height, top }
+import ./steel { Countertop, Cover, FilledPan, Paints, SupportBar, WellOpening }
+
+pub view Scene() {
+  live camera = Camera(plan.counter.wells.size)
+
+  <div class="scroller">
+    <div id="scene" style.--shape={@camera.width() / height}>
+      <svg
+        viewBox="{-@camera.width() / 2.0} {top} {@camera.width()} {height}"
+        role="img"
+        aria-label="{plan.counter.name}, from the student's side"
+      >
+        <Paints/>
+        <Countertop camera={@camera}/>
+        for index, well in plan.counter.wells key index {
+          <WellPicture camera={@camera} index={index} well={well}/>
+        }
+      </svg>
+    </div>
+  </div>
+}
+
+view WellPicture(camera: Camera, index: Size, well: Well) {
+  <WellOpening camera={camera} well={index} heat={well.heat}/>
+  for number, slot in well.layout.slots key number {
+    if plan.counter.pan_at(Place { well: index, slot: number }) is some(placed) {
+      <FilledPan camera={camera} placed={placed} percent_left={100}/>
+    } else {
+      <Cover camera={camera} area={slot_area(index, slot)}/>
+    }
+  }
+  for bar in bars_for(well.layout) key bar { <SupportBar camera={camera} well={index} bar={bar}/> }
+}
