@@ -10,3 +10,19 @@
   --late: #f5b301;
   --advice: #7b5bd6;
 }
+
+.panel {
+  display: flex;
+  flex-direction: column;
+  gap: 0.75rem;
+  min-width: 0;
+  padding: 0.85rem 1rem 1rem;
+  border: 1px solid var(--border);
+  border-radius: 0.75rem;
+  background: var(--card);
+  overflow-wrap: break-word;
+}
+
+.panel > header { display: flex; flex-wrap: wrap; align-items: center; gap: 0.25rem 0.5rem; min-height: 2rem; }
+.panel h2 { min-width: 0; margin: 0 auto 0 0; font-size: 1.05rem; }
+.panel p { margin: 0; }

@@ -3,7 +3,15 @@ h1 { display: flex; align-items: center; gap: 0.5rem; margin: 0 1.25rem 0 0; fon
 .counters { min-width: 0; margin: 0; border: 0; box-shadow: none; }
 main > :global([role=tabpanel]) { margin: 0; padding: 0; }
 
-.stage {
-  color: var(--foreground);
-  background: radial-gradient(ellipse 70% 90% at 50% 15%, #2c5049, #14241f);
+.desk {
+  display: grid;
+  grid-template-columns: repeat(3, minmax(0, 1fr));
+  gap: 1rem;
+  max-width: 104rem;
+  margin-inline: auto;
+  padding: 1rem var(--gutter) 3rem;
+}
+
+@media (width < 62rem) {
+  .desk { grid-template-columns: minmax(0, 1fr); }
 }

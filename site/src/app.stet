@@ -1,15 +1,19 @@
 // A configurator for a dining hall's serving counters.
 import icons { Icon }
 import widgets/tabs
+import ./flags { Flags }
 import ./plan
-import ./scene/scene { Scene }
+import ./stage { Stage }
 
 view Page() {
   <div class="app">
     <TopBar/>
     <main>
       <tabs.Panel id="counters">
-        <section class="stage dark" aria-label="The counter"><Scene/></section>
+        <Stage/>
+        <div class="desk">
+          <Flags/>
+        </div>
       </tabs.Panel>
     </main>
   </div>

@@ -3,6 +3,7 @@ import ./counter { Placed }
 import ./dish { Allergen }
 import ./spoon { Plate, passes_over }
 
+// The worst comes first.
 pub type Risk = allergen | diet | harmless
 
 // The spoon of one pan can pass over another.

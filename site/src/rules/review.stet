@@ -1,11 +1,17 @@
 // Everything that the page has to say about an arrangement.
 import ./counter { Counter, Place, Placed }
 import ./dish { Allergen, Holding }
-import ./drips { Drip, crosses, find_drips }
+import ./drips { Drip, Risk, crosses, find_drips }
 import ./outlook { Outlook, food_would_outstay, outlook_for }
 import ./spoon { Spoonful, no_path_is_missed }
 
-// The first two kinds are about safety, and the others are advice.
+pub table FlagKind | title: Str          | is_about_safety: Bool {
+  allergen         | "Allergen drip"     | true
+  outstays         | "Past holding time" | true
+  diet             | "Diet drip"         | false
+  rushed           | "Empties fast"      | false
+}
+
 pub type Flag = allergen(Drip) | outstays(Outlook) | diet(Drip) | rushed(Outlook)
 
 pub data Review { outlooks: List<Outlook>, drips: List<Drip>, flags: List<Flag> }
@@ -44,6 +50,37 @@ fn flags_for(drips: [Drip], outlooks: [Outlook]) -> List<Flag> {
   flags += outlooks.filter(outlook => outlook.outstays()).map(outlook => Flag.outstays(outlook))
   flags += drips.filter(drip => drip.risk() == :diet).map(drip => Flag.diet(drip))
   flags + outlooks.filter(outlook => outlook.is_rushed()).map(outlook => Flag.rushed(outlook))
+}
+
+pub fn Review.outlook_at(self, place: Place) -> read Outlook? {
+  @outlooks.first_where(outlook => outlook.placed.place == place)
+}
+
+// Returns the worst that a pan's spoon could do.
+pub fn Review.risk_from(self, place: Place) -> Risk {
+  risks = @drips.filter(drip => drip.from.place == place).map(drip => drip.risk())
+  risks.min_by(risk => Int(risk)) else :harmless
+}
+
+// Returns the kinds of harm that the food in a pan could come to.
+pub fn Review.marks_at(self, place: Place) -> List<FlagKind> {
+  FlagKind.all.filter(kind => @flags.any(flag => flag.kind() == kind and flag.victim() == place))
+}
+
+pub fn Flag.kind(self) -> FlagKind {
+  match self {
+    :allergen(_) => :allergen
+    :outstays(_) => :outstays
+    :diet(_) => :diet
+    :rushed(_) => :rushed
+  }
+}
+
+fn Flag.victim(self) -> Place {
+  match self {
+    :allergen(drip) | :diet(drip) => drip.over.place
+    :outstays(outlook) | :rushed(outlook) => outlook.placed.place
+  }
 }
 
 // Returns the pan to change in order to clear this flag.

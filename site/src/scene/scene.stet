@@ -5,9 +5,11 @@ import ../rules/counter { Place }
 import ../rules/measures { slot_area }
 import ../rules/well { Well }
 import ./camera { Camera, height, top }
+import ./labels { SlotButton }
+import ./paths { SpoonPaths }
 import ./steel { Countertop, Cover, FilledPan, Paints, SupportBar, WellOpening }
 
-pub view Scene() {
+pub view Scene(shows_all_paths: Bool) {
   live camera = Camera(plan.counter.wells.size)
 
   <div class="scroller">
@@ -22,7 +24,9 @@ pub view Scene() {
         for index, well in plan.counter.wells key index {
           <WellPicture camera={@camera} index={index} well={well}/>
         }
+        <SpoonPaths camera={@camera} shows_all={shows_all_paths}/>
       </svg>
+      for place in plan.counter.places() key place { <SlotButton camera={@camera} place={place}/> }
     </div>
   </div>
 }

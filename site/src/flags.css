@@ -1,0 +1,21 @@
+ul { display: grid; gap: 0.75rem; margin: 0; padding: 0; list-style: none; }
+li { display: grid; grid-template-columns: auto 1fr auto; align-items: start; gap: 0.6rem; }
+.about { display: grid; gap: 0; white-space: normal; text-align: start; }
+.about:hover b { text-decoration: underline; }
+.all-clear { display: flex; gap: 0.6rem; color: var(--primary-text); }
+.all-clear :global(svg) { flex: none; width: 1.6em; height: 1.6em; }
+
+.flag-icon {
+  display: inline-grid;
+  place-items: center;
+  width: 1.7em;
+  height: 1.7em;
+  border-radius: 50%;
+  background: var(--advice);
+  color: #fff;
+  box-shadow: 0 0 0 1.5px #fff;
+}
+
+.flag-icon :global(svg) { width: 1.05em; height: 1.05em; }
+.flag-icon.allergen { background: var(--allergen); }
+.flag-icon.outstays { background: var(--late); color: #3a2a00; }

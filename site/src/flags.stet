@@ -1,0 +1,43 @@
+// The list of what's wrong with the arrangement.
+import icons { Icon }
+import ./plan
+import ./rules/review { Flag, FlagKind }
+import ./words
+
+pub view Flags() {
+  <section id="flags" class="panel" tabindex="-1">
+    <header><h2>"Flags"</h2></header>
+    if plan.findings.outlooks.is_empty() {
+      <p class="muted">"There's nothing to check until a dish is on the counter."</p>
+    } else if not plan.findings.flags.any(flag => flag.kind().is_about_safety) {
+      <p class="all-clear">
+        <Icon name={icons.circle_check}/>
+        "No spoon carries a listed allergen over a dish without it, and no pan outstays its holding time."
+      </p>
+    }
+    <ul>
+      for index, flag in plan.findings.flags key index { <FlagRow flag={flag}/> }
+    </ul>
+  </section>
+}
+
+view FlagRow(flag: Flag) {
+  <li>
+    <FlagIcon kind={flag.kind()}/>
+    <button class="plain about" on.click={plan.select(flag.culprit().place)}>
+      <b>{flag.kind().title}</b>
+      <span>{words.flag_text(flag, plan.counter.service)}</span>
+    </button>
+  </li>
+}
+
+pub view FlagIcon(kind: FlagKind) {
+  <span class="flag-icon {kind.name}" title={kind.title}>
+    match kind {
+      :allergen => <Icon name={icons.droplet}/>
+      :outstays => <Icon name={icons.clock}/>
+      :diet => <Icon name={icons.leaf}/>
+      :rushed => <Icon name={icons.zap}/>
+    }
+  </span>
+}

@@ -1,0 +1,43 @@
+// The buttons that lie over the picture, one for each pan or cover.
+import ../flags { FlagIcon }
+import ../plan
+import ../rules/counter { Place }
+import ../rules/measures { slot_area }
+import ../rules/outlook { Outlook }
+import ../words
+import ./camera { Camera }
+
+pub view SlotButton(camera: Camera, place: Place) {
+  slot = plan.counter.slot_at(place) else return
+  frame = camera.frame(slot_area(place.well, slot))
+  outlook = plan.findings.outlook_at(place)
+
+  <button
+    class="plain slot {slot.size.name}"
+    aria-label="{place.label()} {outlook?.placed.pan.dish.name else "Cover"}"
+    aria-pressed={plan.selection == place}
+    style.left="{frame.left}%"
+    style.top="{frame.top}%"
+    style.width="{frame.width}%"
+    style.height="{frame.height}%"
+    on.click={plan.select(place)}
+  >
+    if outlook is some(shown) {
+      <Tag outlook={shown}/>
+      <span class="marks">
+        for kind in plan.findings.marks_at(place) { <FlagIcon kind={kind}/> }
+      </span>
+    } else {
+      <span class="cover-tag">"{slot.size.mark} cover"</span>
+    }
+  </button>
+}
+
+view Tag(outlook: Outlook) {
+  <span class="tag">
+    <b>{outlook.placed.pan.dish.name}</b>
+    <small>
+      {outlook.placed.place.label()} <span class="kind">" · {words.pan_kind(outlook.placed)}"</span>
+    </small>
+  </span>
+}

@@ -1,0 +1,68 @@
+// Draws the way from a pan to its plate.
+import ../plan
+import ../rules/counter { Placed }
+import ../rules/drips { Risk }
+import ../rules/measures { Area, Point }
+import ./camera { Camera, Spot, corners }
+
+// A harmless path only shows for the selected pan, unless they've all been asked for.
+pub view SpoonPaths(camera: Camera, shows_all: Bool) {
+  for placed in plan.counter.pans() {
+    risk = plan.findings.risk_from(placed.place)
+    if shows_all or risk != :harmless or plan.selection == placed.place {
+      <SpoonPath camera={camera} placed={placed} risk={risk}/>
+    }
+  }
+}
+
+view SpoonPath(camera: Camera, placed: Placed, risk: Risk) {
+  area = placed.area()
+  plate = plan.counter.plate.position(area)
+  (start, end) = (camera.project(area.middle()), camera.project(plate))
+
+  <g
+    class="spoon-path {risk.name}"
+    data-from={placed.place.label()}
+    style.color={placed.pan.dish.color.paint}
+  >
+    <Plate at={end}/>
+    <path class="fan" d="{camera.line(fan(area, plate))} Z {camera.outline(area)}"/>
+    <path class="trace" d={camera.line([area.middle(), plate])}/>
+    <g transform="translate({end.x} {end.y})">
+      <g
+        class="spoon"
+        class.serving={plan.selection == placed.place}
+        style.--from-x="{start.x - end.x}px"
+        style.--from-y="{start.y - end.y}px"
+      >
+        <path class="handle" d="M12,10 L58,52"/>
+        <ellipse class="bowl" rx="23" ry="17"/>
+        <ellipse fill="currentColor" rx="16" ry="11" cy="-1"/>
+      </g>
+    </g>
+  </g>
+}
+
+view Plate(at: Spot) {
+  <g class="plate" transform="translate({at.x} {at.y})">
+    <ellipse class="shadow" rx="80" ry="58" cy="7"/>
+    <ellipse class="china" rx="78" ry="56"/>
+    <ellipse class="dip" rx="55" ry="38" cy="2"/>
+  </g>
+}
+
+// Returns the outline round a pan and its plate.
+fn fan(pan: Area, plate: Point) -> List<Point> {
+  [front_left, back_left, back_right, front_right] = corners(pan)
+  var points: List<Point> = [plate]
+  if pan.left < plate.x { points.push(front_left) }
+  points.extend([back_left, back_right])
+  if pan.right > plate.x { points.push(front_right) }
+  points
+}
+
+test "a plate that's off to one side hides that side's front corner" {
+  pan = Area { left: 0, right: 10, front: 0, back: 20 }
+  outline = fan(pan, Point { x: 30, y: -5 }).map(point => (point.x, point.y))
+  expect outline == [(30, -5), (0, 0), (0, 20), (10, 20)]
+}

@@ -1,0 +1,14 @@
+#stage {
+  position: relative;
+  color: var(--foreground);
+  background: radial-gradient(ellipse 70% 90% at 50% 15%, #2c5049, #14241f);
+}
+
+.controls {
+  display: flex;
+  flex-wrap: wrap;
+  align-items: center;
+  gap: 0.5rem 1.25rem;
+  padding: 0.5rem var(--gutter);
+  background: #0004;
+}

@@ -1,0 +1,57 @@
+// How the page words its times, pans and flags.
+import ./rules/counter { Placed }
+import ./rules/dish { Allergen }
+import ./rules/review { Flag }
+import ./rules/service { Service, minutes_a_day }
+
+// Returns the time of day, some minutes after a service opens.
+pub fn clock(service: Service, minute: Int) -> Text {
+  of_day = (service.opens + minute) % minutes_a_day
+  hour = of_day / 60
+  "{(hour + 11) % 12 + 1}:{(of_day % 60).zero_pad(2)} {if hour < 12 { "am" } else { "pm" }}"
+}
+
+pub fn hours(service: Service) -> Text {
+  "{clock(service, 0)} to {clock(service, service.length())}"
+}
+
+pub fn duration(minutes: Int) -> Text {
+  match (minutes / 60, minutes % 60) {
+    (0, 0) => "under a minute"
+    (0, rest) => "{rest} min"
+    (whole, 0) => "{whole} h"
+    (whole, rest) => "{whole} h {rest} min"
+  }
+}
+
+pub fn listed(items: [Text]) -> Text {
+  if items.size <= 1 { return items.join("") }
+  "{items[..items.size - 1].join(", ")} and {items[items.size - 1]}"
+}
+
+pub fn allergen_list(allergens: [Allergen]) -> Text { listed(allergens.map(it => "{it.label}")) }
+
+pub fn pan_name(placed: Placed) -> Text { "{placed.pan.dish.name} ({placed.place.label()})" }
+
+pub fn pan_kind(placed: Placed) -> Text { "{placed.slot.size.mark} × {placed.pan.depth.label}" }
+
+pub fn flag_text(flag: Flag, service: Service) -> Text {
+  match flag {
+    :allergen(drip) => "The spoon from {pan_name(drip.from)} carries {allergen_list(drip.allergens())} over {pan_name(drip.over)}."
+    :diet(drip) => "{pan_name(drip.from)} isn't {drip.over.pan.dish.diet.name}, and its spoon passes over {pan_name(drip.over)}."
+    :outstays(outlook) => {
+      times = outlook.loads
+        .filter(load => load.ending == :timed_out)
+        .map(load => clock(service, load.until))
+      "{pan_name(outlook.placed)} would outstay its {duration(outlook.limit)} limit. Discard it at {listed(times)}."
+    }
+    :rushed(outlook) =>
+      "{pan_name(outlook.placed)} empties in {duration(outlook.fastest() else 0)} at the peak."
+  }
+}
+
+expect [0, 59, 720, 1440].map(minute => clock(Service { opens: 0 }, minute))
+  == ["12:00 am", "12:59 am", "12:00 pm", "12:00 am"]
+
+expect [0, 45, 120, 135].map(duration) == ["under a minute", "45 min", "2 h", "2 h 15 min"]
+expect allergen_list([:milk, :egg, :tree_nut]) == "milk, egg and tree nut"
