@@ -1,21 +1,54 @@
 // A configurator for a dining hall's serving counters.
 import icons { Icon }
+import widgets/shortcuts
 import widgets/tabs
+import widgets/toasts
+import widgets/tooltips
 import ./flags { Flags }
+import ./inspector { Inspector }
 import ./plan
 import ./stage { Stage }
 
+type Command = undo | redo | put_down
+
+const commands: List<shortcuts.Command<Command>> = [
+  shortcuts.Command { id: :undo, label: "Undo", keys: "mod+z" },
+  shortcuts.Command { id: :redo, label: "Redo", keys: "mod+shift+z" },
+  shortcuts.Command { id: :put_down, label: "Put down", keys: "escape" },
+]
+
+fn run(command: Command) {
+  match command {
+    :undo => plan.undo()
+    :redo => plan.redo()
+    :put_down => plan.select(none)
+  }
+}
+
 view Page() {
-  <div class="app">
+  var listener = shortcuts.Listener()
+
+  <div
+    class="app"
+    on.keydown={if @listener.press(event, commands) is some(command) { run(command) }}
+  >
     <TopBar/>
+    if plan.is_unreadable {
+      <p class="alert warning" role="alert">
+        "The kitchen that was saved here couldn't be read, so this is the sample one."
+      </p>
+    }
     <main>
       <tabs.Panel id="counters">
         <Stage/>
         <div class="desk">
+          <Inspector/>
           <Flags/>
         </div>
       </tabs.Panel>
     </main>
+    <toasts.ToastList/>
+    <tooltips.Tooltips/>
   </div>
 }
 
@@ -34,5 +67,25 @@ view TopBar() {
     >
       view label(index) { {plan.kitchen.counters.get(index)?.name else ""} }
     </tabs.Tabs>
+    <div class="tools">
+      <button
+        class="ghost icon"
+        aria-label="Undo"
+        data-tip="Undo"
+        disabled={not plan.can_undo}
+        on.click={plan.undo()}
+      >
+        <Icon name={icons.undo_2}/>
+      </button>
+      <button
+        class="ghost icon"
+        aria-label="Redo"
+        data-tip="Redo"
+        disabled={not plan.can_redo}
+        on.click={plan.redo()}
+      >
+        <Icon name={icons.redo_2}/>
+      </button>
+    </div>
   </header>
 }

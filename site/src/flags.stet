@@ -32,7 +32,7 @@ view FlagRow(flag: Flag) {
 }
 
 pub view FlagIcon(kind: FlagKind) {
-  <span class="flag-icon {kind.name}" title={kind.title}>
+  <span class="flag-icon {kind.name}" data-tip={kind.title}>
     match kind {
       :allergen => <Icon name={icons.droplet}/>
       :outstays => <Icon name={icons.clock}/>

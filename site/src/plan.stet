@@ -1,10 +1,16 @@
 // The saved kitchen, and the counter and the pan that are being worked on.
 import storage
-import ./rules/counter { Place }
+import extra/undo { History }
+import ./rules/counter { Counter, Place }
+import ./rules/kitchen { Kitchen }
 import ./rules/review { review }
 import ./samples { sample_kitchen }
 
-live saved = storage.slot("kitchen", sample_kitchen())
+// Undo brings back the choice of counter too, so that what it changes is in view.
+data Version { kitchen: Kitchen, counter_index: Size }
+
+live saved = storage.slot("kitchen", sample_kitchen(), on.outside_change: start_afresh())
+var history = History<Version>.new(max_steps: 200)
 var chosen_counter: Size = 0
 pub var selection: Place? = none
 
@@ -12,7 +18,46 @@ pub live kitchen = @saved.value
 pub live counter_index: Size = min(@chosen_counter, @kitchen.counters.size - 1)
 pub live counter = @kitchen.counters[@counter_index]
 pub live findings = review(@counter, @kitchen.holding)
+pub live is_unreadable = @saved.is_unreadable
+pub live can_undo = @history.can_undo()
+pub live can_redo = @history.can_redo()
 
 pub fn choose_counter(index: Size) { (@chosen_counter, @selection) = (index, none) }
 
 pub fn select(place: Place?) { @selection = place }
+
+// Saves a change as one step for Undo.
+pub fn set_kitchen(changed: Kitchen) {
+  if changed == @kitchen { return }
+  @history.record(current_version())
+  @saved.set(changed)
+}
+
+pub fn set_counter(take changed: Counter) {
+  var counters = @kitchen.counters
+  counters[@counter_index] = changed
+  set_kitchen(Kitchen { ..@kitchen, counters })
+}
+
+pub fn undo() {
+  var version = current_version()
+  if @history.undo(edit version) { restore(version) }
+}
+
+pub fn redo() {
+  var version = current_version()
+  if @history.redo(edit version) { restore(version) }
+}
+
+fn current_version() -> Version { Version { kitchen: @kitchen, counter_index: @counter_index } }
+
+fn restore(version: Version) {
+  @saved.set(version.kitchen)
+  choose_counter(version.counter_index)
+}
+
+// After a change in another tab, Undo would erase that, and the selection may be another pan.
+fn start_afresh() {
+  @history.clear()
+  @selection = none
+}

@@ -1,8 +1,10 @@
 // How the page words its times, pans and flags.
 import ./rules/counter { Placed }
 import ./rules/dish { Allergen }
+import ./rules/outlook { Outlook }
 import ./rules/review { Flag }
 import ./rules/service { Service, minutes_a_day }
+import ./rules/well { Refusal }
 
 // Returns the time of day, some minutes after a service opens.
 pub fn clock(service: Service, minute: Int) -> Text {
@@ -34,6 +36,19 @@ pub fn allergen_list(allergens: [Allergen]) -> Text { listed(allergens.map(it =>
 pub fn pan_name(placed: Placed) -> Text { "{placed.pan.dish.name} ({placed.place.label()})" }
 
 pub fn pan_kind(placed: Placed) -> Text { "{placed.slot.size.mark} × {placed.pan.depth.label}" }
+
+pub fn emptying(outlook: Outlook) -> Text {
+  minutes = outlook.fastest() else return "not while it's out"
+  "in {duration(minutes)} at the fastest"
+}
+
+pub fn refusal_text(refusal: Refusal) -> Text {
+  match refusal {
+    :wrong_heat(dish) =>
+      "{dish.name} is a {dish.heat.name} dish, so it needs a {dish.heat.name} well."
+    :no_room => "There isn't room for that in this well. Take a pan out first."
+  }
+}
 
 pub fn flag_text(flag: Flag, service: Service) -> Text {
   match flag {

@@ -135,3 +135,22 @@ pub fn Counter.move(edit self, mover: Placed, to: Place) -> Place {
   @wells[to.well] = target
   Place { well: to.well, slot: seats[0] }
 }
+
+// Looks at the wells that have changed, and returns the pans of a dish and size that are new there.
+pub fn Counter.new_pans_since(self, before: Counter) -> List<Placed> {
+  var unmatched = before.pans_in_changed_wells(self), found = List<Placed>()
+  for placed in @pans_in_changed_wells(before) {
+    match unmatched.find_where(
+      it => it.pan.dish == placed.pan.dish and it.slot.size == placed.slot.size
+    ) {
+      some(index) => _ = unmatched.remove(index)
+      none => found.push(placed)
+    }
+  }
+
+  found
+}
+
+fn Counter.pans_in_changed_wells(self, other: Counter) -> List<Placed> {
+  @pans().filter(placed => @wells[placed.place.well] != other.wells[placed.place.well])
+}

@@ -33,6 +33,8 @@ pub spec fn food_would_outstay(placed: Placed, counter: Counter, holding: Holdin
 
 pub fn Outlook.outstays(self) -> Bool { times_out(@loads) }
 
+pub fn Outlook.served(self) -> Int { @demand.taken[@demand.closing()] }
+
 // Returns the fewest minutes that any pan takes to empty, or none if none does.
 pub fn Outlook.fastest(self) -> Int? {
   @loads.filter(load => load.ending == :emptied).map(load => load.until - load.from).min()

@@ -1,0 +1,40 @@
+// Makes changes to the current counter, and says so if one is refused or changes other pans.
+import widgets/toasts
+import ./plan
+import ./rules/counter { Counter, Place, Placed }
+import ./rules/sizes { PanSize }
+import ./rules/well { Pan, Refusal }
+import ./words
+
+pub fn resize(placed: Placed, size: PanSize) { apply(counter => counter.resize(placed, size)) }
+
+pub fn replace_pan(place: Place, pan: Pan) {
+  apply(counter => {
+    counter.wells[place.well].fill(place.slot, pan)
+    place
+  })
+}
+
+pub fn remove(place: Place) {
+  var counter = plan.counter
+  counter.remove(place)
+  plan.set_counter(counter)
+  plan.select(none)
+}
+
+// `change` returns the place of the pan that it's about, which is then selected.
+fn apply(change: fn(edit Counter) -> Place fails Refusal) {
+  var counter = plan.counter
+  landed = change(edit counter) catch refusal {
+    return toasts.show(words.refusal_text(refusal), kind: :warning)
+  }
+
+  report_sizes(counter.new_pans_since(plan.counter).filter(placed => placed.place != landed))
+  plan.set_counter(counter)
+  plan.select(landed)
+}
+
+fn report_sizes(resized: [Placed]) {
+  changes = resized.map(placed => "{words.pan_name(placed)} is now a {placed.slot.size.mark} pan")
+  if not changes.is_empty() { toasts.show("To fit the well, {words.listed(changes)}.") }
+}
