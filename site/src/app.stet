@@ -5,7 +5,9 @@ import widgets/tabs
 import widgets/toasts
 import widgets/tooltips
 import ./flags { Flags }
+import ./hand
 import ./inspector { Inspector }
+import ./menu { DraggedDish, Menu }
 import ./plan
 import ./stage { Stage }
 
@@ -21,7 +23,7 @@ fn run(command: Command) {
   match command {
     :undo => plan.undo()
     :redo => plan.redo()
-    :put_down => plan.select(none)
+    :put_down => if hand.held is none { plan.select(none) } else { hand.let_go() }
   }
 }
 
@@ -30,6 +32,7 @@ view Page() {
 
   <div
     class="app"
+    on.touchmove={if hand.is_dragging { event.prevent_default() }}
     on.keydown={if @listener.press(event, commands) is some(command) { run(command) }}
   >
     <TopBar/>
@@ -42,11 +45,13 @@ view Page() {
       <tabs.Panel id="counters">
         <Stage/>
         <div class="desk">
+          <Menu/>
           <Inspector/>
           <Flags/>
         </div>
       </tabs.Panel>
     </main>
+    <DraggedDish/>
     <toasts.ToastList/>
     <tooltips.Tooltips/>
   </div>

@@ -2,9 +2,14 @@
 import widgets/toasts
 import ./plan
 import ./rules/counter { Counter, Place, Placed }
+import ./rules/dish { Dish }
 import ./rules/sizes { PanSize }
 import ./rules/well { Pan, Refusal }
 import ./words
+
+pub fn add_dish(place: Place, dish: Dish) { apply(counter => counter.add_dish(place, dish)) }
+
+pub fn move(placed: Placed, to: Place) { apply(counter => counter.move(placed, to), is_move: true) }
 
 pub fn resize(placed: Placed, size: PanSize) { apply(counter => counter.resize(placed, size)) }
 
@@ -22,14 +27,17 @@ pub fn remove(place: Place) {
   plan.select(none)
 }
 
-// `change` returns the place of the pan that it's about, which is then selected.
-fn apply(change: fn(edit Counter) -> Place fails Refusal) {
+// `change` returns the place of the pan that it's about, which is then selected. That pan's own
+// size is only news after a move.
+fn apply(change: fn(edit Counter) -> Place fails Refusal, is_move: Bool = false) {
   var counter = plan.counter
   landed = change(edit counter) catch refusal {
     return toasts.show(words.refusal_text(refusal), kind: :warning)
   }
 
-  report_sizes(counter.new_pans_since(plan.counter).filter(placed => placed.place != landed))
+  report_sizes(
+    counter.new_pans_since(plan.counter).filter(placed => is_move or placed.place != landed)
+  )
   plan.set_counter(counter)
   plan.select(landed)
 }

@@ -1,6 +1,7 @@
 // The selected pan's settings, and how it will fare.
 import icons { Icon }
 import ./arranging
+import ./hand
 import ./plan
 import ./rules/counter { Place, Placed }
 import ./rules/outlook { Outlook }
@@ -44,6 +45,9 @@ view PanSettings(outlook: Outlook) {
   <header>
     <h2>"Pan {placed.place.label()}"</h2>
     <DishChoice placed={placed}/>
+    <button class="ghost small" on.click={hand.pick_up(:pan(placed))}>
+      <Icon name={icons.move}/>"Move"
+    </button>
     <button class="ghost small" on.click={arranging.remove(placed.place)}>
       <Icon name={icons.x}/>"Remove"
     </button>
@@ -103,9 +107,7 @@ view Facts(outlook: Outlook) {
 
   <dl>
     <dt>"Allergens"</dt>
-    <dd>
-      if dish.allergens.is_empty() { "none listed" } else { {words.allergen_list(dish.allergens)} }
-    </dd>
+    <dd>{words.allergen_list(dish.allergens)}</dd>
     <dt>"Spoon crosses"</dt>
     <dd>{crossings(outlook.placed.place)}</dd>
     <dt>"Serves"</dt>

@@ -12,3 +12,18 @@
   padding: 0.5rem var(--gutter);
   background: #0004;
 }
+
+.prompt {
+  position: absolute;
+  inset: auto 0 0;
+  display: flex;
+  flex-wrap: wrap;
+  align-items: center;
+  justify-content: center;
+  gap: 0.25rem 0.75rem;
+  min-height: 3rem;
+  margin: 0;
+  padding: 0.4rem var(--gutter);
+  background: #1f6f5c;
+  color: #fff;
+}

@@ -1,4 +1,5 @@
 // The counter's picture, with the controls that go round it.
+import ./hand
 import ./scene/scene { Scene }
 
 pub view Stage() {
@@ -12,5 +13,15 @@ pub view Stage() {
         "All spoon paths"
       </label>
     </div>
+    if hand.held is some(thing) { <Prompt thing={thing}/> }
   </section>
+}
+
+view Prompt(thing: hand.Thing) {
+  dish = thing.food()
+
+  <p class="prompt" role="status">
+    <span>"Choose a place in a {dish.heat.name} well for {dish.name}."</span>
+    <button class="small" on.click={hand.let_go()}>"Put it back"</button>
+  </p>
 }

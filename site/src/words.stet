@@ -31,7 +31,9 @@ pub fn listed(items: [Text]) -> Text {
   "{items[..items.size - 1].join(", ")} and {items[items.size - 1]}"
 }
 
-pub fn allergen_list(allergens: [Allergen]) -> Text { listed(allergens.map(it => "{it.label}")) }
+pub fn allergen_list(allergens: [Allergen]) -> Text {
+  if allergens.is_empty() { "none listed" } else { listed(allergens.map(it => "{it.label}")) }
+}
 
 pub fn pan_name(placed: Placed) -> Text { "{placed.pan.dish.name} ({placed.place.label()})" }
 

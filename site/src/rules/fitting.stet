@@ -72,6 +72,9 @@ const cost_of_any_change = 4
 fn resizing(wish: Wish, slot: Slot) -> Int {
   if wish.size == slot.size { return 0 }
   (wanted, given) = (wish.size, slot.size)
+
+  // A half and a half-long are far apart in shape, but either can stand in for the other.
+  if wanted.columns * wanted.rows == given.columns * given.rows { return cost_of_any_change }
   cost_of_any_change + (wanted.columns - given.columns).abs() + (wanted.rows - given.rows).abs()
 }
 

@@ -32,3 +32,8 @@
 .slot:hover :is(.tag, .cover-tag) { scale: 1.06; }
 .slot[aria-pressed=true] :is(.tag, .cover-tag) { background: #14241f; color: #fff; box-shadow: 0 0 0 2px #fff; }
 .marks { position: absolute; inset: 0 0.1em auto auto; display: flex; gap: 0.15em; }
+
+/* While something is being placed, these show where it can go. */
+.slot.open { border-radius: 0.6em; outline: 2px dashed #fffc; outline-offset: -0.7em; }
+.slot.open:is(:hover, :focus-visible, .aimed) { outline: 3px solid #fff; background: #fff3; }
+.slot.closed { opacity: 0.35; cursor: not-allowed; }

@@ -1,5 +1,6 @@
 // The buttons that lie over the picture, one for each pan or cover.
 import ../flags { FlagIcon }
+import ../hand
 import ../plan
 import ../rules/counter { Place }
 import ../rules/measures { slot_area }
@@ -11,16 +12,24 @@ pub view SlotButton(camera: Camera, place: Place) {
   slot = plan.counter.slot_at(place) else return
   frame = camera.frame(slot_area(place.well, slot))
   outlook = plan.findings.outlook_at(place)
+  heat = plan.counter.wells[place.well].heat
 
   <button
+    id="slot-{place.well}-{place.slot}"
     class="plain slot {slot.size.name}"
+    class.open={hand.held?.food().heat == heat}
+    class.closed={hand.held is some(thing) and thing.food().heat != heat}
+    class.aimed={hand.aim == place}
     aria-label="{place.label()} {outlook?.placed.pan.dish.name else "Cover"}"
     aria-pressed={plan.selection == place}
     style.left="{frame.left}%"
     style.top="{frame.top}%"
     style.width="{frame.width}%"
     style.height="{frame.height}%"
-    on.click={plan.select(place)}
+    on.pointerdown={
+      if plan.counter.pan_at(place) is some(placed) { hand.press(:pan(placed), event.handle) }
+    }
+    on.click={if hand.held is none { plan.select(place) } else { hand.put_down(place) }}
   >
     if outlook is some(shown) {
       <Tag outlook={shown}/>

@@ -1,0 +1,77 @@
+// The dish or the pan that's on its way to a place, whether by a drag or by two clicks.
+import page
+import extra/sortable/dragging
+import ./arranging
+import ./plan
+import ./rules/counter { Place, Placed }
+import ./rules/dish { Dish }
+
+pub type Thing = dish(Dish) | pan(Placed)
+
+pub fn Thing.food(self) -> Dish {
+  match self {
+    :dish(dish) => dish
+    :pan(placed) => placed.pan.dish
+  }
+}
+
+pub var held: Thing? = none
+
+// The place that a drag is over.
+pub var aim: Place? = none
+
+live drag = dragging.drag<Thing>(
+  on.lift: @held = value,
+  on.follow: @aim = place_under_pointer(),
+  on.drop: end_drag(),
+  on.cancel: let_go(),
+)
+
+pub live is_dragging = @drag.is_lifted
+pub live pointer = @drag.pointer
+
+// What's held is a copy, which any change would leave out of date.
+task let_go_at_a_change {
+  restart on plan.kitchen, plan.counter_index
+
+  @drag.stop()
+  let_go()
+}
+
+pub fn pick_up(take thing: Thing) {
+  heat = thing.food().heat
+  @held = thing
+
+  // The focus goes to the counter, so that the keyboard can choose a place too.
+  if plan.counter.wells.find_where(well => well.heat == heat) is some(well) {
+    Window.focus("slot-{well}-0")
+  }
+
+  Window.scroll_into_view("stage")
+}
+
+pub fn press(thing: Thing, handle: EventHandle) { @drag.begin(thing, handle) }
+
+pub fn let_go() { (@held, @aim) = (none, none) }
+
+pub fn put_down(place: Place) {
+  match copy @held {
+    some(:dish(dish)) => arranging.add_dish(place, dish)
+    some(:pan(placed)) => arranging.move(placed, place)
+    none => {}
+  }
+
+  let_go()
+}
+
+fn end_drag() {
+  if place_under_pointer() is some(place) { put_down(place) } else { let_go() }
+}
+
+fn place_under_pointer() -> Place? {
+  (x, y) = (@pointer.x, @pointer.y)
+  plan.counter.places().first_where(place => {
+    box = page.rect("#slot-{place.well}-{place.slot}") else return false
+    box.x <= x <= box.x + box.width and box.y <= y <= box.y + box.height
+  })
+}

@@ -1,0 +1,74 @@
+import test_tabs { css, open_tab }
+import ./reading { flags, well }
+
+with test_tabs
+
+test "a dish is picked and then placed, and a second one divides the well" {
+  tab = open_tab("/")
+  tab.click("Breakfast")
+  tab.click("Add Sausage")
+  expect tab.is_visible("Choose a place in a hot well for Sausage.") and tab.is_focused("1A Cover")
+  tab.click("1A Cover")
+  tab.click("Add Scrambled eggs")
+  tab.click("1A Sausage")
+  expect well(tab, 1) == "Scrambled eggs | 1A · 1/2 × 4 in | Sausage | 1B · 1/2 × 4 in"
+  expect tab.count(css(".prompt")) == 0 and tab.count(css("#scene .bar")) == 1
+}
+
+test "a selected cover takes the next dish, unless one is hot and the other cold" {
+  tab = open_tab("/")
+  tab.click("Breakfast")
+  tab.click("4A Cover")
+  tab.click("Add Sausage")
+  expect tab.is_visible("Sausage is a hot dish, so it needs a hot well.")
+  expect well(tab, 4) == "1/1 cover"
+  tab.click("Add Yogurt")
+  expect well(tab, 4) == "Yogurt | 4A · 1/1 × 4 in"
+}
+
+test "moving the peanut dish to the front clears its flag" {
+  tab = open_tab("/")
+  tab.click("1B Peanut tofu")
+  tab.click("Move")
+  tab.click("1A Jasmine rice")
+  expect well(tab, 1) == "Peanut tofu | 1A · 1/2 × 4 in | Jasmine rice | 1B · 1/2 × 4 in"
+  expect flags(tab).size == 3
+}
+
+test "pans that have to trade sizes in a swap are reported" {
+  tab = open_tab("/")
+  tab.click("1B Peanut tofu")
+  tab.click("Move")
+  tab.click("4B Meatballs")
+  expect tab.is_visible(
+    "To fit the well, Meatballs (1B) is now a 1/2 pan and Peanut tofu (4B) is now a 1/2L pan."
+  )
+}
+
+test "Escape, another counter or a change to the pan lets go of it" {
+  tab = open_tab("/")
+  tab.click("1B Peanut tofu")
+  tab.click("Move")
+  match each(0, 1, 2) {
+    0 => tab.press("escape")
+    1 => for name in ["Salad bar", "Main line"] { tab.click(name) }
+    else => for name in ["Remove", "Undo"] { tab.click(name) }
+  }
+
+  tab.click("1A Jasmine rice")
+  expect well(tab, 1) == "Jasmine rice | 1A · 1/2 × 4 in | Peanut tofu | 1B · 1/2 × 4 in"
+}
+
+test "pans and dishes can be dragged, and a drop off the counter does nothing" {
+  set_time_limit(2m)
+  tab = open_tab("/")
+  tab.resize(1440, 1000)
+  tab.drag("1B Peanut tofu", css("h1"))
+  expect tab.is_disabled("Undo") and tab.count(css(".prompt")) == 0
+  tab.drag("1B Peanut tofu", "1A Jasmine rice")
+  expect well(tab, 1) == "Peanut tofu | 1A · 1/2 × 4 in | Jasmine rice | 1B · 1/2 × 4 in"
+  expect tab.attribute("1A Peanut tofu", "aria-pressed") == "true"
+  tab.drag("Add Queso", "2A Mac and cheese")
+  expect well(tab, 2) == "Queso | 2A · 1/2 × 4 in | Mac and cheese | 2B · 1/2 × 4 in"
+  expect tab.count(css(".prompt")) == 0
+}
