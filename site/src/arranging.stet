@@ -4,6 +4,7 @@ import ./plan
 import ./rules/counter { Counter, Place, Placed }
 import ./rules/dish { Dish }
 import ./rules/sizes { PanSize }
+import ./rules/untangle { Search, risky_drips }
 import ./rules/well { Pan, Refusal }
 import ./words
 
@@ -45,4 +46,30 @@ fn apply(change: fn(edit Counter) -> Place fails Refusal, is_move: Bool = false)
 fn report_sizes(resized: [Placed]) {
   changes = resized.map(placed => "{words.pan_name(placed)} is now a {placed.slot.size.mark} pan")
   if not changes.is_empty() { toasts.show("To fit the well, {words.listed(changes)}.") }
+}
+
+pub action untangle() {
+  skip if running
+
+  before = copy plan.counter
+  var search = Search(before)
+  while not search.is_done() {
+    search.step()
+    await sleep(1ms)
+
+    // The supervisor's own change comes first.
+    if plan.counter != before { return }
+  }
+
+  if search.best == before {
+    return toasts.show("No one move helps. Try half-long pans side by side, or another well.")
+  }
+
+  plan.set_counter(search.best)
+  plan.select(none)
+  (was, now) = (risky_drips(before), risky_drips(search.best))
+  toasts.show(
+    "Allergen drips went from {was.0} to {now.0}, and diet drips from {was.1} to {now.1}.",
+    kind: :success,
+  )
 }

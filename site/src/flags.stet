@@ -1,12 +1,27 @@
 // The list of what's wrong with the arrangement.
 import icons { Icon }
+import ./arranging
 import ./plan
+import ./rules/outlook { Outlook }
 import ./rules/review { Flag, FlagKind }
+import ./rules/well { Pan }
 import ./words
 
 pub view Flags() {
   <section id="flags" class="panel" tabindex="-1">
-    <header><h2>"Flags"</h2></header>
+    <header>
+      <h2>"Flags"</h2>
+      if plan.findings.drips.any(drip => drip.risk() != :harmless) {
+        <button
+          class="small"
+          data-tip="Moves pans to avoid drips, and keeps their sizes"
+          aria-busy={arranging.untangle.running}
+          on.click={arranging.untangle()}
+        >
+          <Icon name={icons.shuffle}/>"Rearrange"
+        </button>
+      }
+    </header>
     if plan.findings.outlooks.is_empty() {
       <p class="muted">"There's nothing to check until a dish is on the counter."</p>
     } else if not plan.findings.flags.any(flag => flag.kind().is_about_safety) {
@@ -28,7 +43,32 @@ view FlagRow(flag: Flag) {
       <b>{flag.kind().title}</b>
       <span>{words.flag_text(flag, plan.counter.service)}</span>
     </button>
+    if flag is :outstays(outlook) | :rushed(outlook) {
+      <Remedy outlook={outlook} kind={flag.kind()}/>
+    }
   </li>
+}
+
+view Remedy(outlook: Outlook, kind: FlagKind) {
+  placed = outlook.placed
+
+  if outlook.best_depth() is some(depth) {
+    <button
+      class="link remedy"
+      aria-label="Use a {depth.label} pan for {words.pan_name(placed)}"
+      on.click={arranging.replace_pan(placed.place, Pan { ..placed.pan, depth })}
+    >
+      "Use a {depth.label} pan"
+    </button>
+  } else {
+    <span class="muted remedy">
+      if kind == :outstays {
+        "No other depth suits. Try a smaller size."
+      } else {
+        "No other depth suits. Try a larger size, or a second pan."
+      }
+    </span>
+  }
 }
 
 pub view FlagIcon(kind: FlagKind) {

@@ -1,4 +1,5 @@
-import test_tabs { css, open_tab }
+import test_tabs { css, open_tab, wait }
+import ./reading { flags, well }
 
 with test_tabs
 
@@ -32,4 +33,25 @@ test "a flag leads to the pan that causes it" {
   tab = open_tab("/")
   tab.click(css("#flags li:first-child .about"))
   expect tab.attribute("1B Peanut tofu", "aria-pressed") == "true"
+}
+
+test "the page's own fixes clear the main line, and Undo brings each back" {
+  tab = open_tab("/")
+
+  // A 4 in pan holds 39 portions, and 42 are taken in the first two hours.
+  tab.click("Use a 4 in pan for Carrots (3B)")
+  expect flags(tab).size == 3 and tab.count(css(".all-clear")) == 0
+  tab.click("Rearrange")
+  wait(1s)
+  expect tab.is_visible("Allergen drips went from 3 to 0, and diet drips from 0 to 0.")
+  expect flags(tab) == [] and tab.count(css(".all-clear")) == 1
+  expect well(tab, 1) == "Peanut tofu | 1A · 1/2 × 4 in | Jasmine rice | 1B · 1/2 × 4 in"
+  tab.click("Undo")
+  expect flags(tab).size == 3
+}
+
+test "an empty counter isn't called safe" {
+  tab = open_tab("/")
+  tab.click("Breakfast")
+  expect tab.is_visible("There's nothing to check until a dish is on the counter.")
 }

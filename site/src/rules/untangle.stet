@@ -1,0 +1,48 @@
+// Searches for an arrangement with fewer risky drips, by moving and swapping pans. It goes one pan
+// at a time, so that the page can stay responsive on a crowded counter.
+import ./counter { Counter, Place, Placed }
+import ./drips { drips_from, find_drips }
+
+// `quiet_steps` counts the places that have been tried since the last improvement.
+pub type Search { pub readonly best: Counter, steps: Size = 0, quiet_steps: Size = 0 }
+
+pub fn Search.new(take counter: Counter) -> Search { Search { best: counter } }
+
+pub fn Search.is_done(self) -> Bool { @quiet_steps >= @best.places().size }
+
+pub fn Search.step(edit self) {
+  places = @best.places()
+  if improvement(@best, places[@steps % places.size]) is some(better) {
+    (@best, @quiet_steps) = (better, 0)
+  } else {
+    @quiet_steps += 1
+  }
+
+  @steps += 1
+}
+
+// Counts the allergen drips, which matter most, and then the diet drips.
+pub fn risky_drips(counter: Counter) -> (Int, Int) {
+  risks = find_drips(counter.pans(), counter.plate).map(drip => drip.risk())
+  (risks.count(risk => risk == :allergen), risks.count(risk => risk == :diet))
+}
+
+// Returns the counter after the best move of the pan at `place`, if any helps.
+fn improvement(counter: Counter, place: Place) -> Counter? {
+  mover = try counter.pan_at(place)
+  if drips_from(mover, counter.pans(), counter.plate).all(drip => drip.risk() == :harmless) {
+    return none
+  }
+
+  // Of moves that help as much, the first wins, so the nearest wells come first.
+  targets = counter.places().sorted_by(to => (Int(to.well) - place.well).abs())
+  best = try targets.filter_map(to => moved(counter, mover, to)).min_by(risky_drips)
+  if risky_drips(best) < risky_drips(counter) { best } else { none }
+}
+
+// Returns none if the move is refused, or would change any pan's size.
+fn moved(counter: Counter, mover: Placed, to: Place) -> Counter? {
+  var trial = counter
+  _ = trial.move(mover, to) catch _ { return none }
+  if trial.new_pans_since(counter).is_empty() { trial } else { none }
+}

@@ -1,0 +1,34 @@
+import ./fixtures { counter_of, outline, rice, satay, tofu, well_of }
+import ./layout { layouts }
+import ./spoon { Plate }
+
+fn untangled(counter: Counter) -> Counter {
+  var search = Search(counter)
+  while not search.is_done() { search.step() }
+
+  search.best
+}
+
+test "the dish with the most allergens goes to the front" {
+  counter = counter_of([well_of([(rice, :third), (tofu, :third), (satay, :third)])])
+  expect outline(untangled(counter)) == "1A 1/3 Satay, 1B 1/3 Tofu, 1C 1/3 Rice"
+}
+
+fn inventory(counter: Counter) -> List<(Int, Int)> {
+  counter.pans().map(placed => (placed.pan.dish.id, Int(placed.slot.size))).sorted()
+}
+
+test "the pans stay the same, and the drips never get worse" (
+  choices: [(u8, [u8; 9]); 2],
+  plate: Plate,
+) {
+  wells = choices.map(((layout, dishes)) => {
+    slots = layouts[layout % layouts.size].slots
+    well_of(List.filled_by(slots.size, at => ([rice, tofu, satay][dishes[at] % 3], slots[at].size)))
+  })
+
+  counter = Counter { ..counter_of(wells), plate }
+  after = untangled(counter)
+  expect inventory(after) == inventory(counter)
+  expect risky_drips(after) <= risky_drips(counter)
+}
