@@ -10,6 +10,7 @@ import ./inspector { Inspector }
 import ./menu { DraggedDish, Menu }
 import ./plan
 import ./stage { Stage }
+import ./timeline { Timeline }
 
 type Command = undo | redo | put_down
 
@@ -48,6 +49,7 @@ view Page() {
           <Menu/>
           <Inspector/>
           <Flags/>
+          <Timeline/>
         </div>
       </tabs.Panel>
     </main>

@@ -1,7 +1,7 @@
 ul { display: grid; gap: 0.75rem; margin: 0; padding: 0; list-style: none; }
 li { display: grid; grid-template-columns: auto minmax(0, 1fr); align-items: start; gap: 0 0.6rem; margin: 0; }
 .remedy { grid-column: 2; justify-self: start; }
-.about { display: grid; gap: 0; white-space: normal; text-align: start; }
+.about { display: grid; justify-content: start; gap: 0; white-space: normal; text-align: start; }
 .about:hover b { text-decoration: underline; }
 .all-clear { display: flex; gap: 0.6rem; color: var(--primary-text); }
 .all-clear :global(svg) { flex: none; width: 1.6em; height: 1.6em; }

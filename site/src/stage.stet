@@ -1,6 +1,10 @@
 // The counter's picture, with the controls that go round it.
+import icons { Icon }
 import ./hand
+import ./plan
+import ./playback
 import ./scene/scene { Scene }
+import ./words
 
 pub view Stage() {
   var shows_all_paths = false
@@ -8,6 +12,7 @@ pub view Stage() {
   <section id="stage" class="dark" aria-label="The counter">
     <Scene shows_all_paths={@shows_all_paths}/>
     <div class="controls">
+      <Player/>
       <label>
         <input type="checkbox" role="switch" checked={edit @shows_all_paths}/>
         "All spoon paths"
@@ -15,6 +20,30 @@ pub view Stage() {
     </div>
     if hand.held is some(thing) { <Prompt thing={thing}/> }
   </section>
+}
+
+view Player() {
+  live now = words.clock(plan.counter.service, playback.minute)
+
+  <div class="player">
+    <button class="small" on.click={playback.toggle()}>
+      if playback.is_playing {
+        <Icon name={icons.pause}/>"Pause"
+      } else {
+        <Icon name={icons.play}/>"Play the service"
+      }
+    </button>
+    <output aria-live="off">{@now}</output>
+    <input
+      type="range"
+      aria-label="Time"
+      aria-valuetext={@now}
+      min="0"
+      max={playback.length}
+      value={playback.minute}
+      on.input={playback.go_to(value)}
+    />
+  </div>
 }
 
 view Prompt(thing: hand.Thing) {

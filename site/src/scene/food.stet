@@ -39,7 +39,8 @@ pub view Food(camera: Camera, area: Area, dish: Dish) {
 
 // The seed makes a dish look the same each time that it's drawn.
 fn scatter(camera: Camera, area: Area, stroke: Stroke, seed: u64) -> Text {
-  inner = inset(area, (stroke.length.to_int_clamped(0, 50) + stroke.thickness) / 2)
+  inner =
+    inset(area, (stroke.length.to_int_clamped(0, 50) + stroke.thickness) / 2 + stroke.thickness / 5)
   var dice = random.new(seed), path = ""
   for _ in 0..(area.right - area.left) * (area.back - area.front) / stroke.room {
     x = inner.left + dice.below(inner.right - inner.left)

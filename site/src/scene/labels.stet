@@ -2,6 +2,7 @@
 import ../flags { FlagIcon }
 import ../hand
 import ../plan
+import ../playback
 import ../rules/counter { Place }
 import ../rules/measures { slot_area }
 import ../rules/outlook { Outlook }
@@ -46,7 +47,12 @@ view Tag(outlook: Outlook) {
   <span class="tag">
     <b>{outlook.placed.pan.dish.name}</b>
     <small>
-      {outlook.placed.place.label()} <span class="kind">" · {words.pan_kind(outlook.placed)}"</span>
+      if playback.minute > 0 {
+        "{outlook.left_at(playback.minute)} left"
+      } else {
+        {outlook.placed.place.label()}
+        <span class="kind">" · {words.pan_kind(outlook.placed)}"</span>
+      }
     </small>
   </span>
 }

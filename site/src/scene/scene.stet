@@ -1,5 +1,6 @@
 // The counter from the student's side.
 import ../plan
+import ../playback
 import ../rules/bars { bars_for }
 import ../rules/counter { Place }
 import ../rules/measures { slot_area }
@@ -34,8 +35,12 @@ pub view Scene(shows_all_paths: Bool) {
 view WellPicture(camera: Camera, index: Size, well: Well) {
   <WellOpening camera={camera} well={index} heat={well.heat}/>
   for number, slot in well.layout.slots key number {
-    if plan.counter.pan_at(Place { well: index, slot: number }) is some(placed) {
-      <FilledPan camera={camera} placed={placed} percent_left={100}/>
+    if plan.findings.outlook_at(Place { well: index, slot: number }) is some(outlook) {
+      <FilledPan
+        camera={camera}
+        placed={outlook.placed}
+        percent_left={100 * outlook.left_at(playback.minute) / outlook.portions}
+      />
     } else {
       <Cover camera={camera} area={slot_area(index, slot)}/>
     }

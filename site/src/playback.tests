@@ -1,0 +1,40 @@
+import test_tabs { css, open_tab, wait }
+import ./reading { well }
+
+with test_tabs
+
+// The pan of mac and cheese holds 67 portions, and 45% of 420 students take 189 in all.
+test "the slider shows what's left in a pan, which is full again after a refill" {
+  tab = open_tab("/")
+  tab.type("Time", "62")
+  expect tab.texts(css("#stage output")) == ["12:02 pm"]
+  expect well(tab, 2) == "Mac and cheese | 1 left"
+  tab.type("Time", "63")
+  expect well(tab, 2) == "Mac and cheese | 66 left"
+}
+
+test "the service plays, pauses, stops at closing, and starts over" {
+  tab = open_tab("/")
+  tab.click("Play the service")
+  wait(8050ms)
+  tab.click("Pause")
+  wait(5s)
+  expect tab.texts(css("#stage output")) == ["12:30 pm"]
+  tab.click("Play the service")
+  wait(20s)
+  expect well(tab, 2) == "Mac and cheese | 12 left"
+  tab.click("Play the service")
+  expect tab.texts(css("#stage output")) == ["11:00 am"]
+  tab.click("Taco night")
+  wait(5s)
+  expect tab.texts(css("#stage output")) == ["5:00 pm"]
+}
+
+test "the chart has a block for each pan, and stripes the one that outstays" {
+  tab = open_tab("/")
+  expect tab.count(css(".track[data-place='2A'] .load")) == 3
+  expect tab.count(css(".load.timed_out")) == 1
+  expect tab.attribute(css("[data-place='3B'] .timed_out"), "data-tip")
+    == "11:00 am to 1:00 pm: 42 portions"
+  expect tab.texts(css(".hours span")) == ["11:00 am", "11:45 am", "12:30 pm", "1:15 pm", "2:00 pm"]
+}
