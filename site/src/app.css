@@ -16,3 +16,8 @@ main > :global([role=tabpanel]) { margin: 0; padding: 0; }
 @media (width < 62rem) {
   .desk { grid-template-columns: minmax(0, 1fr); }
 }
+
+@media print {
+  .top-bar, main :global(#stage), .desk > :global(:not(#sheet)) { display: none; }
+  .desk { display: block; padding: 0; }
+}

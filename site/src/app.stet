@@ -9,6 +9,7 @@ import ./hand
 import ./inspector { Inspector }
 import ./menu { DraggedDish, Menu }
 import ./plan
+import ./sheet/sheet { Sheet }
 import ./stage { Stage }
 import ./timeline { Timeline }
 
@@ -50,6 +51,7 @@ view Page() {
           <Inspector/>
           <Flags/>
           <Timeline/>
+          <Sheet/>
         </div>
       </tabs.Panel>
     </main>
@@ -92,6 +94,9 @@ view TopBar() {
         on.click={plan.redo()}
       >
         <Icon name={icons.redo_2}/>
+      </button>
+      <button class="primary" aria-label="Print sheet" on.click={Window.print()}>
+        <Icon name={icons.printer}/><span class="wide-only">"Print sheet"</span>
       </button>
     </div>
   </header>

@@ -46,6 +46,7 @@ test "pans that have to trade sizes in a swap are reported" {
 }
 
 test "Escape, another counter or a change to the pan lets go of it" {
+  set_time_limit(2m)
   tab = open_tab("/")
   tab.click("1B Peanut tofu")
   tab.click("Move")

@@ -6,10 +6,10 @@ with test_tabs
 // The pan of mac and cheese holds 67 portions, and 45% of 420 students take 189 in all.
 test "the slider shows what's left in a pan, which is full again after a refill" {
   tab = open_tab("/")
-  tab.type("Time", "62")
+  tab.type("Time of day", "62")
   expect tab.texts(css("#stage output")) == ["12:02 pm"]
   expect well(tab, 2) == "Mac and cheese | 1 left"
-  tab.type("Time", "63")
+  tab.type("Time of day", "63")
   expect well(tab, 2) == "Mac and cheese | 66 left"
 }
 

@@ -36,7 +36,7 @@ view Player() {
     <output aria-live="off">{@now}</output>
     <input
       type="range"
-      aria-label="Time"
+      aria-label="Time of day"
       aria-valuetext={@now}
       min="0"
       max={playback.length}

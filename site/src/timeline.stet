@@ -50,7 +50,8 @@ view PanRow(outlook: Outlook) {
     aria-label={outlook.loads.size.with_noun("pan", "pans")}
     style.color={placed.pan.dish.color.paint}
   >
-    for index, load in outlook.loads key index {
+    // A pan that's gone within the minute has no width to draw.
+    for load in outlook.loads.filter(it => it.until > it.from) key load.from {
       <i
         class="load {load.ending.name}"
         style.left="{percent(load.from)}%"

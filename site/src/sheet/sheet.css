@@ -1,0 +1,22 @@
+#sheet { grid-column: 1 / -1; gap: 1rem; --background: var(--card); }
+h3 { margin: 0; font-size: 0.95rem; }
+.warnings { margin: 0; padding: 0.5rem 0.75rem; border: 2px solid var(--allergen); border-radius: 0.4rem; list-style: none; }
+.warnings li { margin: 0; }
+.lists { display: grid; grid-template-columns: minmax(0, 2fr) minmax(0, 3fr); gap: 0.4rem 1.5rem; }
+.lists section { display: grid; grid-row: span 3; grid-template: subgrid / minmax(0, 1fr); align-items: start; }
+.lists :global(:is(td, th)) { height: auto; padding-block: 0.25rem; }
+.lists :global(tr:has(.late)) { --row-background: color-mix(in srgb, var(--late) 28%, var(--card)); }
+
+@media screen and (width < 62rem) {
+  .lists { grid-template-columns: minmax(0, 1fr); }
+  .lists :global(:is(td, th)) { padding-inline: 0.35rem; font-size: 0.78rem; }
+  h3 { margin-top: 0.5rem; }
+}
+
+@media print {
+  #sheet { display: block; padding: 0; border: 0; background: none; font-size: 0.8rem; }
+  #sheet > * + *, .lists section + section { margin-top: 0.8rem; }
+  .lists, .lists section { display: block; }
+  .lists :global(:is(td, th)) { padding-block: 0.1rem; font-size: 0.8rem; }
+  h3, h3 + p { break-after: avoid; }
+}

@@ -1,0 +1,90 @@
+import test_tabs { BrowserTab, css, open_tab }
+import ../reading { flags }
+
+with test_tabs
+
+fn rows(tab: BrowserTab, section: Str) -> List<Text> {
+  tab.texts(css("{section} tbody td"))
+    .filter(cell => not cell.is_empty())
+    .chunks(4)
+    .map(row => row.join(" | "))
+}
+
+// The figures in the next two tests were worked out by a separate script.
+test "the refills are listed in order of time, with the pan that has to be discarded" {
+  tab = open_tab("/")
+  expect rows(tab, "#refills") == [
+    "11:49 am | 4A Roast chicken | Empty | 32 portions",
+    "11:51 am | 5A Tomatoes | Empty | 25 portions",
+    "11:54 am | 4B Meatballs | Empty | 32 portions",
+    "11:56 am | 1A Jasmine rice | Empty | 48 portions",
+    "11:57 am | 5C Mixed greens | Empty | 44 portions",
+    "12:02 pm | 3C Garlic shrimp | Empty | 29 portions",
+    "12:03 pm | 2A Mac and cheese | Empty | 67 portions",
+    "12:05 pm | 3A Broccoli | Empty | 39 portions",
+    "12:09 pm | 1B Peanut tofu | Empty | 38 portions",
+    "12:11 pm | 4A Roast chicken | Empty | 32 portions",
+    "12:14 pm | 5A Tomatoes | Empty | 25 portions",
+    "12:15 pm | 5B Feta | Empty | 51 portions",
+    "12:21 pm | 4B Meatballs | Empty | 32 portions",
+    "12:23 pm | 1A Jasmine rice | Empty | 48 portions",
+    "12:26 pm | 5C Mixed greens | Empty | 44 portions",
+    "12:30 pm | 4A Roast chicken | Empty | 32 portions",
+    "12:36 pm | 3C Garlic shrimp | Empty | 26 portions",
+    "12:38 pm | 2A Mac and cheese | Empty | 55 portions",
+    "12:39 pm | 5A Tomatoes | Empty | 25 portions",
+    "12:43 pm | 3A Broccoli | Empty | 27 portions",
+    "12:54 pm | 4B Meatballs | Empty | 21 portions",
+    "12:56 pm | 1B Peanut tofu | Empty | 16 portions",
+    "1:00 pm | 3B Carrots | Discard about 16 | 8 portions",
+    "1:04 pm | 1A Jasmine rice | Empty | 24 portions",
+    "1:07 pm | 4A Roast chicken | Empty | 19 portions",
+    "1:14 pm | 5C Mixed greens | Empty | 15 portions",
+    "1:32 pm | 5A Tomatoes | Empty | 5 portions",
+    "1:40 pm | 5B Feta | Empty | 3 portions",
+  ]
+}
+
+test "the pull list counts the pans, their refills, the bars and the spoons" {
+  tab = open_tab("/")
+  expect rows(tab, "#pulls") == [
+    "Full pan, 4 in | 1 | 2 | 3",
+    "Two-thirds pan, 4 in | 1 | 3 | 4",
+    "Half pan, 4 in | 2 | 5 | 7",
+    "Half-long pan, 4 in | 2 | 7 | 9",
+    "Third pan, 4 in | 2 | 4 | 6",
+    "Third pan, 6 in | 1 | 1 | 2",
+    "Sixth pan, 4 in | 2 | 6 | 8",
+    "Support bar, 12 in | 4 | 0 | 4",
+    "Support bar, 20 in | 1 | 0 | 1",
+    "Serving spoon | 11 | 0 | 11",
+  ]
+}
+
+test "an empty counter needs only covers" {
+  tab = open_tab("/")
+  tab.click("Breakfast")
+  expect rows(tab, "#pulls") == ["Full cover | 4 | 0 | 4"]
+  expect tab.is_visible("No pan needs a refill.") and tab.count(css(".warnings")) == 0
+}
+
+test "the sheet has every flag, and each pan's allergens" {
+  tab = open_tab("/")
+  printed = tab.texts(css(".warnings li"))
+  expect printed.size == 4
+  for index, flag in flags(tab) { expect printed[index].ends_with(flag) }
+
+  expect tab.texts(css(".piece[data-place='3C'] *"))
+    == ["3C Garlic shrimp", "1/3 × 4 in", "milk and crustacean"]
+}
+
+test "the diagram has the front pans at the bottom, and the bar on their seam" {
+  set_time_limit(2m)
+  tab = open_tab("/")
+  left = tab.bounding_box(css(".piece[data-place='5A']"))
+  right = tab.bounding_box(css(".piece[data-place='5B']"))
+  back = tab.bounding_box(css(".piece[data-place='5C']"))
+  bar = tab.bounding_box(css(".well:last-child .short-bar"))
+  expect left.x < right.x and left.y == right.y and back.y < left.y
+  expect (bar.y - left.y).abs() <= 3.0
+}

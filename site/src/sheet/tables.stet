@@ -1,0 +1,85 @@
+// The setup sheet's two lists.
+import fields
+import extra/data_table { Query, column }
+import ../plan
+import ../rules/chores { Equipment, Pull, Refill, pull_list, refills }
+import ../words
+
+data PullRow { item: Text, at_opening: Int, for_refills: Int, total: Int }
+data RefillRow { number: Int, minute: Int, pan: Text, chore: Text, is_late: Bool, needed: Int }
+
+PullRow is fields.Fields
+RefillRow is fields.Fields
+
+// Only the current page prints, so it has to hold the whole of any plan that a crew could follow.
+const one_long_page = Query { page_size: 1000 }
+
+pub view PullTable() {
+  var query = one_long_page
+  live columns = [
+    column("item", "Item"), column("at_opening", "To open"), column("for_refills", "Refills"),
+    column("total", "Total"),
+  ]
+  live rows = pull_list(plan.counter, plan.findings.outlooks).map(pull_row)
+  live table = data_table.table(@rows, row => row.item, @columns, @query, on.query: @query = value)
+
+  <data_table.Table table={@table} label="Pans to pull" cards={false}/>
+}
+
+fn pull_row(pull: Pull) -> PullRow {
+  Pull { equipment, at_opening, for_refills } = pull
+  PullRow { item: name_of(equipment), at_opening, for_refills, total: at_opening + for_refills }
+}
+
+fn name_of(equipment: Equipment) -> Text {
+  match equipment {
+    :pan(size, depth) => "{size.label} pan, {depth.label}"
+    :cover(size) => "{size.label} cover"
+    :short_bar => "Support bar, 12 in"
+    :long_bar => "Support bar, 20 in"
+    :spoon => "Serving spoon"
+  }
+}
+
+pub view RefillTable() {
+  var query = one_long_page
+  live columns = [
+    column("minute", "Time", width: 80),
+    column("pan", "Pan", cell_class: "wrap"),
+    column("chore", "Old pan", cell_class: "wrap"),
+    column("needed", "New pan serves"),
+  ]
+  live due = refills(plan.findings.outlooks)
+  live rows = List.filled_by(@due.size, number => refill_row(number, @due[number]))
+  live table =
+    data_table.table(@rows, row => "{row.number}", @columns, @query, on.query: @query = value)
+
+  <data_table.Table
+    table={@table}
+    label="Refill times"
+    empty="No pan needs a refill."
+    cards={false}
+  >
+    view cell(row, field) {
+      match field {
+        "minute" => "{words.clock(plan.counter.service, row.minute)}"
+        "chore" => if row.is_late { <b class="late">{row.chore}</b> } else { {row.chore} }
+        "needed" => "{row.needed.with_noun("portion", "portions")}"
+        else => "{row.pan}"
+      }
+    }
+  </data_table.Table>
+  if @table.page_count > 1 { <data_table.Footer table={@table}/> }
+}
+
+fn refill_row(number: Int, refill: Refill) -> RefillRow {
+  is_late = refill.discarded > 0
+  RefillRow {
+    number,
+    minute: refill.minute,
+    pan: "{refill.placed.place.label()} {refill.placed.pan.dish.name}",
+    chore: if is_late { "Discard about {refill.discarded}" } else { "Empty" },
+    is_late,
+    needed: refill.needed,
+  }
+}
