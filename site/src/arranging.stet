@@ -22,16 +22,14 @@ pub fn replace_pan(place: Place, pan: Pan) {
 }
 
 pub fn remove(place: Place) {
-  var counter = plan.counter
-  counter.remove(place)
-  plan.set_counter(counter)
+  plan.change_counter(counter => counter.remove(place))
   plan.select(none)
 }
 
 // `change` returns the place of the pan that it's about, which is then selected. That pan's own
 // size is only news after a move.
 fn apply(change: fn(edit Counter) -> Place fails Refusal, is_move: Bool = false) {
-  var counter = plan.counter
+  var counter = copy plan.counter
   landed = change(edit counter) catch refusal {
     return toasts.show(words.refusal_text(refusal), kind: :warning)
   }
@@ -39,7 +37,7 @@ fn apply(change: fn(edit Counter) -> Place fails Refusal, is_move: Bool = false)
   report_sizes(
     counter.new_pans_since(plan.counter).filter(placed => is_move or placed.place != landed)
   )
-  plan.set_counter(counter)
+  plan.change_counter(it => it = copy counter)
   plan.select(landed)
 }
 
@@ -65,7 +63,7 @@ pub action untangle() {
     return toasts.show("No one move helps. Try half-long pans side by side, or another well.")
   }
 
-  plan.set_counter(search.best)
+  plan.change_counter(it => it = copy search.best)
   plan.select(none)
   (was, now) = (risky_drips(before), risky_drips(search.best))
   toasts.show(

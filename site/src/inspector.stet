@@ -1,6 +1,7 @@
 // The selected pan's settings, and how it will fare.
 import icons { Icon }
 import ./arranging
+import ./forms/dish_form { DishForm }
 import ./hand
 import ./plan
 import ./rules/counter { Place, Placed }
@@ -103,6 +104,7 @@ view DepthButton(placed: Placed, depth: Depth) {
 }
 
 view Facts(outlook: Outlook) {
+  var is_editing = false
   dish = outlook.placed.pan.dish
 
   <dl>
@@ -119,6 +121,10 @@ view Facts(outlook: Outlook) {
     <dt>"May stay out"</dt>
     <dd>{words.duration(outlook.limit)}</dd>
   </dl>
+  <p><button class="link" on.click={@is_editing = true}>"Edit this dish"</button></p>
+  if @is_editing {
+    <DishForm key={dish.id} original={copy dish} on.close={@is_editing = false}/>
+  }
 }
 
 fn crossings(place: Place) -> Text {

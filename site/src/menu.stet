@@ -1,5 +1,8 @@
 // The kitchen's dishes, to put on the counter.
+import icons { Icon }
+import widgets/menus
 import ./arranging
+import ./forms/dish_form { DishForm }
 import ./hand
 import ./plan
 import ./rules/dish { Dish, Heat }
@@ -7,7 +10,7 @@ import ./words
 
 pub view Menu() {
   <section id="menu" class="panel">
-    <header><h2>"Dishes"</h2></header>
+    <header><h2>"Dishes"</h2><MenuTools/></header>
     for heat in Heat.all {
       <h3 class={heat.name}>{heat.label}</h3>
       <ul aria-label="{heat.label} dishes">
@@ -15,6 +18,28 @@ pub view Menu() {
       </ul>
     }
   </section>
+}
+
+view MenuTools() {
+  var is_adding = false
+  var editing: Dish? = none
+
+  <menus.Menu class="ghost small">
+    view label() { <Icon name={icons.pencil}/>"Edit a dish" }
+    for dish in Heat.all.flat_map(heat => plan.kitchen.menu(heat)) {
+      <menus.MenuItem on.click={@editing = dish}><Swatch dish={dish}/>{dish.name}</menus.MenuItem>
+    }
+  </menus.Menu>
+  <button class="ghost small" on.click={@is_adding = true}>
+    <Icon name={icons.plus}/>"New dish"
+  </button>
+  if @is_adding or @editing is not none {
+    <DishForm
+      key={@editing?.id}
+      original={@editing}
+      on.close={(@is_adding, @editing) = (false, none)}
+    />
+  }
 }
 
 view DishButton(dish: Dish) {

@@ -27,16 +27,16 @@ pub fn choose_counter(index: Size) { (@chosen_counter, @selection) = (index, non
 pub fn select(place: Place?) { @selection = place }
 
 // Saves a change as one step for Undo.
-pub fn set_kitchen(changed: Kitchen) {
+pub fn change_kitchen(change: fn(edit Kitchen)) {
+  var changed = copy @kitchen
+  change(edit changed)
   if changed == @kitchen { return }
   @history.record(current_version())
   @saved.set(changed)
 }
 
-pub fn set_counter(take changed: Counter) {
-  var counters = @kitchen.counters
-  counters[@counter_index] = changed
-  set_kitchen(Kitchen { ..@kitchen, counters })
+pub fn change_counter(change: fn(edit Counter)) {
+  change_kitchen(it => change(edit it.counters[@counter_index]))
 }
 
 pub fn undo() {

@@ -110,7 +110,11 @@ pub fn Counter.resize(edit self, placed: Placed, size: PanSize) -> Place {
 }
 
 pub fn Counter.remove(edit self, place: Place) {
-  @wells[place.well] = @wells[place.well].refitted([place.slot], []).0
+  (well, _) = @wells[place.well].refitted([place.slot], []) catch _ {
+    panic("the rest fitted before")
+  }
+
+  @wells[place.well] = well
 }
 
 // Moves a pan onto a cover, or swaps it with the pan that's there.
@@ -153,4 +157,10 @@ pub fn Counter.new_pans_since(self, before: Counter) -> List<Placed> {
 
 fn Counter.pans_in_changed_wells(self, other: Counter) -> List<Placed> {
   @pans().filter(placed => @wells[placed.place.well] != other.wells[placed.place.well])
+}
+
+pub fn Counter.update_dish(edit self, dish: Dish) {
+  claim every well in @wells { well.is_up_to_date(dish) }
+
+  for edit well in @wells { well.update_dish(dish) }
 }

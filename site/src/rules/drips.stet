@@ -55,5 +55,14 @@ pub fn drips_from(from: Placed, pans: [Placed], plate: Plate) -> List<Drip> {
     if crosses(from, over, plate) { result.has(Drip { from, over }) }
   }
 
-  pans.filter(over => crosses(from, over, plate)).map(over => Drip { from, over })
+  var drips = List<Drip>()
+  for index, over in pans {
+    invariant every done in pans[..index] {
+      if crosses(from, done, plate) { drips.has(Drip { from, over: done }) }
+    }
+
+    if crosses(from, over, plate) { drips.push(Drip { from, over }) }
+  }
+
+  drips
 }

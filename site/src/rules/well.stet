@@ -90,11 +90,15 @@ pub fn Well.fill(edit self, index: Size, take pan: Pan) {
 
 // Brings the pans of a dish up to date. If it no longer suits this well, covers replace them.
 pub fn Well.update_dish(edit self, dish: Dish) {
-  claim every entry in @pans {
-    if entry is some(pan) and pan.dish.id == dish.id { pan.dish == dish }
-  }
+  claim @is_up_to_date(dish)
 
   @pans = @pans.map(entry => updated(try entry, dish, @heat))
+}
+
+pub spec fn Well.is_up_to_date(self, dish: Dish) -> Bool {
+  every entry in @pans {
+    if entry is some(pan) and pan.dish.id == dish.id { pan.dish == dish }
+  }
 }
 
 fn updated(pan: Pan, dish: Dish, heat: Heat) -> Pan? {
