@@ -5,6 +5,7 @@ import widgets/tabs
 import widgets/toasts
 import widgets/tooltips
 import ./flags { Flags }
+import ./forms/counter_form { CounterForm }
 import ./hand
 import ./inspector { Inspector }
 import ./menu { DraggedDish, Menu }
@@ -62,6 +63,7 @@ view Page() {
 }
 
 view TopBar() {
+  var is_adding = false
   live indexes: List<Size> = List.filled_by(plan.kitchen.counters.size, index => index)
 
   <header class="top-bar">
@@ -76,6 +78,17 @@ view TopBar() {
     >
       view label(index) { {plan.kitchen.counters.get(index)?.name else ""} }
     </tabs.Tabs>
+    <button
+      class="ghost icon"
+      aria-label="New counter"
+      data-tip="New counter"
+      on.click={@is_adding = true}
+    >
+      <Icon name={icons.plus}/>
+    </button>
+    if @is_adding {
+      <CounterForm key={plan.outside_changes} is_new={true} on.close={@is_adding = false}/>
+    }
     <div class="tools">
       <button
         class="ghost icon"

@@ -22,12 +22,14 @@ pub view Menu() {
 
 view MenuTools() {
   var is_adding = false
-  var editing: Dish? = none
+  var editing: Int? = none
 
   <menus.Menu class="ghost small">
     view label() { <Icon name={icons.pencil}/>"Edit a dish" }
     for dish in Heat.all.flat_map(heat => plan.kitchen.menu(heat)) {
-      <menus.MenuItem on.click={@editing = dish}><Swatch dish={dish}/>{dish.name}</menus.MenuItem>
+      <menus.MenuItem on.click={@editing = dish.id}>
+        <Swatch dish={dish}/>{dish.name}
+      </menus.MenuItem>
     }
   </menus.Menu>
   <button class="ghost small" on.click={@is_adding = true}>
@@ -35,8 +37,8 @@ view MenuTools() {
   </button>
   if @is_adding or @editing is not none {
     <DishForm
-      key={@editing?.id}
-      original={@editing}
+      key={(@editing, plan.outside_changes)}
+      original={copy plan.kitchen.dishes.first_where(dish => dish.id == @editing)}
       on.close={(@is_adding, @editing) = (false, none)}
     />
   }

@@ -14,6 +14,9 @@ var history = History<Version>.new(max_steps: 200)
 var chosen_counter: Size = 0
 pub var selection: Place? = none
 
+// An open form starts over when this changes, so that it can't save what's out of date.
+pub var outside_changes = 0
+
 pub live kitchen = @saved.value
 pub live counter_index: Size = min(@chosen_counter, @kitchen.counters.size - 1)
 pub live counter = @kitchen.counters[@counter_index]
@@ -59,5 +62,6 @@ fn restore(version: Version) {
 // After a change in another tab, Undo would erase that, and the selection may be another pan.
 fn start_afresh() {
   @history.clear()
+  @outside_changes += 1
   @selection = none
 }

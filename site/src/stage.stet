@@ -1,5 +1,6 @@
 // The counter's picture, with the controls that go round it.
 import icons { Icon }
+import ./forms/counter_form { CounterForm }
 import ./hand
 import ./plan
 import ./playback
@@ -8,6 +9,7 @@ import ./words
 
 pub view Stage() {
   var shows_all_paths = false
+  var is_editing = false
 
   <section id="stage" class="dark" aria-label="The counter">
     <Scene shows_all_paths={@shows_all_paths}/>
@@ -17,9 +19,15 @@ pub view Stage() {
         <input type="checkbox" role="switch" checked={edit @shows_all_paths}/>
         "All spoon paths"
       </label>
+      <button class="small" on.click={@is_editing = true}>
+        <Icon name={icons.settings_2}/>"Service settings"
+      </button>
     </div>
     if hand.held is some(thing) { <Prompt thing={thing}/> }
   </section>
+  if @is_editing {
+    <CounterForm key={plan.outside_changes} is_new={false} on.close={@is_editing = false}/>
+  }
 }
 
 view Player() {

@@ -8,6 +8,7 @@ import ../rules/well { Well }
 import ./camera { Camera, height, top }
 import ./labels { SlotButton }
 import ./paths { SpoonPaths }
+import ./signs { WellSign }
 import ./steel { Countertop, Cover, FilledPan, Paints, SupportBar, WellOpening }
 
 pub view Scene(shows_all_paths: Bool) {
@@ -27,6 +28,9 @@ pub view Scene(shows_all_paths: Bool) {
         }
         <SpoonPaths camera={@camera} shows_all={shows_all_paths}/>
       </svg>
+      for index, well in plan.counter.wells key index {
+        <WellSign camera={@camera} index={index} well={well}/>
+      }
       for place in plan.counter.places() key place { <SlotButton camera={@camera} place={place}/> }
     </div>
   </div>

@@ -1,0 +1,125 @@
+// The dialog for a counter's name and service, and the kitchen's holding times.
+import time { TimeOfDay }
+import unicode
+import widgets/dialog
+import ../plan
+import ../rules/counter { Counter }
+import ../rules/dish { Holding }
+import ../rules/service { MinuteOfDay, Rush }
+import ../rules/spoon { Plate }
+import ../rules/well { Well }
+import ../words
+
+fn blank_counter() -> Counter {
+  Counter {
+    name: "New counter",
+    wells: [Well.covered(:hot), Well.covered(:hot), Well.covered(:cold)],
+  }
+}
+
+pub view CounterForm(is_new: Bool, on.close) {
+  var draft = if is_new { blank_counter() } else { plan.counter }
+  var name: Text = @draft.name
+  var holding = plan.kitchen.holding
+  live trimmed: Text = unicode.trim(@name)
+
+  fn save() {
+    if @trimmed.is_blank() { return }
+    index = if is_new { plan.kitchen.counters.size } else { plan.counter_index }
+    plan.change_kitchen(kitchen => {
+      if is_new { kitchen.counters.push(@draft) }
+      kitchen.counters[index] = Counter {
+        ..@draft,
+        name: @trimmed,
+        wells: kitchen.counters[index].wells,
+      }
+
+      kitchen.holding = @holding
+    })
+
+    plan.choose_counter(index)
+    on.close()
+  }
+
+  fn delete() {
+    plan.change_kitchen(kitchen => _ = kitchen.counters.remove(plan.counter_index))
+    plan.choose_counter(0)
+    on.close()
+  }
+
+  <dialog.AlertDialog aria-labelledby="counter-title" on.close={on.close()}>
+    <form on.submit={save()}>
+      <h2 id="counter-title">
+        if is_new { "Add a counter" } else { "Counter and service" }
+      </h2>
+      <label>"Name" <input autofocus value={edit @name}/></label>
+      if @trimmed.is_blank() {
+        <p class="alert danger" role="alert">"Give the counter a name."</p>
+      }
+      <ServiceFields counter={edit @draft}/>
+      <HoldingFields holding={edit @holding}/>
+      <footer>
+        if not is_new and plan.kitchen.counters.size > 1 {
+          <button type="button" class="ghost danger" on.click={delete()}>"Delete counter"</button>
+        }
+        <button type="button" on.click={on.close()}>"Cancel"</button>
+        <button class="primary">"Save"</button>
+      </footer>
+    </form>
+  </dialog.AlertDialog>
+}
+
+view ServiceFields(edit counter: Counter) {
+  <div class="fields">
+    <TimeField label="Opens" minute={edit @counter.service.opens}/>
+    <TimeField label="Closes" minute={edit @counter.service.closes}/>
+    <label>
+      "Students" <input inputmode="numeric" required value={edit @counter.service.students}/>
+    </label>
+    <label>
+      "Crowd"
+      <select value={edit @counter.service.rush}>
+        for rush in Rush.all { <option value={rush.name}>{rush.label}</option> }
+      </select>
+    </label>
+  </div>
+  if @counter.service.closes <= @counter.service.opens {
+    <p class="alert warning">
+      "This closes the next day, after {words.duration(@counter.service.length())}."
+    </p>
+  }
+  <label>
+    "Students hold the plate"
+    <select value={edit @counter.plate}>
+      for plate in Plate.all { <option value={plate.name}>{plate.label}</option> }
+    </select>
+  </label>
+}
+
+view TimeField(label: Str, edit minute: MinuteOfDay) {
+  var shown = TimeOfDay.from_ms_since_midnight(@minute * 60_000)
+
+  <label>
+    {label}
+    <input
+      type="time"
+      required
+      value={edit @shown}
+      on.input={@minute = @shown.hour * 60 + @shown.minute}
+    />
+  </label>
+}
+
+view HoldingFields(edit holding: Holding) {
+  <fieldset>
+    <legend>"The kitchen's holding times, for every counter"</legend>
+    <div class="fields">
+      <label>
+        "Hot food (minutes)" <input inputmode="numeric" required value={edit @holding.hot}/>
+      </label>
+      <label>
+        "Cold food (minutes)" <input inputmode="numeric" required value={edit @holding.cold}/>
+      </label>
+    </div>
+  </fieldset>
+}

@@ -1,0 +1,67 @@
+import test_tabs { css, open_tab }
+import ../reading { flags, well }
+
+with test_tabs
+
+test "a shorter holding time flags a last pan that sits through the lull" {
+  tab = open_tab("/")
+  tab.click("Service settings")
+  tab.type("Hot food (minutes)", "83")
+  tab.click("Save")
+
+  // The last shrimp goes out at 12:36, and the last mac and cheese, just in time, at 12:38.
+  expect flags(tab)[3..] == [
+    "Carrots (3B) would outstay its 1 h 23 min limit. Discard it at 12:23 pm and 1:46 pm.",
+    "Garlic shrimp (3C) would outstay its 1 h 23 min limit. Discard it at 1:59 pm.",
+  ]
+}
+
+test "a plate on the left takes the meatballs over the chicken" {
+  tab = open_tab("/")
+  tab.click("Service settings")
+  tab.type("Students hold the plate", "To the left of the pan")
+  tab.click("Save")
+  expect flags(tab)
+    .has("The spoon from Meatballs (4B) carries egg and wheat/gluten over Roast chicken (4A).")
+}
+
+test "a new counter can run past midnight, and be deleted again" {
+  tab = open_tab("/")
+  tab.click("New counter")
+  tab.type("Name", " ")
+  tab.click("Save")
+  expect tab.is_visible("Give the counter a name.")
+  tab.type("Name", "Late night")
+  tab.type("Opens", "22:30")
+  tab.type("Closes", "01:00")
+  tab.type("Students", "90")
+  expect tab.is_visible("This closes the next day, after 2 h 30 min.")
+  tab.click("Save")
+  expect tab.texts(css("#sheet > header *"))
+    == ["Setup sheet: Late night", "10:30 pm to 1:00 am · 90 students"]
+  tab.click("Service settings")
+  tab.click("Delete counter")
+  expect tab.texts(css("[role=tab]")) == ["Main line", "Salad bar", "Taco night", "Breakfast"]
+}
+
+test "a form that's open when another tab saves can't overwrite that" {
+  (first, second) = (open_tab("/"), open_tab("/"))
+  first.click("Service settings")
+  second.click("Service settings")
+  second.click("Delete counter")
+  expect first.value("Name") == "Salad bar"
+}
+
+test "wells can be switched, added and removed" {
+  tab = open_tab("/")
+  tab.click("Well 1, hot")
+  tab.click("Empty it and make it cold")
+  expect well(tab, 1) == "1/1 cover"
+  tab.click("Well 1, cold")
+  tab.click("Add a well to its right")
+  expect well(tab, 3) == "Mac and cheese | 3A · 1/1 × 4 in"
+  tab.click("6C Mixed greens")
+  tab.click("Well 6, cold")
+  tab.click("Remove this well")
+  expect tab.texts(css("#diagram h4")) == ["1 · Cold", "2 · Cold", "3 · Hot", "4 · Hot", "5 · Hot"]
+}
