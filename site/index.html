@@ -3,7 +3,8 @@
 <head>
   <meta charset="utf-8">
   <meta name="viewport" content="width=device-width, initial-scale=1">
-  <title>Pan Setup</title>
+  <meta name="description" content="Divide a serving counter's wells into pans, and see the support bars, refills and drip risks.">
+  <title>Serving Counter Pan Setup</title>
   %SCRIPTS%
   %STYLES%
 </head>

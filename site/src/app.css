@@ -15,6 +15,13 @@ main > :global([role=tabpanel]) { margin: 0; padding: 0; }
 
 @media (width < 62rem) {
   .desk { grid-template-columns: minmax(0, 1fr); }
+  .desk > :global(#inspector) { order: -1; }
+}
+
+@media (width < 48rem) {
+  h1 { flex: 1 1 calc(100% - 12rem); }
+  .counters { order: 1; flex: 1 1 70%; }
+  .new-counter { order: 2; }
 }
 
 @media print {

@@ -79,7 +79,7 @@ view TopBar() {
       view label(index) { {plan.kitchen.counters.get(index)?.name else ""} }
     </tabs.Tabs>
     <button
-      class="ghost icon"
+      class="ghost icon new-counter"
       aria-label="New counter"
       data-tip="New counter"
       on.click={@is_adding = true}

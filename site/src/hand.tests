@@ -8,6 +8,7 @@ test "a dish is picked and then placed, and a second one divides the well" {
   tab.click("Breakfast")
   tab.click("Add Sausage")
   expect tab.is_visible("Choose a place in a hot well for Sausage.") and tab.is_focused("1A Cover")
+  expect tab.count(css(".dimmed")) == 1
   tab.click("1A Cover")
   tab.click("Add Scrambled eggs")
   tab.click("1A Sausage")

@@ -1,6 +1,7 @@
 .steps { display: grid; gap: 0.7rem; margin: 0; padding-inline-start: 1.4rem; }
 .steps ::marker { color: var(--primary-text); font-weight: 700; }
-header select { flex: 1; width: 7rem; min-width: 0; }
+header select { flex: 1 1 9rem; width: 9rem; }
+header button { padding-inline: 0.35rem; }
 .sizes, .depths { display: grid; grid-auto-flow: column; grid-auto-columns: minmax(0, 1fr); gap: 0.3rem; }
 
 .choice {

@@ -38,6 +38,9 @@ view Welcome() {
     </li>
     <li><b>"Print the setup sheet"</b> " for the line."</li>
   </ol>
+  <p class="muted">
+    "The sample dishes' allergens and the holding times are only examples. Enter your own kitchen's before you rely on the flags."
+  </p>
 }
 
 view PanSettings(outlook: Outlook) {

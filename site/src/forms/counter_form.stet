@@ -26,14 +26,9 @@ pub view CounterForm(is_new: Bool, on.close) {
   fn save() {
     if @trimmed.is_blank() { return }
     index = if is_new { plan.kitchen.counters.size } else { plan.counter_index }
+    counter = Counter { ..@draft, name: @trimmed }
     plan.change_kitchen(kitchen => {
-      if is_new { kitchen.counters.push(@draft) }
-      kitchen.counters[index] = Counter {
-        ..@draft,
-        name: @trimmed,
-        wells: kitchen.counters[index].wells,
-      }
-
+      if is_new { kitchen.counters.push(counter) } else { kitchen.counters[index] = counter }
       kitchen.holding = @holding
     })
 

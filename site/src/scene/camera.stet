@@ -2,6 +2,7 @@
 // middle of the tray slide.
 import ../rules/layout { Slot }
 import ../rules/measures { Area, Point, slot_area }
+import ../rules/spoon { Plate }
 
 // The eye is farther off than a real student's, so that the back pans stay large enough to label.
 const eye_distance = 3600.0
@@ -10,7 +11,6 @@ const eye_height = 2500.0
 // The picture's origin is the middle of the wells' front edge.
 pub const top = -440.0
 pub const height = 668.0
-const side_margin = 150.0
 
 pub data Spot { x: F64, y: F64 }
 
@@ -19,14 +19,22 @@ pub fn Spot.text(self) -> Text { "{@x.to_fixed(1)},{@y.to_fixed(1)}" }
 // A box in the picture, in percentages of the picture's size.
 pub data Frame { left: F64, top: F64, width: F64, height: F64 }
 
-// `length` runs from the first well's left edge to the last one's right edge.
-pub data Camera { length: Int }
+// `length` runs from the first well's left edge to the last one's right edge, and the countertop
+// goes on for `overhang` at each end.
+pub data Camera { length: Int, overhang: Int }
 
 pub fn well_area(well: Int) -> Area { slot_area(well, Slot { size: :full, column: 0, row: 0 }) }
 
-pub fn Camera.new(well_count: Int) -> Camera { Camera { length: well_area(well_count - 1).right } }
+// A plate that's held to one side needs more room past the last well.
+pub fn Camera.new(well_count: Int, plate: Plate) -> Camera {
+  Camera {
+    length: well_area(well_count - 1).right,
+    overhang: if plate == :ahead { 60 } else { 225 },
+  }
+}
 
-pub fn Camera.width(self) -> F64 { F64(@length) * 1.08 + side_margin }
+// The tray slide is nearest, so it's the widest thing in the picture.
+pub fn Camera.width(self) -> F64 { F64(@length + 2 * @overhang) * 1.09 }
 
 pub fn Camera.project(self, point: Point) -> Spot {
   scale = eye_distance / (eye_distance + F64(point.y))
@@ -75,7 +83,7 @@ pub fn Camera.frame(self, area: Area) -> Frame {
 }
 
 test "what's farther from the student is higher, and nearer the middle" {
-  camera = Camera(2)
+  camera = Camera(2, :ahead)
   expect camera.project(Point { x: 0, y: 0 }).text() == "-344.0,0.0"
   expect camera.project(Point { x: 0, y: 400 }).text() == "-309.6,-250.0"
 }

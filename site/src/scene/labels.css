@@ -34,6 +34,5 @@
 .marks { position: absolute; inset: 0 0.1em auto auto; display: flex; gap: 0.15em; }
 
 /* While something is being placed, these show where it can go. */
-.slot.open { border-radius: 0.6em; outline: 2px dashed #fffc; outline-offset: -0.7em; }
-.slot.open:is(:hover, :focus-visible, .aimed) { outline: 3px solid #fff; background: #fff3; }
+.slot.open :is(.tag, .cover-tag) { outline: 2px dashed #fff; outline-offset: 3px; }
 .slot.closed { opacity: 0.35; cursor: not-allowed; }

@@ -20,7 +20,6 @@ pub view SlotButton(camera: Camera, place: Place) {
     class="plain slot {slot.size.name}"
     class.open={hand.held?.food().heat == heat}
     class.closed={hand.held is some(thing) and thing.food().heat != heat}
-    class.aimed={hand.aim == place}
     aria-label="{place.label()} {outlook?.placed.pan.dish.name else "Cover"}"
     aria-pressed={plan.selection == place}
     style.left="{frame.left}%"

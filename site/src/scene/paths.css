@@ -1,8 +1,10 @@
 .spoon-path { --ink: #fff; }
 .spoon-path.allergen { --ink: #ff3050; }
 .spoon-path.diet { --ink: #a78bfa; }
-.fan { fill: var(--ink); fill-rule: evenodd; fill-opacity: 0.3; stroke: var(--ink); stroke-width: 3; stroke-linejoin: round; }
-.harmless .fan { fill-opacity: 0.16; stroke-opacity: 0.6; }
+.fan { fill: var(--ink); fill-rule: evenodd; fill-opacity: 0.3; }
+.fan-edge { fill: none; stroke: var(--ink); stroke-width: 3; stroke-linejoin: round; }
+.harmless .fan { fill-opacity: 0.16; }
+.harmless .fan-edge { stroke-opacity: 0.6; }
 .trace { stroke: #fff; stroke-width: 5; stroke-linecap: round; stroke-dasharray: 0 13; }
 .shadow { fill: #0006; }
 .china { fill: #faf8f3; }

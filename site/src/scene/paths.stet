@@ -27,6 +27,7 @@ view SpoonPath(camera: Camera, placed: Placed, risk: Risk) {
   >
     <Plate at={end}/>
     <path class="fan" d="{camera.line(fan(area, plate))} Z {camera.outline(area)}"/>
+    <path class="fan-edge" d="{camera.line(fan(area, plate))} Z"/>
     <path class="trace" d={camera.line([area.middle(), plate])}/>
     <g transform="translate({end.x} {end.y})">
       <g

@@ -11,3 +11,5 @@
 }
 
 svg { display: block; width: 100%; height: 100%; }
+.dimmed { fill: #14241fb0; }
+.ring { fill: none; stroke: #2fe0ae; stroke-width: 9; stroke-linejoin: round; }

@@ -1,18 +1,19 @@
 // The counter from the student's side.
+import ../hand
 import ../plan
 import ../playback
 import ../rules/bars { bars_for }
 import ../rules/counter { Place }
 import ../rules/measures { slot_area }
 import ../rules/well { Well }
-import ./camera { Camera, height, top }
+import ./camera { Camera, height, inset, top, well_area }
 import ./labels { SlotButton }
 import ./paths { SpoonPaths }
 import ./signs { WellSign }
 import ./steel { Countertop, Cover, FilledPan, Paints, SupportBar, WellOpening }
 
 pub view Scene(shows_all_paths: Bool) {
-  live camera = Camera(plan.counter.wells.size)
+  live camera = Camera(plan.counter.wells.size, plan.counter.plate)
 
   <div class="scroller">
     <div id="scene" style.--shape={@camera.width() / height}>
@@ -27,6 +28,7 @@ pub view Scene(shows_all_paths: Bool) {
           <WellPicture camera={@camera} index={index} well={well}/>
         }
         <SpoonPaths camera={@camera} shows_all={shows_all_paths}/>
+        <Targets camera={@camera}/>
       </svg>
       for index, well in plan.counter.wells key index {
         <WellSign camera={@camera} index={index} well={well}/>
@@ -50,4 +52,19 @@ view WellPicture(camera: Camera, index: Size, well: Well) {
     }
   }
   for bar in bars_for(well.layout) key bar { <SupportBar camera={camera} well={index} bar={bar}/> }
+}
+
+// Rings the place that's selected or dragged over, and dims the wells that can't take what's held.
+view Targets(camera: Camera) {
+  for index, well in plan.counter.wells key index {
+    if hand.held is some(thing) and thing.food().heat != well.heat {
+      <path class="dimmed" d={camera.outline(inset(well_area(index), -10))}/>
+    }
+  }
+
+  ringed = if hand.is_dragging { hand.aim } else { plan.selection }
+
+  if ringed is some(place) and plan.counter.slot_at(place) is some(slot) {
+    <path class="ring" d={camera.outline(inset(slot_area(place.well, slot), 8))}/>
+  }
 }

@@ -11,5 +11,5 @@ path { stroke-linejoin: round; }
 .floor { fill: color-mix(in oklab, currentColor 12%, #aeb6bb); }
 .wall { fill: url(#pan-wall); }
 .inner-rim { fill: none; stroke: #0005; stroke-width: 6; }
-.rim { fill: none; stroke: #e4e9eb; stroke-width: 8; }
+.rim { fill: none; stroke: #e4e9eb; stroke-width: 10; }
 .bar { fill: #39434a; stroke: #151a1d; stroke-width: 1; }

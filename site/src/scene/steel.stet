@@ -26,7 +26,12 @@ pub view Paints() {
 }
 
 pub view Countertop(camera: Camera) {
-  top = Area { left: -60, right: camera.length + 60, front: -38, back: well_length + 50 }
+  top = Area {
+    left: -camera.overhang,
+    right: camera.length + camera.overhang,
+    front: -38,
+    back: well_length + 50,
+  }
 
   <path class="slide" d={camera.outline(Area { ..top, front: -250, back: top.front })}/>
   for y in [-80, -140, -200] {

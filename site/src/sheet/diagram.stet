@@ -9,7 +9,7 @@ import ../words
 
 pub view Diagram() {
   <figure id="diagram">
-    <div class="wells">
+    <div class="wells" style.max-width="{14 * plan.counter.wells.size}rem">
       for index, well in plan.counter.wells key index { <WellDiagram index={index} well={well}/> }
     </div>
     <figcaption>"Students stand on this side. Thick lines are support bars."</figcaption>
