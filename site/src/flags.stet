@@ -10,7 +10,7 @@ import ./words
 pub view Flags() {
   <section id="flags" class="panel" tabindex="-1">
     <header>
-      <h2>"Flags"</h2>
+      <h2>"Flags ({plan.findings.flags.size})"</h2>
       if plan.findings.drips.any(drip => drip.risk() != :harmless) {
         <button
           class="small"

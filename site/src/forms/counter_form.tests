@@ -22,7 +22,7 @@ test "a plate on the left takes the meatballs over the chicken" {
   tab.type("Students hold the plate", "To the left of the pan")
   tab.click("Save")
   expect flags(tab)
-    .has("The spoon from Meatballs (4B) carries egg and wheat/gluten over Roast chicken (4A).")
+    .has("The spoon from Meatballs (4B) carries egg and wheat / gluten over Roast chicken (4A).")
 }
 
 test "a new counter can run past midnight, and be deleted again" {

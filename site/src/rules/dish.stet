@@ -11,7 +11,7 @@ pub table Heat | label: Str {
 pub table Allergen | label: Str {
   milk             | "milk"
   egg              | "egg"
-  gluten           | "wheat/gluten"
+  gluten           | "wheat / gluten"
   soy              | "soy"
   peanut           | "peanut"
   tree_nut         | "tree nut"

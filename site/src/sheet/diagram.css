@@ -1,4 +1,4 @@
-figure { margin: 0; break-inside: avoid; }
+figure { margin: 0.5rem 0; break-inside: avoid; }
 figcaption { margin-top: 0.6rem; padding-top: 0.2rem; border-top: 3px double; font-size: 0.8rem; text-align: center; }
 .wells { display: grid; grid-template-columns: repeat(auto-fit, minmax(7rem, 1fr)); margin-inline: auto; gap: 0.5rem 0.9rem; padding-inline: 5px; }
 h4 { margin: 0 0 0.4rem; border-bottom: 3px solid var(--hot); font-size: 0.85rem; text-align: center; }

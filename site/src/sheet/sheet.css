@@ -18,5 +18,9 @@ h3 { margin: 0; font-size: 0.95rem; }
   #sheet > * + *, .lists section + section { margin-top: 0.8rem; }
   .lists, .lists section { display: block; }
   .lists :global(:is(td, th)) { padding-block: 0.1rem; font-size: 0.8rem; }
+  .lists :global(th svg) { display: none; }
+
+  /* The runner takes this page, and the first stays with whoever sets up. */
+  #refills { break-before: page; }
   h3, h3 + p { break-after: avoid; }
 }
