@@ -55,3 +55,21 @@ test "an empty counter isn't called safe" {
   tab.click("Breakfast")
   expect tab.is_visible("There's nothing to check until a dish is on the counter.")
 }
+
+test "a pan that empties too fast is flagged, with advice if no depth would do" {
+  tab = open_tab("/")
+  tab.click("2A Mac and cheese")
+  tab.click("Ninth pan")
+
+  // It holds 5 portions, and about 2.1 go each minute at the peak.
+  expect flags(tab).last() == "Mac and cheese (2A) empties in 2 min at the peak."
+  expect tab.is_visible("No other depth suits. Try a larger size, or a second pan.")
+}
+
+test "going to another counter stops a rearrangement, and changes neither" {
+  tab = open_tab("/")
+  tab.click("Rearrange")
+  tab.click("Taco night")
+  wait(1s)
+  expect tab.is_disabled("Undo")
+}

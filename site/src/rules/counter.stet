@@ -102,7 +102,10 @@ pub fn Counter.resize(edit self, placed: Placed, size: PanSize) -> Place {
   claim if fails { identical(self, old self) } else { @slot_at(result)?.size == size }
 
   Place { well: index, slot: old_slot } = placed.place
-  request = Request { pan: placed.pan, wish: Wish { size, near: placed.slot, priority: :chosen } }
+
+  // Keeping the pan's front left corner leaves the spare room in few pieces.
+  near = Slot { ..placed.slot, size }
+  request = Request { pan: placed.pan, wish: Wish { size, near, priority: :chosen } }
   (well, seats) = @wells[index].refitted([old_slot], [request])
   if well.layout.slots[seats[0]].size != size { fail Refusal.no_room }
   @wells[index] = well

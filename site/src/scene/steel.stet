@@ -59,7 +59,7 @@ pub view FilledPan(camera: Camera, placed: Placed, percent_left: Int) {
   live wall = placed.pan.depth.millimeters * (160 - percent_left) / 420
   live bare = (@mouth.back - @mouth.front - @wall) * (100 - percent_left) / 110
 
-  <g class="pan">
+  <g class="pan" data-place={placed.place.label()}>
     <Food camera={camera} area={@mouth} dish={placed.pan.dish}/>
     <path
       class="floor"
