@@ -65,3 +65,19 @@ test "wells can be switched, added and removed" {
   tab.click("Remove this well")
   expect tab.texts(css("#diagram h4")) == ["1 · Cold", "2 · Cold", "3 · Hot", "4 · Hot", "5 · Hot"]
 }
+
+test "the cold holding time and the crowd decide whether the beets outstay" {
+  tab = open_tab("/")
+  tab.click("Salad bar")
+
+  // A steady crowd takes 36 portions in four hours, from a pan that holds 37.
+  for (minutes, count) in [("239", 1), ("240", 0)] {
+    tab.click("Service settings")
+    tab.type("Crowd", "Steady")
+    tab.type("Cold food (minutes)", minutes)
+    tab.click("Save")
+    expect flags(tab).size == count
+  }
+
+  expect tab.attribute(css(".crowd"), "aria-label") == "Steady"
+}

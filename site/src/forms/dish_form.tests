@@ -72,3 +72,11 @@ test "a dish that's on no counter can be deleted" {
   tab.click("Undo")
   expect tab.is_visible("Add Sausage")
 }
+
+test "an allergen that's unticked leaves the flag, and the others stay" {
+  tab = open_tab("/")
+  edit_dish(tab, "Peanut tofu")
+  tab.click("soy")
+  tab.click("Save")
+  expect flags(tab)[0] == "The spoon from Peanut tofu (1B) carries peanut over Jasmine rice (1A)."
+}
