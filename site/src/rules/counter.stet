@@ -50,10 +50,6 @@ pub fn Counter.places(self) -> List<Place> {
 
   var places = List<Place>()
   for well in 0..@wells.size {
-    invariant every place: Place {
-      places.has(place) == (place.well < well and @slot_at(place) is not none)
-    }
-
     spec before = places
     for slot in 0..@wells[well].pans.size {
       invariant every place: Place {

@@ -18,24 +18,12 @@ pub fn schedule(demand: Demand, portions: Int, limit: Int) -> List<Load> {
 
   var loads = List<Load>(), from = 0, served_before = 0
   while from < demand.closing() {
+    // Until a pan times out, every pan has been eaten to the bottom, and none has outstayed.
     invariant times_out(loads) or from == demand.closing() or served_before == loads.size * portions
     invariant times_out(loads)
       or every minute in 0..from { not outstays(demand, portions, limit, minute) }
 
     load = next_load(demand, portions, limit, from, served_before)
-    prove every minute in from..load.until {
-      times_out(loads) or load.ending == :timed_out or not outstays(demand, portions, limit, minute)
-    } by {
-      if load.ending == :emptied and not times_out(loads) and minute + limit < demand.closing() {
-        pan_numbers_differ(
-          demand.taken[minute],
-          demand.taken[minute + limit],
-          portions,
-          loads.size + 1,
-        )
-      }
-    }
-
     loads.push(load)
     from = load.until
     served_before += load.served
@@ -68,9 +56,4 @@ pub spec fn would_outstay(demand: Demand, portions: Int, limit: Int) -> Bool {
 spec fn outstays(demand: Demand, portions: Int, limit: Int, minute: Int) -> Bool {
   minute + limit < demand.closing()
     and demand.taken[minute] / portions == demand.taken[minute + limit] / portions
-}
-
-proof fn pan_numbers_differ(earlier: Int, later: Int, portions: Int, pans: Int) {
-  require portions >= 1 and 0 <= earlier < pans * portions <= later
-  claim earlier / portions < pans <= later / portions
 }

@@ -77,25 +77,4 @@ proof fn share_a_bearing(
   require start * a_scale <= x <= end * b_scale and start * a_scale < end * b_scale
 
   claim starts_before_end(a, b, plate)
-
-  to_start = (if start < 0 { a.front } else { a.back }) - plate.y
-  to_end = (if end > 0 { b.front } else { b.back }) - plate.y
-  corner_is_outermost(start, a.front - plate.y, a.back - plate.y, a_scale, x, y)
-  corner_is_outermost(-end, b.front - plate.y, b.back - plate.y, b_scale, -x, y)
-  bearings_are_ordered(start, to_start, x, y, end, to_end)
-}
-
-proof fn corner_is_outermost(side: Int, near: Int, far: Int, scale: Int, x: Int, y: Int) {
-  spec to_corner = if side < 0 { near } else { far }
-
-  require scale > 0 and near > 0 and side * scale <= x and near * scale <= y <= far * scale
-
-  claim y > 0 and to_corner > 0 and side * y <= x * to_corner
-  claim if side * scale < x { side * y < x * to_corner }
-}
-
-proof fn bearings_are_ordered(x1: Int, y1: Int, x2: Int, y2: Int, x3: Int, y3: Int) {
-  require y1 > 0 and y2 > 0 and y3 > 0 and x1 * y2 <= x2 * y1 and x2 * y3 <= x3 * y2
-  require x1 * y2 < x2 * y1 or x2 * y3 < x3 * y2
-  claim x1 * y3 < x3 * y1
 }
