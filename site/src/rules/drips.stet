@@ -50,7 +50,7 @@ pub fn find_drips(pans: [Placed], plate: Plate) -> List<Drip> {
   drips
 }
 
-pub fn drips_from(from: Placed, pans: [Placed], plate: Plate) -> List<Drip> {
+fn drips_from(from: Placed, pans: [Placed], plate: Plate) -> List<Drip> {
   claim every over in pans {
     if crosses(from, over, plate) { result.has(Drip { from, over }) }
   }

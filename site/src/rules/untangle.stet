@@ -1,7 +1,7 @@
 // Searches for an arrangement with fewer risky drips, by moving and swapping pans. It goes one pan
 // at a time, so that the page can stay responsive on a crowded counter.
 import ./counter { Counter, Place, Placed }
-import ./drips { drips_from, find_drips }
+import ./drips { find_drips }
 
 // `quiet_steps` counts the places that have been tried since the last improvement.
 pub type Search { pub readonly best: Counter, steps: Size = 0, quiet_steps: Size = 0 }
@@ -30,9 +30,8 @@ pub fn risky_drips(counter: Counter) -> (Int, Int) {
 // Returns the counter after the best move of the pan at `place`, if any helps.
 fn improvement(counter: Counter, place: Place) -> Counter? {
   mover = try counter.pan_at(place)
-  if drips_from(mover, counter.pans(), counter.plate).all(drip => drip.risk() == :harmless) {
-    return none
-  }
+  risky = find_drips(counter.pans(), counter.plate).filter(drip => drip.risk() != :harmless)
+  if not risky.any(drip => drip.from.place == place or drip.over.place == place) { return none }
 
   // Of moves that help as much, the first wins, so the nearest wells come first.
   targets = counter.places().sorted_by(to => (Int(to.well) - place.well).abs())

@@ -1,6 +1,7 @@
-import ./fixtures { counter_of, outline, rice, satay, tofu, well_of }
+import ./fixtures { counter_of, outline, rice, satay, slaw, tofu, well_of }
 import ./layout { layouts }
 import ./spoon { Plate }
+import ./well { Well }
 
 fn untangled(counter: Counter) -> Counter {
   var search = Search(counter)
@@ -12,6 +13,16 @@ fn untangled(counter: Counter) -> Counter {
 test "the dish with the most allergens goes to the front" {
   counter = counter_of([well_of([(rice, :third), (tofu, :third), (satay, :third)])])
   expect outline(untangled(counter)) == "1A 1/3 Satay, 1B 1/3 Tofu, 1C 1/3 Rice"
+}
+
+test "if the dripping pan has nowhere to go, the one below it moves" {
+  hot = well_of([(satay, :half_long), (satay, :half_long)])
+  counter = Counter {
+    ..counter_of([hot, well_of([(slaw, :full)]), Well.covered(:cold)]),
+    plate: :right,
+  }
+
+  expect outline(untangled(counter)).ends_with("2A 1/1 cover, 3A 1/1 Slaw")
 }
 
 fn inventory(counter: Counter) -> List<(Int, Int)> {
