@@ -1,5 +1,20 @@
-.top-bar { display: flex; flex-wrap: wrap; align-items: center; gap: 0.25rem 0.5rem; padding: 0.5rem var(--gutter); }
-h1 { display: flex; align-items: center; gap: 0.5rem; margin: 0 1.25rem 0 0; font-size: 1.25rem; color: var(--primary-text); }
+.top-bar {
+  display: flex;
+  flex-wrap: wrap;
+  align-items: center;
+  gap: 0.25rem 0.5rem;
+  padding: 0.5rem var(--gutter);
+}
+
+h1 {
+  display: flex;
+  align-items: center;
+  gap: 0.5rem;
+  margin: 0 1.25rem 0 0;
+  font-size: 1.25rem;
+  color: var(--primary-text);
+}
+
 .counters { min-width: 0; margin: 0; border: 0; box-shadow: none; }
 .tools { display: flex; gap: 0.25rem; margin-inline-start: auto; }
 main > :global([role=tabpanel]) { margin: 0; padding: 0; }

@@ -1,5 +1,21 @@
-ul { display: grid; gap: 0.75rem; max-height: 24rem; overflow-y: auto; margin: 0; padding: 2px; list-style: none; }
-li { display: grid; grid-template-columns: auto minmax(0, 1fr); align-items: start; gap: 0 0.6rem; margin: 0; }
+ul {
+  display: grid;
+  gap: 0.75rem;
+  max-height: 24rem;
+  overflow-y: auto;
+  margin: 0;
+  padding: 2px;
+  list-style: none;
+}
+
+li {
+  display: grid;
+  grid-template-columns: auto minmax(0, 1fr);
+  align-items: start;
+  gap: 0 0.6rem;
+  margin: 0;
+}
+
 .remedy { grid-column: 2; justify-self: start; }
 .about { display: grid; justify-content: start; gap: 0; white-space: normal; text-align: start; }
 .about:hover b { text-decoration: underline; }

@@ -2,7 +2,13 @@
 .steps ::marker { color: var(--primary-text); font-weight: 700; }
 header select { flex: 1 1 9rem; width: 9rem; }
 header button { padding-inline: 0.35rem; }
-.sizes, .depths { display: grid; grid-auto-flow: column; grid-auto-columns: minmax(0, 1fr); gap: 0.3rem; }
+
+.sizes, .depths {
+  display: grid;
+  grid-auto-flow: column;
+  grid-auto-columns: minmax(0, 1fr);
+  gap: 0.3rem;
+}
 
 .choice {
   display: grid;
@@ -16,7 +22,12 @@ header button { padding-inline: 0.35rem; }
 }
 
 .choice:hover { background: var(--muted); }
-.choice[aria-pressed=true] { border-color: var(--primary); background: var(--primary); color: var(--primary-foreground); }
+
+.choice[aria-pressed=true] {
+  border-color: var(--primary);
+  background: var(--primary);
+  color: var(--primary-foreground);
+}
 
 .choice svg {
   width: 1.25rem;

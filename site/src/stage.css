@@ -15,7 +15,16 @@
 
 .player { display: flex; flex: 1 1 22rem; align-items: center; gap: 0.75rem; }
 .player button { flex: none; width: 9.5rem; }
-.player output { flex: none; width: 4.2rem; font-weight: 700; font-variant-numeric: tabular-nums; text-align: end; white-space: nowrap; }
+
+.player output {
+  flex: none;
+  width: 4.2rem;
+  font-weight: 700;
+  font-variant-numeric: tabular-nums;
+  text-align: end;
+  white-space: nowrap;
+}
+
 .player input { flex: 1; width: 0; }
 
 .prompt {

@@ -1,11 +1,29 @@
 #sheet { grid-column: 1 / -1; gap: 1rem; --background: var(--card); }
 h3 { margin: 0; font-size: 0.95rem; }
-.warnings { margin: 0; padding: 0.5rem 0.75rem; border: 2px solid var(--allergen); border-radius: 0.4rem; list-style: none; }
+
+.warnings {
+  margin: 0;
+  padding: 0.5rem 0.75rem;
+  border: 2px solid var(--allergen);
+  border-radius: 0.4rem;
+  list-style: none;
+}
+
 .warnings li { margin: 0; }
 .lists { display: grid; grid-template-columns: minmax(0, 2fr) minmax(0, 3fr); gap: 0.4rem 1.5rem; }
-.lists section { display: grid; grid-row: span 3; grid-template: subgrid / minmax(0, 1fr); align-items: start; }
+
+.lists section {
+  display: grid;
+  grid-row: span 3;
+  grid-template: subgrid / minmax(0, 1fr);
+  align-items: start;
+}
+
 .lists :global(:is(td, th)) { height: auto; padding-block: 0.25rem; }
-.lists :global(tr:has(.late)) { --row-background: color-mix(in srgb, var(--late) 28%, var(--card)); }
+
+.lists :global(tr:has(.late)) {
+  --row-background: color-mix(in srgb, var(--late) 28%, var(--card));
+}
 
 @media screen and (width < 62rem) {
   .lists { grid-template-columns: minmax(0, 1fr); }
