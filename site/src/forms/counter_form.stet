@@ -26,7 +26,10 @@ pub view CounterForm(is_new: Bool, on.close) {
   fn save() {
     if @trimmed.is_blank() { return }
     index = if is_new { plan.kitchen.counters.size } else { plan.counter_index }
-    counter = Counter { ..@draft, name: @trimmed }
+
+    // Rearrange may have moved the pans since the draft was made.
+    wells = if is_new { @draft.wells } else { plan.counter.wells }
+    counter = Counter { ..@draft, name: @trimmed, wells }
     plan.change_kitchen(kitchen => {
       if is_new { kitchen.counters.push(counter) } else { kitchen.counters[index] = counter }
       kitchen.holding = @holding

@@ -1,4 +1,4 @@
-import test_tabs { css, open_tab }
+import test_tabs { css, open_tab, wait }
 import ../reading { flags, well }
 
 with test_tabs
@@ -50,6 +50,17 @@ test "a form that's open when another tab saves can't overwrite that" {
   second.click("Service settings")
   second.click("Delete counter")
   expect first.value("Name") == "Salad bar"
+}
+
+test "saving the settings keeps a rearrangement that ended while they were open" {
+  tab = open_tab("/")
+  tab.click("Rearrange")
+  tab.click("Service settings")
+  expect flags(tab).size == 4
+  wait(1s)
+  tab.type("Name", "Lunch line")
+  tab.click("Save")
+  expect flags(tab) == ["Carrots (3B) would outstay its 2 h limit. Discard it at 1:00 pm."]
 }
 
 test "wells can be switched, added and removed" {
