@@ -13,6 +13,7 @@ import ./plan
 import ./sheet/sheet { Sheet }
 import ./stage { Stage }
 import ./timeline { Timeline }
+import ./words
 
 type Command = undo | redo | put_down
 
@@ -44,6 +45,7 @@ view Page() {
         "The kitchen that was saved here couldn't be read, so this is the sample one."
       </p>
     }
+    if not plan.mended_dishes.is_empty() { <MendingNotice/> }
     <main>
       <tabs.Panel id="counters">
         <Stage/>
@@ -60,6 +62,16 @@ view Page() {
     <toasts.ToastList/>
     <tooltips.Tooltips/>
   </div>
+}
+
+view MendingNotice() {
+  <p class="alert warning" role="alert">
+    <span>
+      "The saved menu and pans disagreed about {words.listed(plan.mended_dishes)}. The pans now follow the menu, so check them and their allergens."
+    </span>
+    " "
+    <button class="small" on.click={plan.accept_mending()}>"I've checked"</button>
+  </p>
 }
 
 view TopBar() {

@@ -4,6 +4,7 @@ import extra/undo { History }
 import ./rules/counter { Counter, Place }
 import ./rules/kitchen { Kitchen }
 import ./rules/review { review }
+import ./rules/saved { SavedKitchen }
 import ./samples { sample_kitchen }
 
 // Undo brings back the choice of counter too, so that what it changes is in view.
@@ -17,11 +18,12 @@ pub var selection: Place? = none
 // An open form starts over when this changes, so that it can't save what's out of date.
 pub var outside_changes = 0
 
-pub live kitchen = @saved.value
+pub live kitchen = @saved.value.kitchen()
 pub live counter_index: Size = min(@chosen_counter, @kitchen.counters.size - 1)
 pub live counter = @kitchen.counters[@counter_index]
 pub live findings = review(@counter, @kitchen.holding)
 pub live is_unreadable = @saved.is_unreadable
+pub live mended_dishes = @saved.value.mismatches()
 pub live can_undo = @history.can_undo()
 pub live can_redo = @history.can_redo()
 
@@ -35,12 +37,16 @@ pub fn change_kitchen(change: fn(edit Kitchen)) {
   change(edit changed)
   if changed == @kitchen { return }
   @history.record(current_version())
-  @saved.set(changed)
+  @saved.set(SavedKitchen(changed))
 }
 
 pub fn change_counter(change: fn(edit Counter)) {
-  change_kitchen(it => change(edit it.counters[@counter_index]))
+  var changed = copy @counter
+  change(edit changed)
+  change_kitchen(it => it.set_counter(@counter_index, changed))
 }
+
+pub fn accept_mending() { @saved.set(SavedKitchen(@kitchen)) }
 
 pub fn undo() {
   var version = current_version()
@@ -55,7 +61,7 @@ pub fn redo() {
 fn current_version() -> Version { Version { kitchen: @kitchen, counter_index: @counter_index } }
 
 fn restore(version: Version) {
-  @saved.set(version.kitchen)
+  @saved.set(SavedKitchen(version.kitchen))
   choose_counter(version.counter_index)
 }
 

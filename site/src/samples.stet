@@ -1,7 +1,7 @@
 // The kitchen that a first visit starts with. Its main line has a few mistakes, to show the flags.
 import ./rules/counter { Counter }
 import ./rules/dish { Allergen, Color, Diet, Dish, Heat, Percent, Texture }
-import ./rules/kitchen { Kitchen }
+import ./rules/saved { SavedKitchen }
 import ./rules/service { Service }
 import ./rules/sizes { Depth, Ounces, PanSize }
 import ./rules/well { Well }
@@ -103,8 +103,8 @@ fn breakfast() -> Counter {
   Counter { name: "Breakfast", wells, service }
 }
 
-pub fn sample_kitchen() -> Kitchen {
-  Kitchen {
+pub fn sample_kitchen() -> SavedKitchen {
+  SavedKitchen {
     dishes: Sample.all.map(sample => sample.dish()),
     counters: [main_line(), salad_bar(), taco_night(), breakfast()],
   }

@@ -31,7 +31,7 @@ pub view CounterForm(is_new: Bool, on.close) {
     wells = if is_new { @draft.wells } else { plan.counter.wells }
     counter = Counter { ..@draft, name: @trimmed, wells }
     plan.change_kitchen(kitchen => {
-      if is_new { kitchen.counters.push(counter) } else { kitchen.counters[index] = counter }
+      if is_new { kitchen.add_counter(counter) } else { kitchen.set_counter(index, counter) }
       kitchen.holding = @holding
     })
 
@@ -40,7 +40,7 @@ pub view CounterForm(is_new: Bool, on.close) {
   }
 
   fn delete() {
-    plan.change_kitchen(kitchen => _ = kitchen.counters.remove(plan.counter_index))
+    plan.change_kitchen(kitchen => kitchen.remove_counter(plan.counter_index))
     plan.choose_counter(0)
     on.close()
   }

@@ -1,7 +1,7 @@
 // A row of wells, and the changes that a supervisor makes to it. A change that's refused leaves the
 // counter as it was.
 import json { Json }
-import ./dish { Dish, Name }
+import ./dish { Dish, Name, has_unique_ids }
 import ./fitting { Priority, Wish }
 import ./layout { Slot }
 import ./measures { Area, slot_area }
@@ -69,6 +69,10 @@ pub fn Counter.pans(self) -> List<Placed> {
   }
 
   @places().filter_map(place => @pan_at(place))
+}
+
+pub fn Counter.serves(self, id: Int) -> Bool {
+  @wells.any(well => well.pans.any(pan => pan?.dish.id == id))
 }
 
 // A dish takes the place of a cover, or else shares the room of the pan that's there. Like the
@@ -158,8 +162,20 @@ fn Counter.pans_in_changed_wells(self, other: Counter) -> List<Placed> {
   @pans().filter(placed => @wells[placed.place.well] != other.wells[placed.place.well])
 }
 
-pub fn Counter.update_dish(edit self, dish: Dish) {
-  claim every well in @wells { well.is_up_to_date(dish) }
+pub fn Counter.follow_menu(edit self, menu: [Dish]) {
+  claim @follows(menu)
+  claim if has_unique_ids(menu) { @keeps_pans_of(old self, menu) }
+  claim if has_unique_ids(menu) and (old self).follows(menu) { self == old self }
 
-  for edit well in @wells { well.update_dish(dish) }
+  for edit well in @wells { well.follow_menu(menu) }
+}
+
+// Whether every pan's dish is on the menu, alike in every field.
+pub spec fn Counter.follows(self, menu: [Dish]) -> Bool {
+  every well in @wells { well.follows(menu) }
+}
+
+pub spec fn Counter.keeps_pans_of(self, before: Counter, menu: [Dish]) -> Bool {
+  @wells.size == before.wells.size
+    and every index, well in before.wells { @wells[index].keeps_pans_of(well, menu) }
 }

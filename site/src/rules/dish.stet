@@ -67,6 +67,12 @@ pub data Dish {
   texture: Texture = :chunks,
 }
 
+pub spec fn has_unique_ids(menu: [Dish]) -> Bool {
+  every later in 0..menu.size {
+    every earlier in 0..later { menu[earlier].id != menu[later].id }
+  }
+}
+
 // The most minutes that the kitchen lets a pan stay on a counter.
 pub data Holding { hot: HoldingTime = 120, cold: HoldingTime = 180 }
 

@@ -1,12 +1,28 @@
-// Everything that's saved: the menu, the counters and the holding times.
-import json { Json }
+// The menu, the counters and the holding times.
 import ./counter { Counter }
-import ./dish { Dish, Heat, Holding }
+import ./dish { Dish, Heat, Holding, has_unique_ids }
 
-pub data Kitchen { dishes: List<Dish>, counters: List<Counter>, holding: Holding = Holding {} }
-  where not counters.is_empty()
+pub type Kitchen {
+  pub readonly dishes: List<Dish>,
+  pub readonly counters: List<Counter>,
+  pub holding: Holding,
+} where not counters.is_empty()
+  // Each pan has its own copy of its dish, which the flags go by. It never differs from the menu's.
+  claim has_unique_ids(@dishes)
+  claim every counter in @counters { counter.follows(@dishes) }
 
-pub Kitchen is Json
+pub fn Kitchen.new(dishes: [Dish], take counters: List<Counter>, holding: Holding) -> Kitchen {
+  require not counters.is_empty()
+  proved require has_unique_ids(dishes)
+  claim result.dishes == dishes and result.holding == holding
+  claim if (every counter in old counters { counter.follows(dishes) }) {
+    result.counters == old counters
+  }
+
+  for edit counter in counters { counter.follow_menu(dishes) }
+
+  Kitchen { dishes, counters, holding }
+}
 
 pub fn Kitchen.menu(self, heat: Heat) -> List<Dish> {
   @dishes.filter(dish => dish.heat == heat).sorted_by(dish => dish.name.lower_ascii())
@@ -19,26 +35,53 @@ pub fn Kitchen.unused_id(self) -> Int {
 }
 
 pub fn Kitchen.counters_serving(self, id: Int) -> List<Text> {
-  serving = @counters.filter(counter => counter.pans().any(placed => placed.pan.dish.id == id))
-  serving.map(counter => "{counter.name}")
+  @counters.filter(counter => counter.serves(id)).map(counter => "{counter.name}")
 }
 
 // Adds a dish, or replaces the one with its id.
 pub fn Kitchen.save_dish(edit self, dish: Dish) {
+  claim @dishes.has(dish)
+  claim every other in old @dishes { other.id == dish.id or @dishes.has(other) }
+
   // No pan on any counter goes on with the old list of allergens.
   claim every counter in @counters {
-    every well in counter.wells { well.is_up_to_date(dish) }
+    every well in counter.wells {
+      every entry in well.pans {
+        if entry is some(pan) and pan.dish.id == dish.id { pan.dish == dish }
+      }
+    }
   }
+
+  claim @counters.size == old @counters.size
+  claim every index, counter in old @counters { @counters[index].keeps_pans_of(counter, @dishes) }
 
   match @dishes.find_where(other => other.id == dish.id) {
     some(index) => @dishes[index] = dish
     none => @dishes.push(dish)
   }
 
-  for edit counter in @counters { counter.update_dish(dish) }
+  for edit counter in @counters { counter.follow_menu(@dishes) }
 }
 
 // A dish stays on the menu for as long as it's on a counter.
 pub fn Kitchen.delete_dish(edit self, id: Int) {
-  if @counters_serving(id).is_empty() { @dishes.retain(dish => dish.id != id) }
+  if not @counters.any(counter => counter.serves(id)) { @dishes.retain(dish => dish.id != id) }
+}
+
+pub fn Kitchen.add_counter(edit self, take counter: Counter) {
+  counter.follow_menu(@dishes)
+  @counters.push(counter)
+}
+
+pub fn Kitchen.set_counter(edit self, index: Size, take counter: Counter) {
+  claim if (old counter).follows(@dishes) { @counters[index] == old counter }
+
+  counter.follow_menu(@dishes)
+  @counters[index] = counter
+}
+
+pub fn Kitchen.remove_counter(edit self, index: Size) {
+  require @counters.size > 1
+
+  _ = @counters.remove(index)
 }

@@ -1,6 +1,6 @@
 // One well of a counter. Its type keeps the two rules that no arrangement may break.
 import json { Json }
-import ./dish { Dish, Heat }
+import ./dish { Dish, Heat, has_unique_ids }
 import ./fitting { Wish, fit }
 import ./layout { Layout, layouts }
 import ./sizes { Depth, PanSize }
@@ -88,21 +88,34 @@ pub fn Well.fill(edit self, index: Size, take pan: Pan) {
   @pans[index] = pan
 }
 
-// Brings the pans of a dish up to date. If it no longer suits this well, covers replace them.
-pub fn Well.update_dish(edit self, dish: Dish) {
-  claim @is_up_to_date(dish)
+// Gives each pan the menu's version of its dish. If none suits this well, a cover replaces it.
+pub fn Well.follow_menu(edit self, menu: [Dish]) {
+  claim @follows(menu)
+  claim if has_unique_ids(menu) { @keeps_pans_of(old self, menu) }
+  claim if has_unique_ids(menu) and (old self).follows(menu) { self == old self }
 
-  @pans = @pans.map(entry => updated(try entry, dish, @heat))
+  @pans = @pans.map(entry => updated(try entry, menu, @heat))
 }
 
-pub spec fn Well.is_up_to_date(self, dish: Dish) -> Bool {
+pub spec fn Well.follows(self, menu: [Dish]) -> Bool {
   every entry in @pans {
-    if entry is some(pan) and pan.dish.id == dish.id { pan.dish == dish }
+    if entry is some(pan) { menu.has(pan.dish) }
   }
 }
 
-fn updated(pan: Pan, dish: Dish, heat: Heat) -> Pan? {
-  if pan.dish.id != dish.id { return pan }
+// Whether each pan is still in its slot, at its depth, if the menu has its dish for this heat.
+pub spec fn Well.keeps_pans_of(self, before: Well, menu: [Dish]) -> Bool {
+  @layout == before.layout and @heat == before.heat and every index, entry in before.pans {
+    every dish in menu {
+      if entry is some(pan) and dish.id == pan.dish.id and dish.heat == @heat {
+        @pans[index] == Pan { dish, depth: pan.depth }
+      }
+    }
+  }
+}
+
+fn updated(pan: Pan, menu: [Dish], heat: Heat) -> Pan? {
+  dish = try menu.first_where(it => it.id == pan.dish.id)
   if dish.heat == heat { Pan { dish, depth: pan.depth } } else { none }
 }
 

@@ -25,9 +25,10 @@ test "a cold dish is refused by a hot well, even an empty one" {
 
 test "a changed dish changes in its pans, and leaves if it has turned cold" {
   var well = arrange(:hot, [half_of(rice), half_of(tofu)]).0
-  well.update_dish(Dish { ..rice, name: "Pilaf" })
+  pilaf = Dish { ..rice, name: "Pilaf" }
+  well.follow_menu([pilaf, tofu])
   expect names(well) == ["Pilaf", "Tofu"]
-  well.update_dish(Dish { ..tofu, heat: :cold })
+  well.follow_menu([pilaf, Dish { ..tofu, heat: :cold }])
   expect names(well) == ["Pilaf", "cover"]
 }
 

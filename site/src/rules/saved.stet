@@ -1,0 +1,49 @@
+// A kitchen as the browser keeps it. Anyone can edit that text, so its copies of a dish may differ.
+// They're mended as it's read, since refusing it would cost the supervisor every counter.
+import json { Json }
+import ./counter { Counter }
+import ./dish { Dish, Holding, has_unique_ids }
+import ./kitchen { Kitchen }
+
+pub data SavedKitchen { dishes: List<Dish>, counters: List<Counter>, holding: Holding = Holding {} }
+  where not counters.is_empty()
+
+pub SavedKitchen is Json
+
+pub fn SavedKitchen.new(kitchen: Kitchen) -> SavedKitchen {
+  SavedKitchen { dishes: kitchen.dishes, counters: kitchen.counters, holding: kitchen.holding }
+}
+
+// The menu overrules the pans, and a dish that's only in a pan goes back on the menu.
+pub fn SavedKitchen.kitchen(self) -> Kitchen {
+  claim if has_unique_ids(@dishes) {
+    every dish in @dishes { result.dishes.has(dish) }
+  }
+
+  Kitchen(first_of_each_id(@copies()), @counters, @holding)
+}
+
+fn first_of_each_id(dishes: [Dish]) -> List<Dish> {
+  claim has_unique_ids(result)
+  claim every index, dish in dishes {
+    result.has(dish) or any earlier in 0..index { dishes[earlier].id == dish.id }
+  }
+
+  var firsts = List<Dish>()
+  for index, dish in dishes {
+    if not dishes[..index].any(other => other.id == dish.id) { firsts.push(dish) }
+  }
+
+  firsts
+}
+
+// Names the dishes that `kitchen` has to mend.
+pub fn SavedKitchen.mismatches(self) -> List<Text> {
+  odd = @copies().filter(dish => @dishes.first_where(it => it.id == dish.id) != dish)
+  Set.of(odd.map(dish => "{dish.name}")).map(name => name)
+}
+
+// Returns the menu's dishes, and then those in the pans.
+fn SavedKitchen.copies(self) -> List<Dish> {
+  @dishes + @counters.flat_map(counter => counter.pans().map(placed => placed.pan.dish))
+}
