@@ -33,7 +33,7 @@ pub spec fn food_would_outstay(placed: Placed, counter: Counter, holding: Holdin
 
 pub fn Outlook.outstays(self) -> Bool { times_out(@loads) }
 
-pub fn Outlook.served(self) -> Int { @demand.taken[@demand.closing()] }
+pub fn Outlook.served(self) -> Int { @demand.total() }
 
 // Returns the fewest minutes that any pan takes to empty, or none if none does.
 pub fn Outlook.fastest(self) -> Int? {

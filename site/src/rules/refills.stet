@@ -10,20 +10,30 @@ pub data Load { from: Int, until: Int, served: Int, ending: Ending }
 pub fn schedule(demand: Demand, portions: Int, limit: Int) -> List<Load> {
   require portions >= 1 and limit >= 1
 
-  // The slot always has a pan, and no pan stays past the holding time.
-  claim result.first()?.from == 0 and result.last()?.until == demand.closing()
-  claim every index in 1..result.size { result[index].from == result[index - 1].until }
-  claim every load in result { 0 <= load.until - load.from <= limit }
-  claim if would_outstay(demand, portions, limit) { times_out(result) }
+  claim keeps_time(result, demand, limit)
+  claim meets_demand(result, demand, portions)
+  claim is_refilled_on_time(result, demand, portions)
+  claim would_outstay(demand, portions, limit) == times_out(result)
 
   var loads = List<Load>(), from = 0, served_before = 0
-  while from < demand.closing() {
+
+  // Times are rounded up, so a pan that empties at closing may still leave students to serve.
+  while from < demand.closing() or served_before < demand.total() {
+    invariant served_before == loads.sum(load => load.served)
+    invariant served_before <= demand.taken[from]
+    invariant is_refilled_on_time(loads, demand, portions)
+    invariant if times_out(loads) { would_outstay(demand, portions, limit) }
+
     // Until a pan times out, every pan has been eaten to the bottom, and none has outstayed.
     invariant times_out(loads) or from == demand.closing() or served_before == loads.size * portions
     invariant times_out(loads)
       or every minute in 0..from { not outstays(demand, portions, limit, minute) }
 
     load = next_load(demand, portions, limit, from, served_before)
+    prove if load.ending == :timed_out and not times_out(loads) {
+      outstays(demand, portions, limit, from)
+    }
+
     loads.push(load)
     from = load.until
     served_before += load.served
@@ -45,6 +55,35 @@ fn next_load(demand: Demand, portions: Int, limit: Int, from: Int, served_before
 }
 
 pub fn times_out(loads: [Load]) -> Bool { loads.any(load => load.ending == :timed_out) }
+
+// The slot always has a pan, and no pan stays past the holding time.
+pub spec fn keeps_time(loads: [Load], demand: Demand, limit: Int) -> Bool {
+  loads.first()?.from == 0
+    and loads.last()?.until == demand.closing()
+    and (every index in 1..loads.size { loads[index].from == loads[index - 1].until })
+    and every load in loads { 0 <= load.until - load.from <= limit }
+}
+
+// No pan serves more than it holds, only one that has served it all is called empty, and together
+// they serve the whole demand.
+pub spec fn meets_demand(loads: [Load], demand: Demand, portions: Int) -> Bool {
+  loads.sum(load => load.served) == demand.total() and every load in loads {
+    0 <= load.served <= portions and (load.ending == :emptied) == (load.served == portions)
+  }
+}
+
+// No pan is changed before students have taken what it serves, and none is left standing empty.
+pub spec fn is_refilled_on_time(loads: [Load], demand: Demand, portions: Int) -> Bool {
+  every index, load in loads {
+    is_on_time(load, loads[..index].sum(it => it.served), demand, portions)
+  }
+}
+
+spec fn is_on_time(load: Load, served_before: Int, demand: Demand, portions: Int) -> Bool {
+  0 <= load.from <= load.until <= demand.closing()
+    and served_before + load.served <= demand.taken[load.until]
+    and every minute in load.from..load.until { demand.taken[minute] < served_before + portions }
+}
 
 // Says when food would outstay, without using the schedule. If pans were only changed when empty,
 // the one that's out at any minute would be number `taken / portions`. Food outstays if that's

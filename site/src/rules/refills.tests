@@ -22,6 +22,12 @@ test "a pan that reaches the limit just at closing is in time" {
   expect times_out(schedule(steady(), 500, 99))
 }
 
+test "a pan that runs out in the last minute is refilled, unless everyone has been served" {
+  double = Service { opens: 0, closes: 100, students: 200 }.demand(100, 1)
+  expect outline(schedule(double, 199, 120)) == [(100, 199, :emptied), (100, 1, :closed)]
+  expect outline(schedule(double, 200, 120)) == [(100, 200, :emptied)]
+}
+
 test "a dish that nobody takes is pulled at every limit" {
   nobody = Service { opens: 0, closes: 100 }.demand(0, 1)
   expect outline(schedule(nobody, 9, 45))

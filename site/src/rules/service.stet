@@ -40,6 +40,7 @@ pub type Demand { pub readonly taken: List<Int> }
   }
 
 pub fn Demand.closing(self) -> Int { @taken.size - 1 }
+pub fn Demand.total(self) -> Int { @taken[@closing()] }
 
 // The pans of one dish share its students equally.
 pub fn Service.demand(self, percent: Size, pan_count: Size) -> Demand {
