@@ -37,10 +37,35 @@ pub data Refill { minute: Int, placed: Placed, discarded: Int, needed: Int }
 pub fn refills(outlooks: [Outlook]) -> List<Refill> {
   claim every index in 1..result.size { result[index - 1].minute <= result[index].minute }
 
+  // Every change of pan is listed, and nothing else is.
+  claim result.size == outlooks.sum(outlook => outlook.loads.size - 1)
+  claim every outlook in outlooks {
+    every index in 1..outlook.loads.size {
+      any refill in result { refill.brings(outlook, index) }
+    }
+  }
+
+  claim every refill in result {
+    any outlook in outlooks {
+      any index in 1..outlook.loads.size { refill.brings(outlook, index) }
+    }
+  }
+
   outlooks.flat_map(refills_of).sorted_by(refill => refill.minute)
 }
 
+// Whether this takes off the load before `index`, with what's left in it, and puts that one out.
+pub spec fn Refill.brings(self, outlook: Outlook, index: Int) -> Bool {
+  @placed == outlook.placed
+    and @minute == outlook.loads[index - 1].until
+    and @discarded + outlook.loads[index - 1].served == outlook.portions
+    and @needed == outlook.loads[index].served
+}
+
 fn refills_of(outlook: Outlook) -> List<Refill> {
+  claim result.size == outlook.loads.size - 1
+  claim every index, refill in result { refill.brings(outlook, index + 1) }
+
   List.filled_by(outlook.loads.size - 1, index => {
     (spent, fresh) = (outlook.loads[index], outlook.loads[index + 1])
     discarded = outlook.portions - spent.served

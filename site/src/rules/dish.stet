@@ -83,6 +83,7 @@ pub fn Holding.limit_for(self, dish: Dish) -> HoldingTime {
   // A dish's own limit can shorten the kitchen's, and can never lengthen it.
   claim result <= if dish.heat == :hot { @hot } else { @cold }
   claim if dish.own_limit is some(own) { result <= own }
+  claim dish.own_limit == result or result == if dish.heat == :hot { @hot } else { @cold }
 
   usual = match dish.heat {
     :hot => @hot

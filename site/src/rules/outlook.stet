@@ -1,14 +1,25 @@
 // How one pan will fare through a service.
 import ./counter { Counter, Placed }
 import ./dish { Dish, Holding }
-import ./refills { Load, schedule, times_out, would_outstay }
+import ./refills {
+  Load, is_refilled_on_time, keeps_time, meets_demand, schedule, times_out, would_outstay,
+}
 import ./service { Demand }
 import ./sizes { Depth, portions_in }
 
 // A runner can't keep up with a pan that empties in fewer minutes than this.
 pub const shortest_refill = 8
 
-pub data Outlook { placed: Placed, portions: Int, limit: Int, demand: Demand, loads: List<Load> }
+pub type Outlook {
+  pub readonly placed: Placed,
+  pub readonly portions: Int,
+  pub readonly limit: Int,
+  pub readonly demand: Demand,
+  pub readonly loads: List<Load>,
+}
+  claim keeps_time(@loads, @demand, @limit)
+  claim meets_demand(@loads, @demand, @portions)
+  claim is_refilled_on_time(@loads, @demand, @portions)
 
 pub fn demand_for(counter: Counter, dish: Dish) -> Demand {
   pan_count = counter.pans().count(other => other.pan.dish.id == dish.id)
@@ -16,13 +27,23 @@ pub fn demand_for(counter: Counter, dish: Dish) -> Demand {
 }
 
 pub fn outlook_for(placed: Placed, counter: Counter, holding: Holding) -> Outlook {
-  claim result.placed == placed
-  claim if food_would_outstay(placed, counter, holding) { result.outstays() }
+  claim result.is_for(placed, counter, holding)
+  claim food_would_outstay(placed, counter, holding) == result.outstays()
+  claim every load in result.loads { load.until - load.from <= holding.limit_for(placed.pan.dish) }
 
   dish = placed.pan.dish
   portions = portions_in(placed.slot.size, placed.pan.depth, dish.portion)
   (demand, limit) = (demand_for(counter, dish), holding.limit_for(dish))
   Outlook { placed, portions, limit, demand, loads: schedule(demand, portions, limit) }
+}
+
+// Whether this goes by the pan's own size and depth, and its dish's limit and demand.
+pub spec fn Outlook.is_for(self, placed: Placed, counter: Counter, holding: Holding) -> Bool {
+  dish = placed.pan.dish
+  @placed == placed
+    and @portions == portions_in(placed.slot.size, placed.pan.depth, dish.portion)
+    and @limit == holding.limit_for(dish)
+    and @demand == demand_for(counter, dish)
 }
 
 pub spec fn food_would_outstay(placed: Placed, counter: Counter, holding: Holding) -> Bool {

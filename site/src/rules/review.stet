@@ -17,6 +17,9 @@ pub type Flag = allergen(Drip) | outstays(Outlook) | diet(Drip) | rushed(Outlook
 pub data Review { outlooks: List<Outlook>, drips: List<Drip>, flags: List<Flag> }
 
 pub fn review(counter: Counter, holding: Holding) -> Review {
+  claim result.outlooks.map(outlook => outlook.placed) == counter.pans()
+  claim every outlook in result.outlooks { outlook.is_for(outlook.placed, counter, holding) }
+
   claim every placed: Placed {
     if counter.has(placed) and food_would_outstay(placed, counter, holding) {
       any outlook in result.outlooks {

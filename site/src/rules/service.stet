@@ -46,6 +46,7 @@ pub fn Demand.total(self) -> Int { @taken[@closing()] }
 pub fn Service.demand(self, percent: Size, pan_count: Size) -> Demand {
   require pan_count >= 1
   claim result.closing() == @length()
+  claim result.total() == @students * percent / (100 * pan_count)
 
   length = @length()
   crowds = List.filled_by(length, minute => @rush.crowds[minute * @rush.crowds.size / length])
@@ -54,6 +55,10 @@ pub fn Service.demand(self, percent: Size, pan_count: Size) -> Demand {
   // The part of a portion that one minute leaves over is carried into the next.
   var taken: List<Int> = [0], carry: Size = 0
   for minute, crowd in crowds {
+    invariant carry < whole
+    invariant taken[minute] * whole + carry
+      == @students * percent * crowds[..minute].sum(it => Int(it))
+
     due = carry + @students * percent * crowd
     taken.push(taken[minute] + due / whole)
     carry = due % whole
