@@ -8,7 +8,7 @@ import ./measures { Area, slot_area }
 import ./service { Service }
 import ./sizes { PanSize }
 import ./spoon { Plate }
-import ./well { Pan, Refusal, Request, Well }
+import ./well { Pan, Refusal, Request, Well, count_in_one, count_in_two }
 
 pub data Counter {
   name: Name,
@@ -71,6 +71,22 @@ pub fn Counter.pans(self) -> List<Placed> {
   @places().filter_map(place => @pan_at(place))
 }
 
+// Counts the pans that have this one's dish and depth.
+pub spec fn Counter.count_of(self, pan: Pan) -> Int { @wells.sum(well => well.count_of(pan)) }
+
+pub spec fn Counter.has_same_pans(self, other: Counter) -> Bool {
+  every pan: Pan { @count_of(pan) == other.count_of(pan) }
+}
+
+// Whether nothing differs, apart from what's in these wells.
+pub spec fn Counter.differs_only_in(self, before: Counter, changed: [Int]) -> Bool {
+  self == Counter { ..before, wells: @wells }
+    and @wells.size == before.wells.size
+    and every index, well in before.wells {
+      @wells[index].heat == well.heat and (changed.has(index) or @wells[index] == well)
+    }
+}
+
 pub fn Counter.serves(self, id: Int) -> Bool {
   @wells.any(well => well.pans.any(pan => pan?.dish.id == id))
 }
@@ -78,7 +94,14 @@ pub fn Counter.serves(self, id: Int) -> Bool {
 // A dish takes the place of a cover, or else shares the room of the pan that's there. Like the
 // changes below, this returns where the pan ends up.
 pub fn Counter.add_dish(edit self, target: Place, dish: Dish) -> Place {
+  spec added = Pan { dish, depth: :medium }
+
   claim if fails { identical(self, old self) }
+  claim @differs_only_in(old self, [target.well])
+  claim if succeeds {
+    @pan_at(result)?.pan == added
+      and every pan: Pan { @count_of(pan) == old @count_of(pan) + Int(pan == added) }
+  }
 
   near = @slot_at(target) else panic("there's no such place")
   size = if @pan_at(target) is none { near.size } else { halved(near.size) }
@@ -99,20 +122,33 @@ table halved(size: PanSize) -> PanSize {
 
 // The well's other pans change size too, if they have to.
 pub fn Counter.resize(edit self, placed: Placed, size: PanSize) -> Place {
+  require @pan_at(placed.place) == placed
   claim if fails { identical(self, old self) } else { @slot_at(result)?.size == size }
+  claim if succeeds { @pan_at(result)?.pan == placed.pan }
+  claim @differs_only_in(old self, [placed.place.well])
+  claim @has_same_pans(old self)
 
   Place { well: index, slot: old_slot } = placed.place
 
   // Keeping the pan's front left corner leaves the spare room in few pieces.
   near = Slot { ..placed.slot, size }
   request = Request { pan: placed.pan, wish: Wish { size, near, priority: :chosen } }
+  proof count_in_one(@wells[index], old_slot)
   (well, seats) = @wells[index].refitted([old_slot], [request])
   if well.layout.slots[seats[0]].size != size { fail Refusal.no_room }
+  prove every pan: Pan { well.count_of(pan) == @wells[index].count_of(pan) }
   @wells[index] = well
   Place { well: index, slot: seats[0] }
 }
 
 pub fn Counter.remove(edit self, place: Place) {
+  require @slot_at(place) is not none
+  claim @differs_only_in(old self, [place.well])
+  claim every pan: Pan {
+    @count_of(pan) == old @count_of(pan) - Int((old self).pan_at(place)?.pan == pan)
+  }
+
+  proof count_in_one(@wells[place.well], place.slot)
   (well, _) = @wells[place.well].refitted([place.slot], []) catch _ {
     panic("the rest fitted before")
   }
@@ -122,7 +158,11 @@ pub fn Counter.remove(edit self, place: Place) {
 
 // Moves a pan onto a cover, or swaps it with the pan that's there.
 pub fn Counter.move(edit self, mover: Placed, to: Place) -> Place {
+  require @pan_at(mover.place) == mover
   claim if fails { identical(self, old self) }
+  claim if succeeds { result.well == to.well and @pan_at(result)?.pan == mover.pan }
+  claim @differs_only_in(old self, [mover.place.well, to.well])
+  claim @has_same_pans(old self)
 
   from = mover.place
   if from == to { return to }
@@ -130,9 +170,17 @@ pub fn Counter.move(edit self, mover: Placed, to: Place) -> Place {
   var returning = List<Request>()
   if @pan_at(to) is some(other) { returning.push(other.request(mover.slot, :newcomer)) }
 
+  proof count_in_one(@wells[from.well], from.slot)
+  proof count_in_one(@wells[to.well], to.slot)
+  prove every pan: Pan {
+    returning.count(request => request.pan == pan) == @wells[to.well].count_in([to.slot], pan)
+  }
+
   if from.well == to.well {
+    proof count_in_two(@wells[to.well], from.slot, to.slot)
     (well, seats) =
       @wells[to.well].refitted([from.slot, to.slot], [mover.request(near, :chosen)] + returning)
+    prove every pan: Pan { well.count_of(pan) == @wells[to.well].count_of(pan) }
     @wells[to.well] = well
     return Place { well: to.well, slot: seats[0] }
   }

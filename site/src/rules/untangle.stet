@@ -6,11 +6,18 @@ import ./drips { find_drips }
 // `quiet_steps` counts the places that have been tried since the last improvement.
 pub type Search { pub readonly best: Counter, steps: Size = 0, quiet_steps: Size = 0 }
 
-pub fn Search.new(take counter: Counter) -> Search { Search { best: counter } }
+pub fn Search.new(take counter: Counter) -> Search {
+  claim result.best == old counter
+
+  Search { best: counter }
+}
 
 pub fn Search.is_done(self) -> Bool { @quiet_steps >= @best.places().size }
 
 pub fn Search.step(edit self) {
+  claim @best.has_same_pans(old @best)
+  claim risky_drips(@best).0 <= risky_drips(old @best).0
+
   places = @best.places()
   if improvement(@best, places[@steps % places.size]) is some(better) {
     (@best, @quiet_steps) = (better, 0)
@@ -29,6 +36,8 @@ pub fn risky_drips(counter: Counter) -> (Int, Int) {
 
 // Returns the counter after the best move of the pan at `place`, if any helps.
 fn improvement(counter: Counter, place: Place) -> Counter? {
+  claim if result is some(better) { better.has_same_pans(counter) }
+
   mover = try counter.pan_at(place)
   risky = find_drips(counter.pans(), counter.plate).filter(drip => drip.risk() != :harmless)
   if not risky.any(drip => drip.from.place == place or drip.over.place == place) { return none }
@@ -41,6 +50,8 @@ fn improvement(counter: Counter, place: Place) -> Counter? {
 
 // Returns none if the move is refused, or would change any pan's size.
 fn moved(counter: Counter, mover: Placed, to: Place) -> Counter? {
+  claim if result is some(after) { after.has_same_pans(counter) }
+
   var trial = counter
   _ = trial.move(mover, to) catch _ { return none }
   if trial.new_pans_since(counter).is_empty() { trial } else { none }

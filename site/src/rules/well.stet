@@ -27,6 +27,9 @@ pub fn Well.covered(heat: Heat) -> Well { Well { heat, layout: Layout.undivided(
 
 pub fn Well.is_empty(self) -> Bool { @pans.all(pan => pan is none) }
 
+// Counts the pans that have this one's dish and depth.
+pub spec fn Well.count_of(self, pan: Pan) -> Int { @pans.count(entry => entry == pan) }
+
 // Fits these pans into a well, with covers over the rest. It also returns the slot that each got.
 fn arrange(heat: Heat, requests: [Request]) -> (Well, List<Size>) {
   claim if succeeds { result.0.heat == heat and result.1.size == requests.size }
@@ -36,13 +39,26 @@ fn arrange(heat: Heat, requests: [Request]) -> (Well, List<Size>) {
     }
   }
 
+  claim if succeeds {
+    every pan: Pan {
+      result.0.count_of(pan) == requests.count(request => request.pan == pan)
+    }
+  }
+
   if requests.first_where(request => request.pan.dish.heat != heat) is some(misfit) {
     fail Refusal.wrong_heat(misfit.pan.dish)
   }
 
   seating = fit(requests.map(request => request.wish)) else fail Refusal.no_room
   var pans: List<Pan?> = List.filled(seating.layout.slots.size, none)
-  for index, request in requests { pans[seating.seats[index]] = request.pan }
+  for index, request in requests {
+    invariant every later in index..requests.size { pans[seating.seats[later]] is none }
+    invariant every pan: Pan {
+      pans.count(entry => entry == pan) == requests[..index].count(it => it.pan == pan)
+    }
+
+    pans[seating.seats[index]] = request.pan
+  }
 
   (Well { heat, layout: seating.layout, pans }, seating.seats)
 }
@@ -61,13 +77,47 @@ pub fn Well.holding(heat: Heat, pans: [(Dish, PanSize, Depth)]) -> Well {
 // Returns this well after the pans in some slots leave and others arrive. The slots that the new
 // ones got come first in the list.
 pub fn Well.refitted(self, leaving: [Int], arriving: [Request]) -> (Well, List<Size>) {
+  claim if succeeds {
+    every pan: Pan {
+      result.0.count_of(pan) + @count_in(leaving, pan)
+        == @count_of(pan) + arriving.count(request => request.pan == pan)
+    }
+  }
+
   arrange(@heat, arriving + @residents(leaving))
+}
+
+pub spec fn Well.count_in(self, slots: [Int], pan: Pan) -> Int {
+  range_list(0, @pans.size).count(index => slots.has(index) and @pans[index] == pan)
+}
+
+pub proof fn count_in_one(well: Well, slot: Int) {
+  require 0 <= slot < well.pans.size
+  claim every pan: Pan { well.count_in([slot], pan) == Int(well.pans[slot] == pan) }
+}
+
+pub proof fn count_in_two(well: Well, first: Int, second: Int) {
+  require first != second
+  claim every pan: Pan {
+    well.count_in([first, second], pan)
+      == well.count_in([first], pan) + well.count_in([second], pan)
+  }
 }
 
 // Returns a request for each pan to stay as it is, apart from those in the slots `leaving`.
 fn Well.residents(self, leaving: [Int]) -> List<Request> {
+  claim every pan: Pan {
+    result.count(request => request.pan == pan) + @count_in(leaving, pan) == @count_of(pan)
+  }
+
   var requests = List<Request>()
   for index, slot in @layout.slots {
+    invariant every pan: Pan {
+      requests.count(request => request.pan == pan)
+          + range_list(0, index).count(done => leaving.has(done) and @pans[done] == pan)
+        == @pans[..index].count(entry => entry == pan)
+    }
+
     if @pans[index] is some(pan) and not leaving.has(index) {
       requests.push(Request {
         pan,
@@ -83,6 +133,9 @@ fn Well.residents(self, leaving: [Int]) -> List<Request> {
 pub fn Well.fill(edit self, index: Size, take pan: Pan) {
   claim fails == (pan.dish.heat != @heat)
   claim if fails { identical(self, old self) }
+  claim if succeeds {
+    @layout == old @layout and @pans == (old @pans).with_item_at(index, old pan)
+  }
 
   if pan.dish.heat != @heat { fail Refusal.wrong_heat(pan.dish) }
   @pans[index] = pan
