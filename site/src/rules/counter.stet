@@ -191,13 +191,11 @@ pub fn Counter.move(edit self, mover: Placed, to: Place) -> Place {
   Place { well: to.well, slot: seats[0] }
 }
 
-// Looks at the wells that have changed, and returns the pans of a dish and size that are new there.
+// Returns the pans whose dish, depth and size are new to the wells that have changed.
 pub fn Counter.new_pans_since(self, before: Counter) -> List<Placed> {
   var unmatched = before.pans_in_changed_wells(self), found = List<Placed>()
   for placed in @pans_in_changed_wells(before) {
-    match unmatched.find_where(
-      it => it.pan.dish == placed.pan.dish and it.slot.size == placed.slot.size
-    ) {
+    match unmatched.find_where(it => it.pan == placed.pan and it.slot.size == placed.slot.size) {
       some(index) => _ = unmatched.remove(index)
       none => found.push(placed)
     }

@@ -38,6 +38,18 @@ test "pans swap within a well, and keep their size in an empty one" {
   expect counter.move(counter.pan("1A"), at("3A")) fails Refusal.wrong_heat(_)
 }
 
+test "two pans of one dish that trade sizes are noticed, if their depths differ" {
+  before = counter_of([
+    Well.holding(:hot, [(rice, :half, :shallow), (tofu, :half, :medium)]),
+    Well.holding(:hot, [(rice, :half_long, :deep), (tofu, :half_long, :medium)]),
+  ])
+
+  var counter = copy before
+  _ = counter.move(counter.pan("1A"), at("2A"))
+  expect counter.new_pans_since(before).map(it => (it.slot.size, it.pan.depth))
+    == [(:half, :deep), (:half_long, :shallow)]
+}
+
 test "covers join up when the last pan goes" {
   var counter = line()
   counter.remove(at("1A"))

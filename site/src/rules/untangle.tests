@@ -1,5 +1,6 @@
 import ./fixtures { counter_of, outline, rice, satay, slaw, tofu, well_of }
 import ./layout { layouts }
+import ./sizes { Depth }
 import ./spoon { Plate }
 import ./well { Well }
 
@@ -25,8 +26,8 @@ test "if the dripping pan has nowhere to go, the one below it moves" {
   expect outline(untangled(counter)).ends_with("2A 1/1 cover, 3A 1/1 Slaw")
 }
 
-fn inventory(counter: Counter) -> List<(Int, Int)> {
-  counter.pans().map(placed => (placed.pan.dish.id, Int(placed.slot.size))).sorted()
+fn inventory(counter: Counter) -> List<(Int, Int, Int)> {
+  counter.pans().map(it => (it.pan.dish.id, Int(it.slot.size), Int(it.pan.depth))).sorted()
 }
 
 test "the pans stay the same, and the drips never get worse" (
@@ -35,7 +36,11 @@ test "the pans stay the same, and the drips never get worse" (
 ) {
   wells = choices.map(((layout, dishes)) => {
     slots = layouts[layout % layouts.size].slots
-    well_of(List.filled_by(slots.size, at => ([rice, tofu, satay][dishes[at] % 3], slots[at].size)))
+    pans = List.filled_by(slots.size, at => {
+      ([rice, tofu, satay][dishes[at] % 3], slots[at].size, Depth.all[dishes[at] / 3 % 3])
+    })
+
+    Well.holding(:hot, pans)
   })
 
   counter = Counter { ..counter_of(wells), plate }
