@@ -25,10 +25,12 @@ h4 {
 
 h4.cold { border-bottom: 3px dotted var(--cold); }
 
+.well { container-type: inline-size; }
+
+/* A well is drawn 12 by 17, but a row stretches if a pan's name and allergens need the room. */
 .cells {
   display: grid;
-  grid-template: repeat(6, 1fr) / repeat(6, minmax(0, 1fr));
-  aspect-ratio: 12 / 17;
+  grid-template: repeat(6, minmax(calc(100cqw * 17 / 12 / 6), auto)) / repeat(6, minmax(0, 1fr));
   border: 1px solid;
 }
 

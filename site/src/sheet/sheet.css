@@ -38,6 +38,10 @@ h3 { margin: 0; font-size: 0.95rem; }
   .lists :global(:is(td, th)) { padding-block: 0.1rem; font-size: 0.8rem; }
   .lists :global(th svg) { display: none; }
 
+  /* Paper can't scroll, so neither a table's overhang nor a long word may widen it. */
+  .lists section > :global(:has(table)) { margin-inline: 0; padding-inline: 0; }
+  .lists :global(td.wrap) { min-width: 12rem; overflow-wrap: anywhere; }
+
   /* The runner takes this page, and the first stays with whoever sets up. */
   #refills { break-before: page; }
   h3, h3 + p { break-after: avoid; }

@@ -1,0 +1,111 @@
+// The page as it prints. Chromium applies the print styles here, but doesn't split it into sheets.
+import json
+import test_tabs { BoundingBox, BrowserTab, css, open_blank_tab, open_tab }
+import ../rules/counter { Counter }
+import ../rules/dish { Allergen, Dish }
+import ../rules/fixtures { counter_of, rice, well_of }
+import ../rules/saved { SavedKitchen }
+import ../rules/service { Service }
+import ../rules/sizes { PanSize }
+
+with test_tabs
+
+// A4 is narrower than Letter, and has about this many pixels between its margins.
+const paper_width = 700
+
+fn print(tab: BrowserTab) {
+  tab.resize(paper_width, 1000)
+  tab.set_printing(true)
+}
+
+fn open_with(dishes: [Dish], counter: Counter) -> BrowserTab {
+  tab = open_blank_tab()
+  tab.store(:local, "kitchen", json.encode(SavedKitchen { dishes, counters: [counter] }))
+  tab.visit("/")
+  tab
+}
+
+fn is_within(inner: BoundingBox, outer: BoundingBox) -> Bool {
+  inner.x >= outer.x - 1.0
+    and inner.y >= outer.y - 1.0
+    and inner.x + inner.width <= outer.x + outer.width + 1.0
+    and inner.y + inner.height <= outer.y + outer.height + 1.0
+}
+
+// Each part of the sheet, in order, and the items in it.
+const parts: List<(Text, Text)> = [
+  ("#diagram", ".well"), (".warnings", "li"), ("#pulls", "tbody tr"), ("#refills", "tbody tr"),
+]
+
+fn items(tab: BrowserTab) -> List<List<Text>> {
+  parts.map(((part, item)) => tab.texts(css("{part} {item}")))
+}
+
+// Paper can't scroll, so every item has to lie within every box that's around it.
+fn expect_nothing_cut_off(tab: BrowserTab) {
+  var bottom = 0.0
+  for (part, item) in parts {
+    frames = tab.bounding_boxes(css("body :has({part}), {part}, {part} :has({item})"))
+    for box in tab.bounding_boxes(css("{part} {item}")) {
+      expect box.height >= 10.0 and box.x >= 0.0 and box.x + box.width <= F64(paper_width)
+      expect frames.all(frame => is_within(box, frame))
+    }
+
+    whole = tab.bounding_box(css(part))
+    expect part == "#diagram" or whole.y >= bottom
+    bottom = whole.y + whole.height
+  }
+
+  (wells, pieces) = (tab.bounding_boxes(css(".cells")), tab.bounding_boxes(css(".piece")))
+  labels = tab.bounding_boxes(css(".piece > *"))
+  expect pieces.all(piece => wells.any(well => is_within(piece, well)))
+  expect labels.all(label => pieces.any(piece => is_within(label, piece)))
+  expect not tab.overflows_horizontally(css(".piece, .warnings li, #sheet td"))
+  expect not tab.overflows_horizontally(css("html"))
+}
+
+test "the diagram, the flags, the pans to pull and the refills print, and nothing else does" {
+  set_time_limit(2m)
+  tab = open_tab("/")
+  on_screen = items(tab)
+  print(tab)
+  expect items(tab) == on_screen and on_screen.map(texts => texts.size) == [5, 4, 10, 28]
+  expect tab.bounding_boxes(css(".short-bar, .long-bar")).size == 5
+  expect tab.is_visible("Setup sheet: Main line")
+  expect tab.has_text(css("#refills"), "Discard hot food after 2 h and cold food after 3 h")
+  expect tab.texts(css("body")) == tab.texts(css("#sheet"))
+  expect_nothing_cut_off(tab)
+}
+
+test "a notice and a held pan don't print over the sheet" {
+  set_time_limit(2m)
+  tab = open_tab("/")
+  for name in ["1A Jasmine rice", "Two-thirds pan", "Move"] { tab.click(name) }
+  expect tab.is_visible("To fit the well, Peanut tofu (1B) is now a 1/3 pan.")
+  print(tab)
+  expect tab.texts(css("body")) == tab.texts(css("#sheet"))
+}
+
+test "a long counter of small pans, with a long name and every allergen, fits the paper" {
+  set_time_limit(2m)
+  stew = Dish { id: 9, name: "Stew" + "w".repeat(120), heat: :hot, allergens: Allergen.all }
+  ninths = well_of(List.filled(8, (rice, PanSize.ninth)) + [(stew, :ninth)])
+  counter = Counter { ..counter_of(List.filled(8, ninths)), service: Service { students: 3000 } }
+  tab = open_with([rice, stew], counter)
+  print(tab)
+
+  // A pan holds 7 portions. Each slot of rice serves 14, and each of stew 112.
+  expect items(tab).map(texts => texts.size) == [8, 8 * 2, 3, 64 + 8 * 15]
+  expect_nothing_cut_off(tab)
+}
+
+test "if the refills don't all print, the paper says how many there are" {
+  set_time_limit(2m)
+  popular = Dish { ..rice, popularity: 40 }
+  counter = counter_of([well_of(List.filled(9, (popular, PanSize.ninth)))])
+  tab = open_with([popular], Counter { ..counter, service: Service { students: 20_000 } })
+  print(tab)
+
+  // Each slot serves 888 portions, from 127 pans of 7.
+  expect tab.has_text(css("#refills"), "1–1,000 of 1,134") and items(tab)[3].size == 1000
+}
