@@ -17,6 +17,7 @@ h1 {
 
 .counters { min-width: 0; margin: 0; border: 0; box-shadow: none; }
 .tools { display: flex; gap: 0.25rem; margin-inline-start: auto; }
+.unsaved { position: sticky; top: 0; z-index: 5; }
 main > :global([role=tabpanel]) { margin: 0; padding: 0; }
 
 .desk {
@@ -40,6 +41,7 @@ main > :global([role=tabpanel]) { margin: 0; padding: 0; }
 }
 
 @media print {
+  .unsaved, .alert button { display: none; }
   .top-bar, main :global(#stage), .desk > :global(:not(#sheet)) { display: none; }
   .desk { display: block; padding: 0; }
 }

@@ -45,6 +45,11 @@ view Page() {
         "The kitchen that was saved here couldn't be read, so this is the sample one."
       </p>
     }
+    if plan.is_unsaved {
+      <p class="alert danger unsaved" role="alert">
+        "Your changes couldn't be saved on this device. Print the sheet before you leave."
+      </p>
+    }
     if not plan.mended_dishes.is_empty() { <MendingNotice/> }
     <main>
       <tabs.Panel id="counters">
@@ -69,7 +74,6 @@ view MendingNotice() {
     <span>
       "The saved menu and pans disagreed about {words.listed(plan.mended_dishes)}. The pans now follow the menu, so check them and their allergens."
     </span>
-    " "
     <button class="small" on.click={plan.accept_mending()}>"I've checked"</button>
   </p>
 }

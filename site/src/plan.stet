@@ -10,7 +10,10 @@ import ./samples { sample_kitchen }
 // Undo brings back the choice of counter too, so that what it changes is in view.
 data Version { kitchen: Kitchen, counter_index: Size }
 
-live saved = storage.slot("kitchen", sample_kitchen(), on.outside_change: start_afresh())
+// The slot's own notice can be dismissed, and is then silent while later saves fail.
+live saved =
+  storage.slot("kitchen", sample_kitchen(), shows_notice: false, on.outside_change: start_afresh())
+
 var history = History<Version>.new(max_steps: 200)
 var chosen_counter: Size = 0
 pub var selection: Place? = none
@@ -23,6 +26,7 @@ pub live counter_index: Size = min(@chosen_counter, @kitchen.counters.size - 1)
 pub live counter = @kitchen.counters[@counter_index]
 pub live findings = review(@counter, @kitchen.holding)
 pub live is_unreadable = @saved.is_unreadable
+pub live is_unsaved = @saved.has_failed
 pub live mended_dishes = @saved.value.mismatches()
 pub live can_undo = @history.can_undo()
 pub live can_redo = @history.can_redo()

@@ -1,6 +1,6 @@
 import json
-import test_tabs { css, open_tab, role }
-import ./reading { flags }
+import test_tabs { css, open_tab, role, wait }
+import ./reading { flags, well }
 import ./rules/dish { Dish }
 import ./rules/fixtures { counter_of, rice, satay, well_of }
 
@@ -20,4 +20,33 @@ test "a saved pan that lacks its dish's allergens gets them, and the page says s
   tab.click("I've checked")
   tab.reload()
   expect flags(tab) == [drip] and tab.count(css(".alert")) == 0
+}
+
+const refusal = "Your changes couldn't be saved on this device. Print the sheet before you leave."
+
+test "a save that's refused is reported, and leaves the last one whole" {
+  tab = open_tab("/")
+  for name in ["2A Mac and cheese", "6 in deep"] { tab.click(name) }
+  expect not tab.is_visible(refusal)
+  tab.set_storage_full(true)
+  for name in ["1B Peanut tofu", "Remove"] { tab.click(name) }
+  wait(1m)
+  expect tab.is_visible(refusal) and flags(tab).size == 3
+  tab.reload()
+  expect well(tab, 1) == "Jasmine rice | 1A · 1/2 × 4 in | Peanut tofu | 1B · 1/2 × 4 in"
+  expect well(tab, 2) == "Mac and cheese | 2A · 1/1 × 6 in" and flags(tab).size == 4
+}
+
+test "the warning stays until a save works, which has the refused changes too" {
+  tab = open_tab("/")
+  tab.set_storage_full(true)
+  for name in ["2A Mac and cheese", "6 in deep"] { tab.click(name) }
+  expect tab.is_visible(refusal)
+  tab.click("Half pan")
+  expect tab.is_visible(refusal)
+  tab.set_storage_full(false)
+  tab.type("Dish", "Queso")
+  expect not tab.is_visible(refusal)
+  tab.reload()
+  expect well(tab, 2) == "Queso | 2A · 1/2 × 6 in | 1/2 cover"
 }

@@ -77,9 +77,10 @@ test "the diagram, the flags, the pans to pull and the refills print, and nothin
   expect_nothing_cut_off(tab)
 }
 
-test "a notice and a held pan don't print over the sheet" {
+test "notices and a held pan don't print over the sheet" {
   set_time_limit(2m)
   tab = open_tab("/")
+  tab.set_storage_full(true)
   for name in ["1A Jasmine rice", "Two-thirds pan", "Move"] { tab.click(name) }
   expect tab.is_visible("To fit the well, Peanut tofu (1B) is now a 1/3 pan.")
   print(tab)
