@@ -36,6 +36,14 @@ test "moving the peanut dish to the front clears its flag" {
   expect flags(tab).size == 3
 }
 
+test "pans keep their depths when they're moved, resized or given another dish" {
+  tab = open_tab("/")
+  for name in ["3B Carrots", "Move", "3A Broccoli", "Sixth pan"] { tab.click(name) }
+  tab.type("Dish", "Queso")
+  expect well(tab, 3)
+    == "Queso | 3A · 1/6 × 6 in | 1/6 cover | Broccoli | 3C · 1/3 × 4 in | Garlic shrimp | 3D · 1/3 × 4 in"
+}
+
 test "pans that have to trade sizes in a swap are reported" {
   tab = open_tab("/")
   tab.click("1B Peanut tofu")

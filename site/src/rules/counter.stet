@@ -39,6 +39,18 @@ pub fn Counter.slot_at(self, place: Place) -> Slot? {
 
 // Returns none for a cover, or a place that isn't on this counter.
 pub fn Counter.pan_at(self, place: Place) -> Placed? {
+  spec is_on_counter = place.well < @wells.size and place.slot < @wells[place.well].pans.size
+
+  claim if is_on_counter {
+    result?.pan == @wells[place.well].pans[place.slot]
+  } else {
+    result is none
+  }
+
+  claim if result is some(found) {
+    found.place == place and found.slot == @wells[place.well].layout.slots[place.slot]
+  }
+
   slot = try @slot_at(place)
   Placed { place, slot, pan: try @wells[place.well].pans[place.slot] }
 }
@@ -64,9 +76,7 @@ pub fn Counter.places(self) -> List<Place> {
 }
 
 pub fn Counter.pans(self) -> List<Placed> {
-  claim every placed: Placed {
-    if @has(placed) { result.has(placed) }
-  }
+  claim every placed: Placed { result.has(placed) == @has(placed) }
 
   @places().filter_map(place => @pan_at(place))
 }

@@ -75,6 +75,7 @@ pub fn Kitchen.add_counter(edit self, take counter: Counter) {
 
 pub fn Kitchen.set_counter(edit self, index: Size, take counter: Counter) {
   claim if (old counter).follows(@dishes) { @counters[index] == old counter }
+  claim @counters == (old @counters).with_item_at(index, @counters[index])
 
   counter.follow_menu(@dishes)
   @counters[index] = counter

@@ -20,6 +20,8 @@ pub fn SavedKitchen.kitchen(self) -> Kitchen {
     every dish in @dishes { result.dishes.has(dish) }
   }
 
+  claim result.holding == @holding
+
   Kitchen(first_of_each_id(@copies()), @counters, @holding)
 }
 

@@ -27,6 +27,7 @@ pub Service is Json
 // A service that doesn't close later in the day runs past midnight.
 pub fn Service.length(self) -> Int {
   claim 1 <= result <= minutes_a_day
+  claim (@opens + result) % minutes_a_day == @closes
 
   if @closes > @opens { @closes - @opens } else { @closes + minutes_a_day - @opens }
 }
