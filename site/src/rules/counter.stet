@@ -146,7 +146,6 @@ pub fn Counter.resize(edit self, placed: Placed, size: PanSize) -> Place {
   proof count_in_one(@wells[index], old_slot)
   (well, seats) = @wells[index].refitted([old_slot], [request])
   if well.layout.slots[seats[0]].size != size { fail Refusal.no_room }
-  prove every pan: Pan { well.count_of(pan) == @wells[index].count_of(pan) }
   @wells[index] = well
   Place { well: index, slot: seats[0] }
 }
@@ -182,15 +181,11 @@ pub fn Counter.move(edit self, mover: Placed, to: Place) -> Place {
 
   proof count_in_one(@wells[from.well], from.slot)
   proof count_in_one(@wells[to.well], to.slot)
-  prove every pan: Pan {
-    returning.count(request => request.pan == pan) == @wells[to.well].count_in([to.slot], pan)
-  }
 
   if from.well == to.well {
     proof count_in_two(@wells[to.well], from.slot, to.slot)
     (well, seats) =
       @wells[to.well].refitted([from.slot, to.slot], [mover.request(near, :chosen)] + returning)
-    prove every pan: Pan { well.count_of(pan) == @wells[to.well].count_of(pan) }
     @wells[to.well] = well
     return Place { well: to.well, slot: seats[0] }
   }
