@@ -20,17 +20,29 @@ Ctrl+Z undoes a change, and Escape puts down what you've picked. The sample alle
 
 **Hot and cold dishes never share a well.** It's proved that a well holds only dishes of its own kind.
 
-**A spoon that carries a listed allergen over a dish without it is flagged.** This is proved for every straight path from any point of a pan to the middle of its plate, including paths over the next well. It's also proved that saving a dish leaves no pan with its old allergens. The measurements that place the pans and the plate are only tested.
+**A spoon that carries a listed allergen over a dish without it is flagged.** This is proved for every straight path from any point of a pan to the middle of its plate, including paths over the next well. The measurements that place the pans and the plate are only tested.
 
-**Food that would outstay the holding time is flagged.** It's proved that there's a flag if, at the estimated demand, any pan or refill would still have food a whole holding time after it went out, before closing. It's also proved that the schedule leaves no pan out longer than that, and that a dish's own limit can't lengthen the kitchen's. Estimating the demand and a pan's portions is only tested.
+**Every pan's dish is the menu's.** Each pan has its own copy, and it's proved that in any kitchen that the page works on, each copy matches the menu in every field. It's also proved that saving a dish leaves each pan in its slot at its depth, unless its dish has changed between hot and cold. A saved kitchen whose copies differ is mended as it's read. Which pans that keeps, and the notice about it, are only tested.
 
-The proofs end at the list of flags and the schedule. These are only tested:
-- that the page and the sheet show them, and all else that's drawn or counted;
+**Food that would outstay the holding time is flagged.** It's proved that there's a flag if, at the estimated demand, any pan or refill would still have food a whole holding time after it went out, before closing. It's also proved that no pan is scheduled to stay out longer than the kitchen's limit for its heat, or its dish's own.
+
+**The refills meet the estimated demand.** It's proved that no pan serves more than it holds, that a slot's pans together serve its whole demand, and that, to the minute, none is called empty early or left standing empty. It's also proved that the refill list is in order of time, and has every change of pan with its portions, and nothing else. A slot's demand is proved to add up to its share of the students, rounded down. Counting the pans that share a dish, spreading the demand over the service, and the portions in a pan are only tested.
+
+**A change loses no pan.** It's proved that adding, moving, resizing or removing a pan, and each step of Rearrange, leaves every other pan on the counter with its dish and depth, and adds no other. The first four are proved to leave the other wells alone, and a refusal changes nothing. The sizes and slots of the other pans in a changed well are only tested.
+
+These are checked at run time:
+- A pan that's moved or resized has to be on the counter as it was picked, and a resize is refused unless it gets its size.
+- Rearrange checks each move, and drops one that would add to the allergen drips or change a size. The first check is proved to work, and the second is tested. It's a local search, so it can miss an arrangement that you'd find.
+
+The proofs end at the kitchen, the flags and the refill list, and say nothing about a call that panics. These are only tested:
+- that the controls make the right change, by mouse or by touch;
+- that the page and the sheet show the results, and all else that's drawn or counted, including the pans to pull;
 - that there are no false alarms;
 - that every pan hangs by two opposite edges, in all 45 layouts;
-- that no move loses a pan, and that Rearrange keeps sizes and never adds to the allergen drips. It's a local search, so it can miss an arrangement that you'd find.
+- that a save which the browser refuses leaves the last one whole, with a warning until one works;
+- that with the print styles at A4's width, the diagram, the flags, the pans to pull and the refill times all show, and none is cut off.
 
-The layout on paper was only checked by eye.
+No test covers the browser's print dialog, or where the sheets of paper break. Touch has only been tried in Chromium's emulation.
 
 ## What it assumes
 
@@ -40,6 +52,8 @@ The brief leaves these open, and the first two are worth the owner's look.
 - **Holding time** runs from when a pan goes on the counter, so time in a warmer before that isn't counted. A pan that empties, or a counter that closes, just at the limit is in time.
 - A well is 12 by 20 inches. Pans have typical volumes and go out 90% full, and a refill is a fresh pan.
 - Each dish is taken by a set share of the students, and its pans on a counter share them equally.
+- Refill times are rounded up to the minute. So a pan that runs out in the last minute, with students still to serve, has its refill listed at closing time.
+- If a saved menu and its pans disagree, the menu wins, and a notice names the dishes until the next save. A dish that's only in a pan goes back on the menu, one that the menu gives the other heat leaves its well, and of two with one id, the first stays.
 - The plate is 14 cm in front of the wells, either in line with the pan or 20 cm to one side.
 - If no layout has the sizes that were asked for, other pans in the well change size, and a notice says which.
 - Two more flags are only advice: a spoon over a dish of a stricter diet, and a pan that empties in under 8 minutes.
@@ -53,7 +67,7 @@ The brief leaves these open, and the first two are worth the owner's look.
     stet prove          # proves the claims
     stet release        # writes the site to site/dist
 
-site/src/rules/ has the rules, with no state or views, and well.stet and review.stet there have the main claims. In site/src/, plan.stet has the saved state, scene/ draws the counter, sheet/ is what prints, and forms/ has the dialogs.
+site/src/rules/ has the rules, with no state or views, and the main claims are in its well.stet, counter.stet, kitchen.stet, refills.stet and review.stet. In site/src/, plan.stet has the saved state, scene/ draws the counter, sheet/ is what prints, and forms/ has the dialogs.
 
 It uses Stet's look, icons, data tables, tabs, dialogs, menus, toasts, tooltips, shortcuts and undo, and the dragging from extra/sortable. These parts were left:
 - `Sortable` orders the rows of a list, and pans are fitted in two dimensions.
