@@ -1,5 +1,5 @@
 import json
-import test_tabs { css, open_tab, role, wait }
+import test_tabs { BrowserTab, css, open_tab, role, wait }
 import ./reading { flags, well }
 import ./rules/dish { Dish }
 import ./rules/fixtures { counter_of, rice, satay, well_of }
@@ -49,4 +49,20 @@ test "the warning stays until a save works, which has the refused changes too" {
   expect not tab.is_visible(refusal)
   tab.reload()
   expect well(tab, 2) == "Queso | 2A · 1/2 × 6 in | 1/2 cover"
+}
+
+fn list_mustard_in_the_shrimp(tab: BrowserTab) {
+  for name in ["3C Garlic shrimp", "Edit this dish", "mustard", "Save"] { tab.click(name) }
+}
+
+test "a tab whose save was refused doesn't erase an allergen that another tab then lists" {
+  set_time_limit(2m)
+  (first, second) = (open_tab("/"), open_tab("/"))
+  first.set_storage_full(true)
+  for name in ["2A Mac and cheese", "6 in deep"] { first.click(name) }
+  first.set_storage_full(false)
+  list_mustard_in_the_shrimp(second)
+  first.click("Half pan")
+  second.reload()
+  expect second.has_text(css("#flags"), "mustard") and first.is_visible(refusal)
 }
