@@ -66,3 +66,32 @@ test "a tab whose save was refused doesn't erase an allergen that another tab th
   second.reload()
   expect second.has_text(css("#flags"), "mustard") and first.is_visible(refusal)
 }
+
+// A tab that's frozen in the background misses saves.
+test "no control erases a save that this tab hasn't heard of" {
+  set_time_limit(5m)
+  clicks: List<Text> = each(
+    ["Half pan"],
+    ["Remove"],
+    ["Add Queso", "1A Jasmine rice"],
+    ["Well 1, hot", "Remove this well"],
+    ["Edit this dish", "mustard", "Save"],
+    ["New counter", "Save"],
+    ["Service settings", "Delete counter"],
+    ["Rearrange"],
+    ["Undo"],
+    ["Redo"],
+  )
+  tab = open_tab("/")
+  for name in ["2A Mac and cheese", "6 in deep", "Third pan", "Undo", "2A Mac and cheese"] {
+    tab.click(name)
+  }
+
+  var newer = sample_kitchen()
+  newer.dishes.push(Dish { id: 99, name: "Korma", heat: :hot })
+  tab.store(:local, "kitchen", json.encode(newer), is_heard: false)
+  for name in clicks { tab.click(name) }
+  wait(1s)
+  expect tab.stored(:local, "kitchen") == json.encode(newer) and tab.is_visible("Add Korma")
+  expect tab.count(css(".toast")) == 1 and tab.has_text(css(".toast"), "Another tab has changed")
+}
