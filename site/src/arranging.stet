@@ -22,8 +22,7 @@ pub fn replace_pan(place: Place, pan: Pan) {
 }
 
 pub fn remove(place: Place) {
-  plan.change_counter(counter => counter.remove(place))
-  plan.select(none)
+  if plan.change_counter(counter => counter.remove(place)) { plan.select(none) }
 }
 
 // `change` returns the place of the pan that it's about, which is then selected. That pan's own
@@ -34,10 +33,9 @@ fn apply(change: fn(edit Counter) -> Place fails Refusal, is_move: Bool = false)
     return toasts.show(words.refusal_text(refusal), kind: :warning)
   }
 
-  report_sizes(
-    counter.new_pans_since(plan.counter).filter(placed => is_move or placed.place != landed)
-  )
-  plan.change_counter(it => it = copy counter)
+  resized = counter.new_pans_since(plan.counter).filter(placed => is_move or placed.place != landed)
+  if not plan.change_counter(it => it = copy counter) { return }
+  report_sizes(resized)
   plan.select(landed)
 }
 
@@ -63,7 +61,7 @@ pub action untangle() {
     return toasts.show("No one move helps. Try half-long pans side by side, or another well.")
   }
 
-  plan.change_counter(it => it = copy search.best)
+  if not plan.change_counter(it => it = copy search.best) { return }
   plan.select(none)
   (was, now) = (risky_drips(before), risky_drips(search.best))
   toasts.show(

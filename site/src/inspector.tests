@@ -76,4 +76,10 @@ test "a saved kitchen that can't be read is reported" {
   tab.store(:local, "kitchen", `{"dishes":[],"counters":[]}`)
   tab.reload()
   expect tab.count(css(".alert")) == 1 and tab.is_visible("Main line")
+
+  // The sample can be changed, and the old text is set aside.
+  for name in ["2A Mac and cheese", "Remove"] { tab.click(name) }
+  tab.reload()
+  expect well(tab, 2) == "1/1 cover"
+  expect tab.stored(:local, "kitchen.unread") == `{"dishes":[],"counters":[]}`
 }

@@ -1,6 +1,7 @@
 // The saved kitchen, and the counter and the pan that are being worked on.
 import storage
 import extra/undo { History }
+import widgets/toasts
 import ./rules/counter { Counter, Place }
 import ./rules/kitchen { Kitchen }
 import ./rules/review { review }
@@ -9,6 +10,8 @@ import ./samples { sample_kitchen }
 
 // Undo brings back the choice of counter too, so that what it changes is in view.
 data Version { kitchen: Kitchen, counter_index: Size }
+
+type Overtaken {}
 
 // The slot's own notice can be dismissed, and is then silent while later saves fail.
 live saved =
@@ -35,22 +38,24 @@ pub fn choose_counter(index: Size) { (@chosen_counter, @selection) = (index, non
 
 pub fn select(place: Place?) { @selection = place }
 
-// Saves a change as one step for Undo.
-pub fn change_kitchen(change: fn(edit Kitchen)) {
+// Saves a change as one step for Undo. Returns false if another tab's change came first.
+pub fn change_kitchen(change: fn(edit Kitchen)) -> Bool {
+  before = current_version()
   var changed = copy @kitchen
   change(edit changed)
-  if changed == @kitchen { return }
-  @history.record(current_version())
-  @saved.set(SavedKitchen(changed))
+  if changed == @kitchen { return true }
+  if not save(changed) { return false }
+  @history.record(before)
+  true
 }
 
-pub fn change_counter(change: fn(edit Counter)) {
+pub fn change_counter(change: fn(edit Counter)) -> Bool {
   var changed = copy @counter
   change(edit changed)
   change_kitchen(it => it.set_counter(@counter_index, changed))
 }
 
-pub fn accept_mending() { @saved.set(SavedKitchen(@kitchen)) }
+pub fn accept_mending() { _ = save(@kitchen) }
 
 pub fn undo() {
   var version = current_version()
@@ -65,8 +70,21 @@ pub fn redo() {
 fn current_version() -> Version { Version { kitchen: @kitchen, counter_index: @counter_index } }
 
 fn restore(version: Version) {
-  @saved.set(SavedKitchen(version.kitchen))
-  choose_counter(version.counter_index)
+  if save(version.kitchen) { choose_counter(version.counter_index) }
+}
+
+// Returns false, and says why, if this would erase a save that this tab hadn't heard of.
+fn save(changed: Kitchen) -> Bool {
+  (seen, next) = (copy @saved.value, SavedKitchen(changed))
+  @saved.change(newest => {
+    if newest != seen { fail Overtaken {} }
+    newest = copy next
+  }) catch _ {
+    toasts.show("Another tab has changed the kitchen. Check it, and try again.", kind: :warning)
+    return false
+  }
+
+  true
 }
 
 // After a change in another tab, Undo would erase that, and the selection may be another pan.

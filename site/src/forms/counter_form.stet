@@ -30,17 +30,18 @@ pub view CounterForm(is_new: Bool, on.close) {
     // Rearrange may have moved the pans since the draft was made.
     wells = if is_new { @draft.wells } else { plan.counter.wells }
     counter = Counter { ..@draft, name: @trimmed, wells }
-    plan.change_kitchen(kitchen => {
+    is_changed = plan.change_kitchen(kitchen => {
       if is_new { kitchen.add_counter(counter) } else { kitchen.set_counter(index, counter) }
       kitchen.holding = @holding
     })
 
+    if not is_changed { return }
     plan.choose_counter(index)
     on.close()
   }
 
   fn delete() {
-    plan.change_kitchen(kitchen => kitchen.remove_counter(plan.counter_index))
+    if not plan.change_kitchen(kitchen => kitchen.remove_counter(plan.counter_index)) { return }
     plan.choose_counter(0)
     on.close()
   }

@@ -17,13 +17,11 @@ pub view DishForm(original: Dish?, on.close) {
     @problem = problem_with(trimmed, @draft.id)
     if @problem is not none { return }
     dish = Dish { ..@draft, id: original?.id else plan.kitchen.unused_id(), name: trimmed }
-    plan.change_kitchen(kitchen => kitchen.save_dish(dish))
-    on.close()
+    if plan.change_kitchen(kitchen => kitchen.save_dish(dish)) { on.close() }
   }
 
   fn delete() {
-    plan.change_kitchen(kitchen => kitchen.delete_dish(@draft.id))
-    on.close()
+    if plan.change_kitchen(kitchen => kitchen.delete_dish(@draft.id)) { on.close() }
   }
 
   <dialog.AlertDialog aria-labelledby="dish-title" on.close={on.close()}>

@@ -48,6 +48,5 @@ pub view WellSign(camera: Camera, index: Size, well: Well) {
 }
 
 fn change(change_wells: fn(edit List<Well>)) {
-  plan.change_counter(counter => change_wells(edit counter.wells))
-  plan.select(none)
+  if plan.change_counter(counter => change_wells(edit counter.wells)) { plan.select(none) }
 }
