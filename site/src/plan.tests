@@ -95,3 +95,9 @@ test "no control erases a save that this tab hasn't heard of" {
   expect tab.stored(:local, "kitchen") == json.encode(newer) and tab.is_visible("Add Korma")
   expect tab.count(css(".toast")) == 1 and tab.has_text(css(".toast"), "Another tab has changed")
 }
+
+test "Redo goes to the counter that it changes" {
+  tab = open_tab("/")
+  for name in ["2A Mac and cheese", "Remove", "Salad bar", "Undo", "Redo"] { tab.click(name) }
+  expect tab.is_visible("Setup sheet: Main line") and well(tab, 2) == "1/1 cover"
+}
