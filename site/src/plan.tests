@@ -101,3 +101,45 @@ test "Redo goes to the counter that it changes" {
   for name in ["2A Mac and cheese", "Remove", "Salad bar", "Undo", "Redo"] { tab.click(name) }
   expect tab.is_visible("Setup sheet: Main line") and well(tab, 2) == "1/1 cover"
 }
+
+type Edit = add_well | add_counter | delete_counter
+
+test "wherever they're pressed, Undo and Redo show the page as it was before and after the change" (
+  steps: [(Edit, [u8; 3]); 3],
+) {
+  set_time_limit(5m)
+  tab = open_tab("/")
+  var before = List<List<Text>>(), after = List<List<Text>>()
+  for (change, visits) in steps {
+    visit(tab, visits[0])
+    before.push(in_view(tab))
+    clicks: List<Text> = match change {
+      :add_well => [css("[aria-label^='Well 1,']"), "Add a well to its right"]
+      :add_counter => [css(".new-counter"), "Save"]
+      :delete_counter => ["Service settings", "Delete counter"]
+    }
+
+    for name in clicks { tab.click(name) }
+    after.push(in_view(tab))
+  }
+
+  for index, (_, visits) in reverse steps {
+    visit(tab, visits[1])
+    for (name, seen) in [("Undo", before), ("Redo", after), ("Undo", before)] {
+      tab.click(name)
+      expect in_view(tab) == seen[index]
+    }
+  }
+
+  for index, (_, visits) in steps {
+    visit(tab, visits[2])
+    tab.click("Redo")
+    expect in_view(tab) == after[index]
+  }
+}
+
+fn visit(tab: BrowserTab, choice: Int) {
+  tab.click(css("[role=tab]:nth-child({choice % tab.count(role(:tab)) + 1})"))
+}
+
+fn in_view(tab: BrowserTab) -> List<Text> { tab.texts(css("[role=tab], #sheet h2, #diagram h4")) }
