@@ -8,8 +8,10 @@ import ./rules/review { review }
 import ./rules/saved { SavedKitchen }
 import ./samples { sample_kitchen }
 
-// Undo brings back the choice of counter too, so that what it changes is in view.
-data Version { kitchen: Kitchen, counter_index: Size }
+// The counters that were in view when a version was made, and when it was next changed. Redo goes
+// to the first and Undo to the last, so that what they change is in view.
+data InView { first: Size = 0, last: Size = 0 }
+data Version { kitchen: Kitchen, in_view: InView }
 
 type Overtaken {}
 
@@ -18,6 +20,7 @@ live saved =
   storage.slot("kitchen", sample_kitchen(), shows_notice: false, on.outside_change: start_afresh())
 
 var history = History<Version>.new(max_steps: 200)
+var counters_in_view = InView {}
 var chosen_counter: Size = 0
 pub var selection: Place? = none
 
@@ -39,13 +42,19 @@ pub fn choose_counter(index: Size) { (@chosen_counter, @selection) = (index, non
 pub fn select(place: Place?) { @selection = place }
 
 // Saves a change as one step for Undo. Returns false if another tab's change came first.
-pub fn change_kitchen(change: fn(edit Kitchen)) -> Bool {
-  before = current_version()
+pub fn change_kitchen(change: fn(edit Kitchen), then_show: Size? = none) -> Bool {
+  before = Version {
+    kitchen: @kitchen,
+    in_view: InView { ..@counters_in_view, last: @counter_index },
+  }
+
   var changed = copy @kitchen
   change(edit changed)
   if changed == @kitchen { return true }
   if not save(changed) { return false }
+  if then_show is some(index) { choose_counter(index) }
   @history.record(before)
+  @counters_in_view.first = @counter_index
   true
 }
 
@@ -59,18 +68,20 @@ pub fn accept_mending() { _ = save(@kitchen) }
 
 pub fn undo() {
   var version = current_version()
-  if @history.undo(edit version) { restore(version) }
+  if @history.undo(edit version) { restore(version, version.in_view.last) }
 }
 
 pub fn redo() {
   var version = current_version()
-  if @history.redo(edit version) { restore(version) }
+  if @history.redo(edit version) { restore(version, version.in_view.first) }
 }
 
-fn current_version() -> Version { Version { kitchen: @kitchen, counter_index: @counter_index } }
+fn current_version() -> Version { Version { kitchen: @kitchen, in_view: @counters_in_view } }
 
-fn restore(version: Version) {
-  if save(version.kitchen) { choose_counter(version.counter_index) }
+fn restore(version: Version, index: Size) {
+  if not save(version.kitchen) { return }
+  @counters_in_view = version.in_view
+  choose_counter(index)
 }
 
 // Returns false, and says why, if this would erase a save that this tab hadn't heard of.

@@ -1,8 +1,9 @@
 import json
 import test_tabs { BrowserTab, css, open_tab, role, wait }
-import ./reading { flags, well }
+import ./reading { flags, open_kitchen, press, well }
 import ./rules/dish { Dish }
 import ./rules/fixtures { counter_of, rice, satay, well_of }
+import ./rules/well as wells { Well }
 
 with test_tabs
 
@@ -104,42 +105,43 @@ test "Redo goes to the counter that it changes" {
 
 type Edit = add_well | add_counter | delete_counter
 
-test "wherever they're pressed, Undo and Redo show the page as it was before and after the change" (
-  steps: [(Edit, [u8; 3]); 3],
-) {
-  set_time_limit(5m)
-  tab = open_tab("/")
+test "wherever they're pressed, Undo and Redo show the page as it was before and after the change" {
+  set_time_limit(2m)
+  (changes, stride) = ([Edit.all[each(0..3)], Edit.all[each(0..3)]], each(0..3))
+  names: List<Text> = ["North", "South", "East", "West"]
+  counters = names.map(name => Counter { name, wells: [Well.covered(:hot)] })
+  tab = open_kitchen([], counters)
   var before = List<List<Text>>(), after = List<List<Text>>()
-  for (change, visits) in steps {
-    visit(tab, visits[0])
+  for index, change in changes {
+    visit(tab, stride * (index + 1))
     before.push(in_view(tab))
-    clicks: List<Text> = match change {
+    controls: List<Text> = match change {
       :add_well => [css("[aria-label^='Well 1,']"), "Add a well to its right"]
       :add_counter => [css(".new-counter"), "Save"]
       :delete_counter => ["Service settings", "Delete counter"]
     }
 
-    for name in clicks { tab.click(name) }
+    press(tab, controls)
     after.push(in_view(tab))
   }
 
-  for index, (_, visits) in reverse steps {
-    visit(tab, visits[1])
+  for index, _ in reverse changes {
+    visit(tab, stride + 1)
     for (name, seen) in [("Undo", before), ("Redo", after), ("Undo", before)] {
-      tab.click(name)
+      press(tab, [name])
       expect in_view(tab) == seen[index]
     }
   }
 
-  for index, (_, visits) in steps {
-    visit(tab, visits[2])
-    tab.click("Redo")
+  for index, _ in changes {
+    visit(tab, stride + 2)
+    press(tab, ["Redo"])
     expect in_view(tab) == after[index]
   }
 }
 
 fn visit(tab: BrowserTab, choice: Int) {
-  tab.click(css("[role=tab]:nth-child({choice % tab.count(role(:tab)) + 1})"))
+  press(tab, [css("[role=tab]:nth-child({choice % tab.count(role(:tab)) + 1})")])
 }
 
 fn in_view(tab: BrowserTab) -> List<Text> { tab.texts(css("[role=tab], #sheet h2, #diagram h4")) }

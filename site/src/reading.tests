@@ -1,5 +1,22 @@
-// Reads the page back, for the page tests to share.
-import test_tabs { BrowserTab, css }
+// Works the page and reads it back, for the page tests to share.
+import json
+import test_tabs { BrowserTab, css, open_blank_tab }
+import ./rules/counter { Counter }
+import ./rules/dish { Dish }
+import ./rules/saved { SavedKitchen }
+
+pub fn open_kitchen(dishes: [Dish], counters: [Counter]) -> BrowserTab {
+  tab = open_blank_tab()
+  tab.store(:local, "kitchen", json.encode(SavedKitchen { dishes, counters }))
+  tab.visit("/")
+  tab
+}
+
+// Presses each control by the keyboard. A mouse would move a test to Chromium, which is too slow
+// for one with generated inputs.
+pub fn press(tab: BrowserTab, controls: [Text]) {
+  for control in controls { tab.press_in(control, "enter") }
+}
 
 // Returns the labels of the pans and covers in one well, which is numbered from 1.
 pub fn well(tab: BrowserTab, number: Int) -> Text {

@@ -33,17 +33,14 @@ pub view CounterForm(is_new: Bool, on.close) {
     is_changed = plan.change_kitchen(kitchen => {
       if is_new { kitchen.add_counter(counter) } else { kitchen.set_counter(index, counter) }
       kitchen.holding = @holding
-    })
+    }, then_show: index)
 
-    if not is_changed { return }
-    plan.choose_counter(index)
-    on.close()
+    if is_changed { on.close() }
   }
 
   fn delete() {
-    if not plan.change_kitchen(kitchen => kitchen.remove_counter(plan.counter_index)) { return }
-    plan.choose_counter(0)
-    on.close()
+    index = plan.counter_index
+    if plan.change_kitchen(kitchen => kitchen.remove_counter(index), then_show: 0) { on.close() }
   }
 
   <dialog.AlertDialog aria-labelledby="counter-title" on.close={on.close()}>

@@ -1,10 +1,9 @@
 // The page as it prints. Chromium applies the print styles here, but doesn't split it into sheets.
-import json
-import test_tabs { BoundingBox, BrowserTab, css, open_blank_tab, open_tab }
+import test_tabs { BoundingBox, BrowserTab, css, open_tab }
+import ../reading { open_kitchen }
 import ../rules/counter { Counter }
 import ../rules/dish { Allergen, Dish }
 import ../rules/fixtures { counter_of, rice, well_of }
-import ../rules/saved { SavedKitchen }
 import ../rules/service { Service }
 import ../rules/sizes { PanSize }
 
@@ -16,13 +15,6 @@ const paper_width = 700
 fn print(tab: BrowserTab) {
   tab.resize(paper_width, 1000)
   tab.set_printing(true)
-}
-
-fn open_with(dishes: [Dish], counter: Counter) -> BrowserTab {
-  tab = open_blank_tab()
-  tab.store(:local, "kitchen", json.encode(SavedKitchen { dishes, counters: [counter] }))
-  tab.visit("/")
-  tab
 }
 
 fn is_within(inner: BoundingBox, outer: BoundingBox) -> Bool {
@@ -92,7 +84,7 @@ test "a long counter of small pans, with a long name and every allergen, fits th
   stew = Dish { id: 9, name: "Stew" + "w".repeat(120), heat: :hot, allergens: Allergen.all }
   ninths = well_of(List.filled(8, (rice, PanSize.ninth)) + [(stew, :ninth)])
   counter = Counter { ..counter_of(List.filled(8, ninths)), service: Service { students: 3000 } }
-  tab = open_with([rice, stew], counter)
+  tab = open_kitchen([rice, stew], [counter])
   print(tab)
 
   // A pan holds 7 portions. Each slot of rice serves 14, and each of stew 112.
@@ -104,7 +96,7 @@ test "if the refills don't all print, the paper says how many there are" {
   set_time_limit(2m)
   popular = Dish { ..rice, popularity: 40 }
   counter = counter_of([well_of(List.filled(9, (popular, PanSize.ninth)))])
-  tab = open_with([popular], Counter { ..counter, service: Service { students: 20_000 } })
+  tab = open_kitchen([popular], [Counter { ..counter, service: Service { students: 20_000 } }])
   print(tab)
 
   // Each slot serves 888 portions, from 127 pans of 7.
