@@ -1,6 +1,11 @@
 // What's been entered in an open form, while the kitchen changes behind it.
-import test_tabs { css, open_tab, wait }
-import ../reading { press }
+import json
+import test_tabs { BrowserTab, css, open_tab, role, wait }
+import ../reading { open_kitchen, press }
+import ../rules/counter { Counter }
+import ../rules/fixtures { counter_of, rice, satay, tofu, well_of }
+import ../rules/saved { SavedKitchen }
+import ../rules/well { Well }
 
 with test_tabs
 
@@ -26,4 +31,71 @@ test "a counter's settings stay open when another tab deletes the counter before
   press(first, ["Salad bar", "Service settings"])
   press(second, ["Service settings", "Delete counter"])
   expect first.value("Name") == "Salad bar"
+}
+
+// The first is this tab's own Rearrange, and the rest are changes in another tab.
+type Change = rearranged | pans | rice | tofu | service | holding | earlier_counter
+
+fn stored(tab: BrowserTab) -> SavedKitchen {
+  json.decode<SavedKitchen>(tab.stored(:local, "kitchen") else panic("nothing is saved"))
+}
+
+fn make(tab: BrowserTab, change: Change) {
+  var kitchen = stored(tab)
+  match change {
+    :rearranged => return wait(1s)
+    :pans => kitchen.counters[1].wells = [Well.covered(:cold)]
+    :rice => kitchen.dishes[0].portion = 9
+    :tofu => kitchen.dishes[2].portion = 9
+    :service => kitchen.counters[1].service.students = 9
+    :holding => kitchen.holding.hot = 99
+    :earlier_counter => _ = kitchen.counters.remove(0)
+  }
+
+  tab.store(:local, "kitchen", json.encode(SavedKitchen(kitchen.kitchen())))
+}
+
+test "a form keeps its entries unless what it shows has changed, and never undoes a change" {
+  set_time_limit(2m)
+  (controls, shown): (List<Text>, List<Change>) = each(
+    (["New dish"], []),
+    (["Edit this dish"], [:rice]),
+    (["Edit a dish", role(:menuitem, "Rice")], [:rice]),
+    (["New counter"], [:holding]),
+    (["Service settings"], [:service, :holding]),
+  )
+  change = Change.all[each(0..Change.all.size)]
+  earlier = Counter { name: "Earlier", wells: [Well.covered(:hot)] }
+  tab = open_kitchen(
+    [rice, satay, tofu],
+    [earlier, counter_of([well_of([(rice, :half), (satay, :half)])])],
+  )
+  press(tab, ["Test", "1A Rice"])
+  if change == :rearranged { press(tab, ["Rearrange"]) }
+  press(tab, controls)
+  (name, before) = (tab.value("Name"), stored(tab))
+  tab.type("Name", "Entered")
+  make(tab, change)
+  changed = stored(tab)
+  expect changed != before
+  expect tab.value("Name") == if shown.has(change) { name } else { "Entered" }
+  expect tab.has_text(css("dialog"), "started over") == shown.has(change)
+
+  // Saving adds or renames one thing, and that's all.
+  tab.type("Name", "Entered")
+  press(tab, ["Save"])
+  var after = stored(tab)
+  expect after != changed
+  after.dishes.truncate(changed.dishes.size)
+  after.counters.truncate(changed.counters.size)
+  expect json.encode(after).replace("Entered", name) == json.encode(changed)
+}
+
+test "a dish can't be made cold once another tab has put it in a hot well" {
+  (first, second) = (open_tab("/"), open_tab("/"))
+  press(first, ["Edit a dish", role(:menuitem, "Sausage")])
+  first.type("Served", "Cold")
+  press(second, ["Add Sausage", "2A Mac and cheese"])
+  press(first, ["Save"])
+  expect second.is_visible("2A Sausage")
 }
