@@ -58,7 +58,8 @@ The brief leaves these open, and the first two are worth the owner's look.
 - If no layout has the sizes that were asked for, other pans in the well change size, and a notice says which.
 - Two more flags are only advice: a spoon over a dish of a stricter diet, and a pan that empties in under 8 minutes.
 - The refill list shows and prints 1,000 rows at a time.
-- A change in another tab clears Undo here, and restarts or closes an open form.
+- A change in another tab clears Undo here. An open form keeps its entries, unless what it shows was changed, and then it starts over and says so. The counter in view is followed by its name.
+- If a tab has missed another's save, its next change is refused with a notice, and it catches up. If it also has changes that the browser refused, it keeps those on screen, and saves nothing until it's reloaded.
 
 ## The code
 

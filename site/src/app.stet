@@ -103,7 +103,7 @@ view TopBar() {
       <Icon name={icons.plus}/>
     </button>
     if @is_adding {
-      <CounterForm key={plan.outside_changes} is_new={true} on.close={@is_adding = false}/>
+      <CounterForm is_new={true} on.close={@is_adding = false}/>
     }
     <div class="tools">
       <button

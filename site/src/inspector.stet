@@ -11,10 +11,18 @@ import ./rules/well { Pan }
 import ./words
 
 pub view Inspector() {
+  // The form outlasts the selection, which Rearrange or another tab may clear.
+  var editing: Int? = none
+
   <section id="inspector" class="panel" tabindex="-1">
     if plan.selection is some(place) {
       if plan.findings.outlook_at(place) is some(outlook) {
         <PanSettings outlook={outlook}/>
+        <p>
+          <button class="link" on.click={@editing = outlook.placed.pan.dish.id}>
+            "Edit this dish"
+          </button>
+        </p>
       } else {
         <header><h2>"{place.label()} · Blanking cover"</h2></header>
         <p>"A cover closes the part of a well that has no pan. Pick a dish to put here."</p>
@@ -22,6 +30,7 @@ pub view Inspector() {
     } else {
       <Welcome/>
     }
+    if @editing is not none { <DishForm id={@editing} on.close={@editing = none}/> }
   </section>
 }
 
@@ -107,7 +116,6 @@ view DepthButton(placed: Placed, depth: Depth) {
 }
 
 view Facts(outlook: Outlook) {
-  var is_editing = false
   dish = outlook.placed.pan.dish
 
   <dl>
@@ -124,10 +132,6 @@ view Facts(outlook: Outlook) {
     <dt>"May stay out"</dt>
     <dd>{words.duration(outlook.limit)}</dd>
   </dl>
-  <p><button class="link" on.click={@is_editing = true}>"Edit this dish"</button></p>
-  if @is_editing {
-    <DishForm key={dish.id} original={copy dish} on.close={@is_editing = false}/>
-  }
 }
 
 fn crossings(place: Place) -> Text {

@@ -36,11 +36,7 @@ view MenuTools() {
     <Icon name={icons.plus}/>"New dish"
   </button>
   if @is_adding or @editing is not none {
-    <DishForm
-      key={(@editing, plan.outside_changes)}
-      original={copy plan.kitchen.dishes.first_where(dish => dish.id == @editing)}
-      on.close={(@is_adding, @editing) = (false, none)}
-    />
+    <DishForm id={@editing} on.close={(@is_adding, @editing) = (false, none)}/>
   }
 }
 

@@ -24,9 +24,6 @@ var counters_in_view = InView {}
 var chosen_counter: Size = 0
 pub var selection: Place? = none
 
-// An open form starts over when this changes, so that it can't save what's out of date.
-pub var outside_changes = 0
-
 pub live kitchen = @saved.value.kitchen()
 pub live counter_index: Size = min(@chosen_counter, @kitchen.counters.size - 1)
 pub live counter = @kitchen.counters[@counter_index]
@@ -37,7 +34,13 @@ pub live mended_dishes = @saved.value.mismatches()
 pub live can_undo = @history.can_undo()
 pub live can_redo = @history.can_redo()
 
-pub fn choose_counter(index: Size) { (@chosen_counter, @selection) = (index, none) }
+// Counters have no ids, so this finds the chosen one again after another tab's change.
+var chosen_name: Text = @counter.name
+
+pub fn choose_counter(index: Size) {
+  (@chosen_counter, @selection) = (index, none)
+  @chosen_name = @counter.name
+}
 
 pub fn select(place: Place?) { @selection = place }
 
@@ -101,6 +104,7 @@ fn save(changed: Kitchen) -> Bool {
 // After a change in another tab, Undo would erase that, and the selection may be another pan.
 fn start_afresh() {
   @history.clear()
-  @outside_changes += 1
-  @selection = none
+  has_moved = @counter.name != @chosen_name
+  found = @kitchen.counters.find_where(it => has_moved and it.name == @chosen_name)
+  choose_counter(found else @counter_index)
 }

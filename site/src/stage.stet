@@ -26,7 +26,7 @@ pub view Stage() {
     if hand.held is some(thing) { <Prompt thing={thing}/> }
   </section>
   if @is_editing {
-    <CounterForm key={plan.outside_changes} is_new={false} on.close={@is_editing = false}/>
+    <CounterForm is_new={false} on.close={@is_editing = false}/>
   }
 }
 

@@ -9,6 +9,7 @@ import ../rules/service { MinuteOfDay, Rush }
 import ../rules/spoon { Plate }
 import ../rules/well { Well }
 import ../words
+import ./restart { RestartNotice }
 
 fn blank_counter() -> Counter {
   Counter {
@@ -18,6 +19,25 @@ fn blank_counter() -> Counter {
 }
 
 pub view CounterForm(is_new: Bool, on.close) {
+  // The form doesn't show the wells, so a change to them is no reason to start over.
+  live settings = if is_new {
+    blank_counter()
+  } else {
+    Counter { ..plan.counter, wells: blank_counter().wells }
+  }
+
+  live shown = (@settings, plan.kitchen.holding)
+  var at_opening = @shown
+
+  <CounterDialog
+    key={@shown}
+    is_new={is_new}
+    has_restarted={@shown != @at_opening}
+    on.close={on.close()}
+  />
+}
+
+view CounterDialog(is_new: Bool, has_restarted: Bool, on.close) {
   var draft = if is_new { blank_counter() } else { plan.counter }
   var name: Text = @draft.name
   var holding = plan.kitchen.holding
@@ -27,7 +47,7 @@ pub view CounterForm(is_new: Bool, on.close) {
     if @trimmed.is_blank() { return }
     index = if is_new { plan.kitchen.counters.size } else { plan.counter_index }
 
-    // Rearrange may have moved the pans since the draft was made.
+    // Rearrange or another tab may have moved the pans since the draft was made.
     wells = if is_new { @draft.wells } else { plan.counter.wells }
     counter = Counter { ..@draft, name: @trimmed, wells }
     is_changed = plan.change_kitchen(kitchen => {
@@ -48,6 +68,7 @@ pub view CounterForm(is_new: Bool, on.close) {
       <h2 id="counter-title">
         if is_new { "Add a counter" } else { "Counter and service" }
       </h2>
+      if has_restarted { <RestartNotice/> }
       <label>"Name" <input autofocus value={edit @name}/></label>
       if @trimmed.is_blank() {
         <p class="alert danger" role="alert">"Give the counter a name."</p>

@@ -4,15 +4,36 @@ import widgets/dialog
 import ../plan
 import ../rules/dish { Allergen, Color, Diet, Dish, Heat, Texture }
 import ../words
+import ./restart { RestartNotice }
 
-// `original` is none for a new dish.
-pub view DishForm(original: Dish?, on.close) {
+// `id` is none for a new dish.
+pub view DishForm(id: Int?, on.close) {
+  live original: Dish? = copy plan.kitchen.dishes.first_where(dish => dish.id == id)
+  var at_opening = @original
+
+  <DishDialog
+    key={@original}
+    original={@original}
+    has_restarted={@original != @at_opening}
+    on.close={on.close()}
+  />
+}
+
+view DishDialog(original: Dish?, has_restarted: Bool, on.close) {
   var draft = original else Dish { id: -1, name: "New dish", heat: :hot }
   var name: Text = original?.name else ""
   var problem: Text? = none
   live served_on = plan.kitchen.counters_serving(@draft.id)
+  live keeps_heat = @draft.heat == original?.heat
 
   fn save() {
+    // Another tab may have put the dish on a counter since its heat was switched here.
+    if not @keeps_heat and not @served_on.is_empty() {
+      @problem =
+        "This is now on {words.listed(@served_on)}, so it can't be made {@draft.heat.name}."
+      return
+    }
+
     trimmed: Text = unicode.trim(@name)
     @problem = problem_with(trimmed, @draft.id)
     if @problem is not none { return }
@@ -29,9 +50,10 @@ pub view DishForm(original: Dish?, on.close) {
       <h2 id="dish-title">
         if original is some(dish) { "Edit {dish.name}" } else { "Add a dish" }
       </h2>
+      if has_restarted { <RestartNotice/> }
       <label>"Name" <input autofocus value={edit @name}/></label>
       <Allergens allergens={edit @draft.allergens}/>
-      <Details dish={edit @draft} is_in_use={not @served_on.is_empty()}/>
+      <Details dish={edit @draft} is_heat_fixed={@keeps_heat and not @served_on.is_empty()}/>
       if not @served_on.is_empty() {
         <small class="muted">
           "To delete this or switch it between hot and cold, first take it off {words.listed(@served_on)}."
@@ -89,11 +111,11 @@ view Allergens(edit allergens: List<Allergen>) {
   </fieldset>
 }
 
-view Details(edit dish: Dish, is_in_use: Bool) {
+view Details(edit dish: Dish, is_heat_fixed: Bool) {
   <div class="fields">
     <label>
       "Served"
-      <select disabled={is_in_use} value={edit @dish.heat}>
+      <select disabled={is_heat_fixed} value={edit @dish.heat}>
         for heat in Heat.all { <option value={heat.name}>{heat.label}</option> }
       </select>
     </label>

@@ -98,4 +98,8 @@ test "a dish can't be made cold once another tab has put it in a hot well" {
   press(second, ["Add Sausage", "2A Mac and cheese"])
   press(first, ["Save"])
   expect second.is_visible("2A Sausage")
+  expect first.is_visible("This is now on Main line, so it can't be made cold.")
+  first.type("Served", "Hot")
+  press(first, ["Save"])
+  expect first.count(css("dialog")) == 0
 }
