@@ -1,6 +1,7 @@
 import test_tabs { css, open_tab }
 import ./reading { open_kitchen, press }
 import ./rules/fixtures { counter_of, rice, well_of }
+import ./rules/layout { layouts }
 
 with test_tabs
 
@@ -15,4 +16,59 @@ test "a pan that shrinks for another of its dish is reported" {
   tab = open_kitchen([rice], [counter_of([well_of([(rice, :third), (rice, :two_thirds)])])])
   press(tab, ["1A Rice", "Two-thirds pan"])
   expect tab.is_visible("To fit the well, Rice (1B) is now a 1/3 pan.")
+}
+
+// A sauce is the quickest to draw.
+const gravy = Dish { ..rice, name: "Gravy", texture: :sauce }
+
+type Step = add | resize(PanSize) | move(u8) | deepen
+
+// Returns two wells in these layouts, where `dish_for` is given a different number for each pan.
+fn filled(choices: [u8; 2], dish_for: fn(Int) -> Dish) -> Counter {
+  counter_of(List.filled_by(2, well => {
+    slots = layouts[choices[well] % layouts.size].slots
+    well_of(List.filled_by(slots.size, slot => (dish_for(10 * well + slot), slots[slot].size)))
+  }))
+}
+
+// The page's pans are all alike. The model's each have their own id, by which they're followed.
+test "the notice names just the pans that got a size that nobody asked for" (
+  choices: [u8; 2],
+  number: u8,
+  step: Step,
+) {
+  set_time_limit(2m)
+  tab = open_kitchen([gravy], [filled(choices, _ => gravy)])
+  var model = filled(choices, id => Dish { ..gravy, id })
+  before = model.pans()
+  picked = before[number % before.size]
+  var asked = Map.of(before, it => (it.pan.dish.id, it.slot.size))
+  button = "{picked.place.label()} Gravy"
+  {
+    match step {
+      :add => {
+        press(tab, ["Add Gravy", button])
+        _ = model.add_dish(picked.place, Dish { ..gravy, id: -1 })
+      }
+      :resize(size) => {
+        press(tab, [button, "{size.label} pan"])
+        _ = model.resize(picked, size)
+        asked[picked.pan.dish.id] = size
+      }
+      :move(target) => {
+        to = before[target % before.size].place
+        press(tab, [button, "Move", "{to.label()} Gravy"])
+        _ = model.move(picked, to)
+      }
+      :deepen => press(tab, [button, "6 in deep", "4 in deep"])
+    }
+  } catch _ {}
+
+  expected =
+    model.pans().filter(it => (asked.get(it.pan.dish.id) else it.slot.size) != it.slot.size)
+  notice = tab.texts(css(".toast")).join("")
+  expect notice.split_text(" is now ").list().size == expected.size + 1
+  expect expected.all(
+    it => notice.contains("({it.place.label()}) is now a {it.slot.size.mark} pan")
+  )
 }
