@@ -1,7 +1,7 @@
 // Makes changes to the current counter, and says so if one is refused or changes other pans.
 import widgets/toasts
 import ./plan
-import ./rules/counter { Counter, Place, Placed }
+import ./rules/counter { Counter, Outcome, Place, Placed }
 import ./rules/dish { Dish }
 import ./rules/sizes { PanSize }
 import ./rules/untangle { Search, risky_drips }
@@ -10,14 +10,14 @@ import ./words
 
 pub fn add_dish(place: Place, dish: Dish) { apply(counter => counter.add_dish(place, dish)) }
 
-pub fn move(placed: Placed, to: Place) { apply(counter => counter.move(placed, to), is_move: true) }
+pub fn move(placed: Placed, to: Place) { apply(counter => counter.move(placed, to)) }
 
 pub fn resize(placed: Placed, size: PanSize) { apply(counter => counter.resize(placed, size)) }
 
 pub fn replace_pan(place: Place, pan: Pan) {
   apply(counter => {
     counter.wells[place.well].fill(place.slot, pan)
-    place
+    Outcome { landed: place }
   })
 }
 
@@ -25,18 +25,16 @@ pub fn remove(place: Place) {
   if plan.change_counter(counter => counter.remove(place)) { plan.select(none) }
 }
 
-// `change` returns the place of the pan that it's about, which is then selected. That pan's own
-// size is only news after a move.
-fn apply(change: fn(edit Counter) -> Place fails Refusal, is_move: Bool = false) {
+// The pan that a change is about is then selected.
+fn apply(change: fn(edit Counter) -> Outcome fails Refusal) {
   var counter = copy plan.counter
-  landed = change(edit counter) catch refusal {
+  outcome = change(edit counter) catch refusal {
     return toasts.show(words.refusal_text(refusal), kind: :warning)
   }
 
-  resized = counter.new_pans_since(plan.counter).filter(placed => is_move or placed.place != landed)
   if not plan.change_counter(it => it = copy counter) { return }
-  report_sizes(resized)
-  plan.select(landed)
+  report_sizes(counter.pans().filter(placed => outcome.resized.has(placed.place)))
+  plan.select(outcome.landed)
 }
 
 fn report_sizes(resized: [Placed]) {

@@ -8,7 +8,7 @@ import ./measures { Area, slot_area }
 import ./service { Service }
 import ./sizes { PanSize }
 import ./spoon { Plate }
-import ./well { Pan, Refusal, Request, Well, count_in_one, count_in_two }
+import ./well { Pan, Refit, Refusal, Request, Well, count_in_one, count_in_two }
 
 pub data Counter {
   name: Name,
@@ -101,25 +101,37 @@ pub fn Counter.serves(self, id: Int) -> Bool {
   @wells.any(well => well.pans.any(pan => pan?.dish.id == id))
 }
 
-// A dish takes the place of a cover, or else shares the room of the pan that's there. Like the
-// changes below, this returns where the pan ends up.
-pub fn Counter.add_dish(edit self, target: Place, dish: Dish) -> Place {
+// Where a change put the pan that it's about, and which pans had to change size to fit.
+pub data Outcome { landed: Place, resized: List<Place> = [] }
+
+fn Outcome.new(well: Size, refit: Refit) -> Outcome {
+  Outcome { landed: Place { well, slot: refit.seats[0] }, resized: resized_in(well, refit) }
+}
+
+fn resized_in(well: Size, refit: Refit) -> List<Place> {
+  refit.resized.map(slot => Place { well, slot })
+}
+
+// A dish takes the place of a cover, or else shares the room of the pan that's there.
+pub fn Counter.add_dish(edit self, target: Place, dish: Dish) -> Outcome {
   spec added = Pan { dish, depth: :medium }
 
   claim if fails { identical(self, old self) }
   claim @differs_only_in(old self, [target.well])
   claim if succeeds {
-    @pan_at(result)?.pan == added
+    @pan_at(result.landed)?.pan == added
       and every pan: Pan { @count_of(pan) == old @count_of(pan) + Int(pan == added) }
   }
 
   near = @slot_at(target) else panic("there's no such place")
   size = if @pan_at(target) is none { near.size } else { halved(near.size) }
   wish = Wish { size, near, priority: :newcomer }
-  (well, seats) =
-    @wells[target.well].refitted([], [Request { pan: Pan { dish, depth: :medium }, wish }])
-  @wells[target.well] = well
-  Place { well: target.well, slot: seats[0] }
+  refit = @wells[target.well].refitted([], [Request { pan: Pan { dish, depth: :medium }, wish }])
+  @wells[target.well] = refit.well
+
+  // The new pan had no size to change from.
+  Outcome { landed, resized } = Outcome(target.well, refit)
+  Outcome { landed, resized: resized.filter(place => place != landed) }
 }
 
 table halved(size: PanSize) -> PanSize {
@@ -131,10 +143,10 @@ table halved(size: PanSize) -> PanSize {
 }
 
 // The well's other pans change size too, if they have to.
-pub fn Counter.resize(edit self, placed: Placed, size: PanSize) -> Place {
+pub fn Counter.resize(edit self, placed: Placed, size: PanSize) -> Outcome {
   require @pan_at(placed.place) == placed
-  claim if fails { identical(self, old self) } else { @slot_at(result)?.size == size }
-  claim if succeeds { @pan_at(result)?.pan == placed.pan }
+  claim if fails { identical(self, old self) } else { @slot_at(result.landed)?.size == size }
+  claim if succeeds { @pan_at(result.landed)?.pan == placed.pan }
   claim @differs_only_in(old self, [placed.place.well])
   claim @has_same_pans(old self)
 
@@ -144,10 +156,10 @@ pub fn Counter.resize(edit self, placed: Placed, size: PanSize) -> Place {
   near = Slot { ..placed.slot, size }
   request = Request { pan: placed.pan, wish: Wish { size, near, priority: :chosen } }
   proof count_in_one(@wells[index], old_slot)
-  (well, seats) = @wells[index].refitted([old_slot], [request])
-  if well.layout.slots[seats[0]].size != size { fail Refusal.no_room }
-  @wells[index] = well
-  Place { well: index, slot: seats[0] }
+  refit = @wells[index].refitted([old_slot], [request])
+  if refit.well.layout.slots[refit.seats[0]].size != size { fail Refusal.no_room }
+  @wells[index] = refit.well
+  Outcome(index, refit)
 }
 
 pub fn Counter.remove(edit self, place: Place) {
@@ -158,23 +170,24 @@ pub fn Counter.remove(edit self, place: Place) {
   }
 
   proof count_in_one(@wells[place.well], place.slot)
-  (well, _) = @wells[place.well].refitted([place.slot], []) catch _ {
-    panic("the rest fitted before")
-  }
+  refit = @wells[place.well].refitted([place.slot], []) catch _ { panic("the rest fitted before") }
 
-  @wells[place.well] = well
+  @wells[place.well] = refit.well
 }
 
 // Moves a pan onto a cover, or swaps it with the pan that's there.
-pub fn Counter.move(edit self, mover: Placed, to: Place) -> Place {
+pub fn Counter.move(edit self, mover: Placed, to: Place) -> Outcome {
   require @pan_at(mover.place) == mover
   claim if fails { identical(self, old self) }
-  claim if succeeds { result.well == to.well and @pan_at(result)?.pan == mover.pan }
+  claim if succeeds {
+    result.landed.well == to.well and @pan_at(result.landed)?.pan == mover.pan
+  }
+
   claim @differs_only_in(old self, [mover.place.well, to.well])
   claim @has_same_pans(old self)
 
   from = mover.place
-  if from == to { return to }
+  if from == to { return Outcome { landed: to } }
   near = @slot_at(to) else panic("there's no such place")
   var returning = List<Request>()
   if @pan_at(to) is some(other) { returning.push(other.request(mover.slot, :newcomer)) }
@@ -184,33 +197,19 @@ pub fn Counter.move(edit self, mover: Placed, to: Place) -> Place {
 
   if from.well == to.well {
     proof count_in_two(@wells[to.well], from.slot, to.slot)
-    (well, seats) =
+    refit =
       @wells[to.well].refitted([from.slot, to.slot], [mover.request(near, :chosen)] + returning)
-    @wells[to.well] = well
-    return Place { well: to.well, slot: seats[0] }
+    @wells[to.well] = refit.well
+    return Outcome(to.well, refit)
   }
 
-  (target, seats) = @wells[to.well].refitted([to.slot], [mover.request(near, :newcomer)])
-  @wells[from.well] = @wells[from.well].refitted([from.slot], returning).0
-  @wells[to.well] = target
-  Place { well: to.well, slot: seats[0] }
-}
-
-// Returns the pans whose dish, depth and size are new to the wells that have changed.
-pub fn Counter.new_pans_since(self, before: Counter) -> List<Placed> {
-  var unmatched = before.pans_in_changed_wells(self), found = List<Placed>()
-  for placed in @pans_in_changed_wells(before) {
-    match unmatched.find_where(it => it.pan == placed.pan and it.slot.size == placed.slot.size) {
-      some(index) => _ = unmatched.remove(index)
-      none => found.push(placed)
-    }
-  }
-
-  found
-}
-
-fn Counter.pans_in_changed_wells(self, other: Counter) -> List<Placed> {
-  @pans().filter(placed => @wells[placed.place.well] != other.wells[placed.place.well])
+  target = @wells[to.well].refitted([to.slot], [mover.request(near, :newcomer)])
+  source = @wells[from.well].refitted([from.slot], returning)
+  @wells[from.well] = source.well
+  @wells[to.well] = target.well
+  var outcome = Outcome(to.well, target)
+  outcome.resized += resized_in(from.well, source)
+  outcome
 }
 
 pub fn Counter.follow_menu(edit self, menu: [Dish]) {

@@ -14,9 +14,9 @@ test "each dish that's added divides the well further" {
   var counter = counter_of([Well.covered(:hot)])
   _ = counter.add_dish(at("1A"), rice)
   expect outline(counter) == "1A 1/1 Rice"
-  expect counter.add_dish(at("1A"), tofu) == at("1A")
+  expect counter.add_dish(at("1A"), tofu).landed == at("1A")
   expect outline(counter) == "1A 1/2 Tofu, 1B 1/2 Rice"
-  expect counter.add_dish(at("1B"), satay) == at("1B")
+  expect counter.add_dish(at("1B"), satay).landed == at("1B")
   expect outline(counter) == "1A 1/2 Tofu, 1B 1/4 Satay, 1C 1/4 Rice"
 }
 
@@ -31,7 +31,7 @@ test "a smaller pan leaves a cover, and a larger one shrinks its neighbor" {
 
 test "pans swap within a well, and keep their size in an empty one" {
   var counter = line()
-  expect counter.move(counter.pan("1A"), at("1B")) == at("1B")
+  expect counter.move(counter.pan("1A"), at("1B")).landed == at("1B")
   expect outline(counter).starts_with("1A 1/2 Satay, 1B 1/2 Rice, 2A")
   _ = counter.move(counter.pan("1B"), at("2A"))
   expect outline(counter).starts_with("1A 1/2 Satay, 1B 1/2 cover, 2A 1/2 Rice, 2B 1/2 cover")
@@ -39,14 +39,13 @@ test "pans swap within a well, and keep their size in an empty one" {
 }
 
 test "two pans of one dish that trade sizes are noticed, if their depths differ" {
-  before = counter_of([
+  var counter = counter_of([
     Well.holding(:hot, [(rice, :half, :shallow), (tofu, :half, :medium)]),
     Well.holding(:hot, [(rice, :half_long, :deep), (tofu, :half_long, :medium)]),
   ])
 
-  var counter = copy before
-  _ = counter.move(counter.pan("1A"), at("2A"))
-  expect counter.new_pans_since(before).map(it => (it.slot.size, it.pan.depth))
+  resized = counter.move(counter.pan("1A"), at("2A")).resized
+  expect counter.pans().filter(it => resized.has(it.place)).map(it => (it.slot.size, it.pan.depth))
     == [(:half, :deep), (:half_long, :shallow)]
 }
 
@@ -68,13 +67,13 @@ test "no change loses or repeats a pan" (steps: List<(u8, Step)>) {
       match (step, counter.pan_at(place)) {
         (:add(choice), _) => {
           dish = [rice, satay, tofu, slaw][choice % 4]
-          landed = counter.add_dish(place, dish)
+          landed = counter.add_dish(place, dish).landed
           expect counter.pan_at(landed)?.pan.dish == dish
           ids.push(dish.id)
         }
         (:resize(size), some(placed)) => _ = counter.resize(placed, size)
         (:move(to), some(placed)) => {
-          landed = counter.move(placed, places[to % places.size])
+          landed = counter.move(placed, places[to % places.size]).landed
           expect counter.pan_at(landed)?.pan == placed.pan
         }
         (:remove, some(placed)) => {

@@ -19,6 +19,16 @@ pub type Seating { pub readonly layout: Layout, pub readonly seats: List<Size> }
     every earlier in 0..later { @seats[earlier] != @seats[later] }
   }
 
+// Returns the seats that aren't the size that was wished for.
+pub fn Seating.resized(self, wishes: [Wish]) -> List<Size> {
+  var resized = List<Size>()
+  for index, seat in @seats {
+    if @layout.slots[seat].size != wishes[index].size { resized.push(seat) }
+  }
+
+  resized
+}
+
 // Returns none if there are more wishes than any layout has slots.
 pub fn fit(wishes: [Wish]) -> Seating? {
   claim if result is some(seating) { seating.seats.size == wishes.size }

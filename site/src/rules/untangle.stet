@@ -53,6 +53,6 @@ fn moved(counter: Counter, mover: Placed, to: Place) -> Counter? {
   claim if result is some(after) { after.has_same_pans(counter) }
 
   var trial = counter
-  _ = trial.move(mover, to) catch _ { return none }
-  if trial.new_pans_since(counter).is_empty() { trial } else { none }
+  outcome = trial.move(mover, to) catch _ { return none }
+  if outcome.resized.is_empty() { trial } else { none }
 }

@@ -30,18 +30,25 @@ pub fn Well.is_empty(self) -> Bool { @pans.all(pan => pan is none) }
 // Counts the pans that have this one's dish and depth.
 pub spec fn Well.count_of(self, pan: Pan) -> Int { @pans.count(entry => entry == pan) }
 
-// Fits these pans into a well, with covers over the rest. It also returns the slot that each got.
-fn arrange(heat: Heat, requests: [Request]) -> (Well, List<Size>) {
-  claim if succeeds { result.0.heat == heat and result.1.size == requests.size }
+// `seats` has the slot that each pan got, and `resized` has those that aren't the size it asked
+// for.
+pub data Refit { well: Well, seats: List<Size>, resized: List<Size> }
+
+// Fits these pans into a well, with covers over the rest.
+fn arrange(heat: Heat, requests: [Request]) -> Refit {
+  claim if succeeds {
+    result.well.heat == heat and result.seats.size == requests.size
+  }
+
   claim if succeeds {
     every index, request in requests {
-      result.0.pans.get(result.1[index]) == some(some(request.pan))
+      result.well.pans.get(result.seats[index]) == some(some(request.pan))
     }
   }
 
   claim if succeeds {
     every pan: Pan {
-      result.0.count_of(pan) == requests.count(request => request.pan == pan)
+      result.well.count_of(pan) == requests.count(request => request.pan == pan)
     }
   }
 
@@ -49,7 +56,8 @@ fn arrange(heat: Heat, requests: [Request]) -> (Well, List<Size>) {
     fail Refusal.wrong_heat(misfit.pan.dish)
   }
 
-  seating = fit(requests.map(request => request.wish)) else fail Refusal.no_room
+  wishes = requests.map(request => request.wish)
+  seating = fit(wishes) else fail Refusal.no_room
   var pans: List<Pan?> = List.filled(seating.layout.slots.size, none)
   for index, request in requests {
     invariant every later in index..requests.size { pans[seating.seats[later]] is none }
@@ -60,7 +68,8 @@ fn arrange(heat: Heat, requests: [Request]) -> (Well, List<Size>) {
     pans[seating.seats[index]] = request.pan
   }
 
-  (Well { heat, layout: seating.layout, pans }, seating.seats)
+  well = Well { heat, layout: seating.layout, pans }
+  Refit { well, seats: seating.seats, resized: seating.resized(wishes) }
 }
 
 // Returns a well that's filled by these pans, which are in the order of a layout's slots.
@@ -76,10 +85,10 @@ pub fn Well.holding(heat: Heat, pans: [(Dish, PanSize, Depth)]) -> Well {
 
 // Returns this well after the pans in some slots leave and others arrive. The slots that the new
 // ones got come first in the list.
-pub fn Well.refitted(self, leaving: [Int], arriving: [Request]) -> (Well, List<Size>) {
+pub fn Well.refitted(self, leaving: [Int], arriving: [Request]) -> Refit {
   claim if succeeds {
     every pan: Pan {
-      result.0.count_of(pan) + @count_in(leaving, pan)
+      result.well.count_of(pan) + @count_in(leaving, pan)
         == @count_of(pan) + arriving.count(request => request.pan == pan)
     }
   }

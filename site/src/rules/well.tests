@@ -13,7 +13,7 @@ fn half_of(dish: Dish) -> Request {
 fn names(well: Well) -> List<Text> { well.pans.map(pan => pan?.dish.name else "cover") }
 
 test "a cover takes the room that a pan leaves" {
-  expect names(arrange(:hot, [half_of(rice)]).0) == ["Rice", "cover"]
+  expect names(arrange(:hot, [half_of(rice)]).well) == ["Rice", "cover"]
 }
 
 test "a cold dish is refused by a hot well, even an empty one" {
@@ -24,7 +24,7 @@ test "a cold dish is refused by a hot well, even an empty one" {
 }
 
 test "a changed dish changes in its pans, and leaves if it has turned cold" {
-  var well = arrange(:hot, [half_of(rice), half_of(tofu)]).0
+  var well = arrange(:hot, [half_of(rice), half_of(tofu)]).well
   pilaf = Dish { ..rice, name: "Pilaf" }
   well.follow_menu([pilaf, tofu])
   expect names(well) == ["Pilaf", "Tofu"]
@@ -33,7 +33,7 @@ test "a changed dish changes in its pans, and leaves if it has turned cold" {
 }
 
 test "a saved well that mixes hot and cold, or has an open slot, isn't read" {
-  saved = json.encode(arrange(:hot, [half_of(rice)]).0)
+  saved = json.encode(arrange(:hot, [half_of(rice)]).well)
   expect json.try_decode<Well>(saved) is not none
   expect json.try_decode<Well>(saved.replace(`"Rice","heat":"hot"`, `"Rice","heat":"cold"`)) is none
   expect json.try_decode<Well>(saved.replace(",null]", "]")) is none
