@@ -26,6 +26,16 @@ test "if the dripping pan has nowhere to go, the one below it moves" {
   expect outline(untangled(counter)).ends_with("2A 1/1 cover, 3A 1/1 Slaw")
 }
 
+test "a harmless pan moves, if that brings two dripping ones to the front" {
+  wells = [
+    well_of([(satay, :third), (satay, :sixth), (satay, :sixth), (rice, :sixth), (rice, :sixth)]),
+    well_of([(rice, :third), (rice, :third), (rice, :sixth), (rice, :sixth)]),
+  ]
+
+  counter = Counter { ..counter_of(wells), plate: :right }
+  expect risky_drips(untangled(counter)) < risky_drips(counter)
+}
+
 fn inventory(counter: Counter) -> List<(Int, Int, Int)> {
   counter.pans().map(it => (it.pan.dish.id, Int(it.slot.size), Int(it.pan.depth))).sorted()
 }
