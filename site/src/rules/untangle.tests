@@ -58,3 +58,22 @@ test "the pans stay the same, and the drips never get worse" (
   expect inventory(after) == inventory(counter)
   expect risky_drips(after) <= risky_drips(counter)
 }
+
+test "in every layout, once the search ends, no one move that keeps the sizes would help" {
+  (slots, plate) = (layouts[each(0..layouts.size)].slots, Plate.all[each(0..Plate.all.size)])
+  for split in 1..slots.size {
+    for (front, back) in [(satay, rice), (rice, satay)] {
+      pans =
+        List.filled_by(slots.size, at => (if at < split { front } else { back }, slots[at].size))
+      next = well_of([(rice, :third), (rice, :third), (rice, :sixth), (rice, :sixth)])
+      after = untangled(Counter { ..counter_of([well_of(pans), next]), plate })
+      for mover in after.pans() {
+        for to in after.places() {
+          var trial = copy after
+          keeps_sizes = trial.move(mover, to).resized.is_empty()
+          expect not keeps_sizes or risky_drips(trial) >= risky_drips(after)
+        }
+      }
+    }
+  }
+}
