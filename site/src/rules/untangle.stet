@@ -40,10 +40,13 @@ fn improvement(counter: Counter, place: Place) -> Counter? {
 
   mover = try counter.pan_at(place)
   risky = find_drips(counter.pans(), counter.plate).filter(drip => drip.risk() != :harmless)
-  if not risky.any(drip => drip.from.place == place or drip.over.place == place) { return none }
+
+  // A move can shift any pan in the wells that it touches, and so help with any drip in them.
+  wells = Set.of(risky.flat_map(drip => [drip.from.place.well, drip.over.place.well]))
+  var targets = counter.places().filter(to => wells.has(place.well) or wells.has(to.well))
 
   // Of moves that help as much, the first wins, so the nearest wells come first.
-  targets = counter.places().sorted_by(to => (Int(to.well) - place.well).abs())
+  targets.sort_by(to => (Int(to.well) - place.well).abs())
   best = try targets.filter_map(to => moved(counter, mover, to)).min_by(risky_drips)
   if risky_drips(best) < risky_drips(counter) { best } else { none }
 }
