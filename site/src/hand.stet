@@ -5,6 +5,8 @@ import ./arranging
 import ./plan
 import ./rules/counter { Place, Placed }
 import ./rules/dish { Dish }
+import ./rules/measures { slot_area }
+import ./scene/camera { Camera }
 
 pub type Thing = dish(Dish) | pan(Placed)
 
@@ -69,9 +71,10 @@ fn end_drag() {
 }
 
 fn place_under_pointer() -> Place? {
-  (x, y) = (@pointer.x, @pointer.y)
+  box = try page.rect("#scene")
+  camera = Camera(plan.counter.wells.size, plan.counter.plate)
+  point = try camera.point_at((@pointer.x - box.x) / box.width, (@pointer.y - box.y) / box.height)
   plan.counter.places().first_where(place => {
-    box = page.rect("#slot-{place.well}-{place.slot}") else return false
-    box.x <= x <= box.x + box.width and box.y <= y <= box.y + box.height
+    plan.counter.slot_at(place) is some(slot) and slot_area(place.well, slot).has(point)
   })
 }

@@ -21,7 +21,7 @@ fn open_tablet() -> BrowserTab { open_touch_screen(1024, 1366) }
 
 // A finger lifts a thing by resting on it.
 fn lift(tab: BrowserTab, target: Str) {
-  tab.finger_down(target, 20.0, 12.0)
+  tab.finger_down(target, 50.0, 12.0)
   wait(1s)
   expect tab.count(css(".dragged")) == 1
 }
@@ -42,7 +42,7 @@ test "a finger drags a pan, without scrolling the page" {
   tab = open_phone()
   scene = tab.bounding_box(css("#scene"))
   lift(tab, "1A Jasmine rice")
-  tab.finger_move("1B Peanut tofu", 20.0, 12.0)
+  tab.finger_move("1B Peanut tofu", 50.0, 12.0)
   tab.finger_up()
   expect well(tab, 1) == tofu_in_front and flags(tab).size == 3 and is_empty_handed(tab)
   expect tab.bounding_box(css("#scene")) == scene
@@ -52,7 +52,7 @@ test "a finger drags a dish to a well, which refuses it if it's of the other hea
   set_time_limit(2m)
   tab = open_tablet()
   lift(tab, "Add Queso")
-  tab.finger_move("5C Mixed greens", 20.0, 12.0)
+  tab.finger_move("5C Mixed greens", 50.0, 12.0)
   tab.finger_up()
   expect tab.is_visible("Queso is a hot dish, so it needs a hot well.") and tab.is_disabled("Undo")
   lift(tab, "Add Queso")
@@ -77,7 +77,7 @@ test "a drag that's interrupted puts the pan back" {
   set_time_limit(2m)
   tab = open_phone()
   lift(tab, "1B Peanut tofu")
-  tab.finger_move("1A Jasmine rice", 20.0, 12.0)
+  tab.finger_move("1A Jasmine rice", 50.0, 12.0)
   tab.cancel_touch()
   expect is_empty_handed(tab)
   tab.tap("1A Jasmine rice")

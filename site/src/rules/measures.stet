@@ -15,6 +15,10 @@ pub data Area { left: Int, right: Int, front: Int, back: Int }
 
 pub fn Area.middle(self) -> Point { Point { x: (@left + @right) / 2, y: (@front + @back) / 2 } }
 
+pub fn Area.has(self, point: Point) -> Bool {
+  @left <= point.x < @right and @front <= point.y < @back
+}
+
 pub fn slot_area(well: Int, slot: Slot) -> Area {
   left = well * (well_width + between_wells)
   Area {

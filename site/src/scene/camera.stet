@@ -41,6 +41,14 @@ pub fn Camera.project(self, point: Point) -> Spot {
   Spot { x: (F64(point.x) - F64(@length) / 2.0) * scale, y: eye_height * (scale - 1.0) }
 }
 
+// Returns the point that's drawn these fractions of the way across and down the picture.
+pub fn Camera.point_at(self, across: F64, down: F64) -> Point? {
+  scale = 1.0 + (top + down * height) / eye_height
+  x = (across - 0.5) * @width() / scale + F64(@length) / 2.0
+  y = eye_distance / scale - eye_distance
+  Point { x: try x.round().to_int(), y: try y.round().to_int() }
+}
+
 // Returns the path of a line through these points.
 pub fn Camera.line(self, points: [Point]) -> Text {
   "M{points.map(point => @project(point).text()).join(" L")}"
@@ -80,6 +88,11 @@ pub fn Camera.frame(self, area: Area) -> Frame {
     width: 100.0 * (right - left) / @width(),
     height: 100.0 * (front - back) / height,
   }
+}
+
+// Returns how many degrees to skew an area's frame by, so that it leans as the area does.
+pub fn Camera.lean(self, area: Area) -> F64 {
+  ((F64(area.middle().x) - F64(@length) / 2.0) / eye_height).atan().to_degrees()
 }
 
 test "what's farther from the student is higher, and nearer the middle" {

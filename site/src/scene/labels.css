@@ -9,6 +9,10 @@
   cursor: pointer;
 }
 
+/* A button leans as its pan does, and its label stays upright. */
+.slot { transform: skewX(var(--lean)); }
+.slot > * { transform: skewX(calc(-1 * var(--lean))); }
+
 .tag {
   display: grid;
   max-width: 94%;

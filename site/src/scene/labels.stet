@@ -11,7 +11,8 @@ import ./camera { Camera }
 
 pub view SlotButton(camera: Camera, place: Place) {
   slot = plan.counter.slot_at(place) else return
-  frame = camera.frame(slot_area(place.well, slot))
+  area = slot_area(place.well, slot)
+  frame = camera.frame(area)
   outlook = plan.findings.outlook_at(place)
   heat = plan.counter.wells[place.well].heat
 
@@ -26,6 +27,7 @@ pub view SlotButton(camera: Camera, place: Place) {
     style.top="{frame.top}%"
     style.width="{frame.width}%"
     style.height="{frame.height}%"
+    style.--lean="{camera.lean(area)}deg"
     on.pointerdown={
       if plan.counter.pan_at(place) is some(placed) { hand.press(:pan(placed), event.handle) }
     }
