@@ -118,3 +118,19 @@ test "a short list prints whole after a long one has been shown ten rows at a ti
   print(tab)
   expect items(tab)[3].size == 28
 }
+
+test "whatever was done to the last list's pages, a new list prints as it would after a reload" {
+  set_time_limit(3m)
+  tab = open_tab("/")
+  set_students(tab, 20_000)
+  if each(true, false) { press(tab, ["Next page"]) } else { tab.type("Rows per page", "10") }
+  if each(true, false) { set_students(tab, 15_000) } else { press(tab, ["Taco night"]) }
+  print(tab)
+  printed = items(tab)
+  tab.set_printing(false)
+  counter = tab.texts(css("[role=tab][aria-selected=true]"))
+  tab.reload()
+  press(tab, counter)
+  print(tab)
+  expect printed == items(tab)
+}
