@@ -54,6 +54,13 @@ pub view RefillTable() {
   live table =
     data_table.table(@rows, row => "{row.number}", @columns, @query, on.query: @query = value)
 
+  // Paging that was chosen for one list would leave rows of the next off the paper.
+  task start_from_the_top {
+    restart on plan.counter, plan.kitchen.holding
+
+    @query = Query { ..one_long_page, sort: @query.sort }
+  }
+
   <data_table.Table
     table={@table}
     label="Refill times"
