@@ -1,5 +1,7 @@
 import test_tabs { css, open_tab, wait }
-import ./reading { flags, well }
+import ./reading { flags, open_kitchen, press, well }
+import ./rules/dish { Dish }
+import ./rules/fixtures { counter_of, rice, well_of }
 
 with test_tabs
 
@@ -72,4 +74,12 @@ test "going to another counter stops a rearrangement, and changes neither" {
   tab.click("Taco night")
   wait(1s)
   expect tab.is_disabled("Undo")
+}
+
+test "the smallest pan isn't told to be smaller" {
+  unloved = Dish { ..rice, popularity: 1 }
+  tab = open_kitchen([unloved], [counter_of([well_of([(unloved, :full)])])])
+  press(tab, ["1A Rice", "Ninth pan"])
+  expect tab.texts(css(".remedy"))
+    == ["No other depth or smaller size suits. Discard it on time, or serve something else."]
 }
