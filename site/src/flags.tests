@@ -1,7 +1,11 @@
 import test_tabs { css, open_tab, wait }
 import ./reading { flags, open_kitchen, press, well }
-import ./rules/dish { Dish }
+import ./rules/counter { Counter }
+import ./rules/dish { Dish, Holding }
 import ./rules/fixtures { counter_of, rice, well_of }
+import ./rules/review { review }
+import ./rules/sizes { Depth, PanSize }
+import ./rules/well as wells { Well }
 
 with test_tabs
 
@@ -82,4 +86,22 @@ test "the smallest pan isn't told to be smaller" {
   press(tab, ["1A Rice", "Ninth pan"])
   expect tab.texts(css(".remedy"))
     == ["No other depth or smaller size suits. Discard it on time, or serve something else."]
+}
+
+test "a smaller size is advised just when one would clear the flag" {
+  dish = Dish { ..rice, popularity: each(1, 3, 6), texture: :sauce }
+  size = PanSize.all[each(0..PanSize.all.size)]
+  tab = open_kitchen([dish], [alone(dish, size, :deep)])
+  if not tab.texts(css(".remedy")).any(text => text.starts_with("No other depth")) { return }
+  would_clear = PanSize.all[Int(size) + 1..].any(smaller => {
+    Depth.all.any(depth => review(alone(dish, smaller, depth), Holding {}).flags.is_empty())
+  })
+
+  expect tab.has_text(css(".remedy"), "Try a smaller size") == would_clear
+}
+
+fn alone(dish: Dish, size: PanSize, depth: Depth) -> Counter {
+  var counter = counter_of([Well.holding(:hot, [(dish, :full, depth)])])
+  _ = counter.resize(counter.pans()[0], size)
+  counter
 }
