@@ -62,10 +62,12 @@ view Remedy(outlook: Outlook, kind: FlagKind) {
     </button>
   } else {
     <span class="muted remedy">
-      if kind == :outstays {
+      if kind == :rushed {
+        "No other depth suits. Try a larger size, or a second pan."
+      } else if outlook.suits_a_smaller_size() {
         "No other depth suits. Try a smaller size."
       } else {
-        "No other depth suits. Try a larger size, or a second pan."
+        "No other depth or smaller size suits. Discard it on time, or serve something else."
       }
     </span>
   }

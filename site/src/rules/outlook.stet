@@ -5,7 +5,7 @@ import ./refills {
   Load, is_refilled_on_time, keeps_time, meets_demand, schedule, times_out, would_outstay,
 }
 import ./service { Demand }
-import ./sizes { Depth, portions_in }
+import ./sizes { Depth, PanSize, portions_in }
 
 // A runner can't keep up with a pan that empties in fewer minutes than this.
 pub const shortest_refill = 8
@@ -67,11 +67,18 @@ pub fn Outlook.is_rushed(self) -> Bool {
 
 // Returns the depth that needs the fewest refills without outstaying or being rushed, if any does.
 pub fn Outlook.best_depth(self) -> Depth? {
-  Depth.all.last_where(depth => {
-    portions = portions_in(@placed.slot.size, depth, @placed.pan.dish.portion)
-    trial = Outlook { ..self, portions, loads: schedule(@demand, portions, @limit) }
-    not trial.outstays() and not trial.is_rushed()
-  })
+  Depth.all.last_where(depth => @would_suit(@placed.slot.size, depth))
+}
+
+pub fn Outlook.suits_a_smaller_size(self) -> Bool {
+  smaller = PanSize.all.filter(size => size.volumes[0] < @placed.slot.size.volumes[0])
+  smaller.any(size => Depth.all.any(depth => @would_suit(size, depth)))
+}
+
+fn Outlook.would_suit(self, size: PanSize, depth: Depth) -> Bool {
+  portions = portions_in(size, depth, @placed.pan.dish.portion)
+  trial = Outlook { ..self, portions, loads: schedule(@demand, portions, @limit) }
+  not trial.outstays() and not trial.is_rushed()
 }
 
 // Returns the portions that are left in whichever pan is out at this minute of the service.
