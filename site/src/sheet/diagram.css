@@ -1,6 +1,7 @@
-figure { margin: 0.5rem 0; break-inside: avoid; }
+figure { margin: 0.5rem 0; }
 
 figcaption {
+  break-before: avoid;
   margin-top: 0.6rem;
   padding-top: 0.2rem;
   border-top: 3px double;
@@ -25,7 +26,7 @@ h4 {
 
 h4.cold { border-bottom: 3px dotted var(--cold); }
 
-.well { container-type: inline-size; }
+.well { container-type: inline-size; break-inside: avoid; }
 
 /* A well is drawn 12 by 17, but a row stretches if a pan's name and allergens need the room. */
 .cells {
