@@ -62,8 +62,7 @@ pub fn flag_text(flag: Flag, service: Service) -> Text {
         .map(load => clock(service, load.until))
       "{pan_name(outlook.placed)} would outstay its {duration(outlook.limit)} limit. Discard it at {listed(times)}."
     }
-    :rushed(outlook) =>
-      "{pan_name(outlook.placed)} empties in {duration(outlook.fastest() else 0)} at the peak."
+    :rushed(outlook) => "{pan_name(outlook.placed)} empties in {duration(outlook.fastest() else panic("a rushed pan empties"))} at the peak."
   }
 }
 

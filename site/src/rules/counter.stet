@@ -226,6 +226,7 @@ pub spec fn Counter.follows(self, menu: [Dish]) -> Bool {
 }
 
 pub spec fn Counter.keeps_pans_of(self, before: Counter, menu: [Dish]) -> Bool {
-  @wells.size == before.wells.size
+  self == Counter { ..before, wells: @wells }
+    and @wells.size == before.wells.size
     and every index, well in before.wells { @wells[index].keeps_pans_of(well, menu) }
 }

@@ -1,4 +1,5 @@
 import ./fixtures { at, counter_of, outline, rice, satay, slaw, tofu, well_of }
+import ./layout { layouts }
 
 fn line() -> Counter {
   counter_of([
@@ -86,4 +87,30 @@ test "no change loses or repeats a pan" (steps: List<(u8, Step)>) {
 
     expect counter.pans().map(placed => placed.pan.dish.id).sorted() == ids.sorted()
   }
+}
+
+// The claims would let every change be refused.
+test "in every layout, a change is refused only if no layout has room for it" {
+  slots = layouts[each(0..layouts.size)].slots
+  before = counter_of([well_of(slots.map(slot => (rice, slot.size))), well_of([(tofu, :full)])])
+  for placed in before.pans().filter(it => it.place.well == 0) {
+    var counter = copy before
+    expect is_accepted(() => counter.add_dish(placed.place, tofu)) == (slots.size < 9)
+    for size in PanSize.all {
+      has_room =
+        layouts.any(it => it.slots.size >= slots.size and it.slots.any(slot => slot.size == size))
+      counter = copy before
+      expect is_accepted(() => counter.resize(placed, size)) == has_room
+    }
+
+    for to in before.places() {
+      counter = copy before
+      expect counter.move(placed, to) succeeds
+    }
+  }
+}
+
+fn is_accepted(change: fn() -> Outcome fails Refusal) -> Bool {
+  _ = change() catch _ { return false }
+  true
 }

@@ -40,7 +40,7 @@ pub fn Kitchen.counters_serving(self, id: Int) -> List<Text> {
 
 // Adds a dish, or replaces the one with its id.
 pub fn Kitchen.save_dish(edit self, dish: Dish) {
-  claim @dishes.has(dish)
+  claim @dishes.has(dish) and @holding == old @holding
   claim every other in old @dishes { other.id == dish.id or @dishes.has(other) }
 
   // No pan on any counter goes on with the old list of allergens.
@@ -65,10 +65,16 @@ pub fn Kitchen.save_dish(edit self, dish: Dish) {
 
 // A dish stays on the menu for as long as it's on a counter.
 pub fn Kitchen.delete_dish(edit self, id: Int) {
+  claim @counters == old @counters and @holding == old @holding
+  claim every dish in old @dishes { dish.id == id or @dishes.has(dish) }
+
   if not @counters.any(counter => counter.serves(id)) { @dishes.retain(dish => dish.id != id) }
 }
 
 pub fn Kitchen.add_counter(edit self, take counter: Counter) {
+  claim if (old counter).follows(@dishes) { @counters == old @counters + [old counter] }
+  claim @dishes == old @dishes and @holding == old @holding
+
   counter.follow_menu(@dishes)
   @counters.push(counter)
 }
@@ -76,6 +82,7 @@ pub fn Kitchen.add_counter(edit self, take counter: Counter) {
 pub fn Kitchen.set_counter(edit self, index: Size, take counter: Counter) {
   claim if (old counter).follows(@dishes) { @counters[index] == old counter }
   claim @counters == (old @counters).with_item_at(index, @counters[index])
+  claim @dishes == old @dishes and @holding == old @holding
 
   counter.follow_menu(@dishes)
   @counters[index] = counter
@@ -83,6 +90,8 @@ pub fn Kitchen.set_counter(edit self, index: Size, take counter: Counter) {
 
 pub fn Kitchen.remove_counter(edit self, index: Size) {
   require @counters.size > 1
+  claim @counters == (old @counters)[..index] + (old @counters)[index + 1..]
+  claim @dishes == old @dishes and @holding == old @holding
 
   _ = @counters.remove(index)
 }

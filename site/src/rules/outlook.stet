@@ -82,7 +82,7 @@ fn Outlook.would_suit(self, size: PanSize, depth: Depth) -> Bool {
 }
 
 // Returns the portions that are left in whichever pan is out at this minute of the service.
-pub fn Outlook.left_at(self, minute: Int) -> Int {
+pub fn Outlook.left_at(self, minute: Int) -> Size {
   replaced = @loads[..@loads.size - 1].filter(load => load.until <= minute)
-  max(@portions + replaced.sum(load => load.served) - @demand.taken[minute], 0)
+  @portions + replaced.sum(load => load.served) - @demand.taken[minute]
 }

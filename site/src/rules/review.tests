@@ -51,3 +51,10 @@ test "a pan's level falls, and is full again at the refill" {
   outlook = review(halves(tofu, rice), Holding {}).outlooks[0]
   expect [0, 20, 95, 96, 180].map(minute => outlook.left_at(minute)) == [48, 38, 1, 48, 6]
 }
+
+test "a pan's level is never above full, and only reaches nothing at closing" (service: Service) {
+  outlook = review(Counter { ..halves(tofu, rice), service }, Holding {}).outlooks[0]
+  for minute in 0..=service.length() {
+    expect Int(minute < service.length()) <= outlook.left_at(minute) <= outlook.portions
+  }
+}

@@ -25,14 +25,37 @@ pub fn SavedKitchen.kitchen(self) -> Kitchen {
   Kitchen(first_of_each_id(@copies()), @counters, @holding)
 }
 
+// The page works on what it reads back, so every change passes through this.
+pub proof fn saving_changes_nothing(kitchen: Kitchen) {
+  claim SavedKitchen(kitchen).kitchen() == kitchen
+
+  copies = SavedKitchen(kitchen).copies()
+  prove copies[..kitchen.dishes.size] == kitchen.dishes
+  prove every dish in copies { kitchen.dishes.has(dish) }
+  prove first_of_each_id(copies) == kitchen.dishes
+}
+
 fn first_of_each_id(dishes: [Dish]) -> List<Dish> {
   claim has_unique_ids(result)
   claim every index, dish in dishes {
     result.has(dish) or any earlier in 0..index { dishes[earlier].id == dish.id }
   }
 
+  // A menu is left as it is, if all that follows it is copies of its dishes.
+  claim every size in 0..=dishes.size {
+    if has_unique_ids(dishes[..size]) and (every dish in dishes { dishes[..size].has(dish) }) {
+      result == dishes[..size]
+    }
+  }
+
   var firsts = List<Dish>()
   for index, dish in dishes {
+    invariant every size in 0..=dishes.size {
+      if has_unique_ids(dishes[..size]) and (every it in dishes { dishes[..size].has(it) }) {
+        firsts == dishes[..min(index, size)]
+      }
+    }
+
     if not dishes[..index].any(other => other.id == dish.id) { firsts.push(dish) }
   }
 
@@ -47,5 +70,10 @@ pub fn SavedKitchen.mismatches(self) -> List<Text> {
 
 // Returns the menu's dishes, and then those in the pans.
 fn SavedKitchen.copies(self) -> List<Dish> {
+  claim result.size >= @dishes.size and result[..@dishes.size] == @dishes
+  claim if (every counter in @counters { counter.follows(@dishes) }) {
+    every dish in result { @dishes.has(dish) }
+  }
+
   @dishes + @counters.flat_map(counter => counter.pans().map(placed => placed.pan.dish))
 }

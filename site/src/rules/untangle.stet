@@ -16,6 +16,7 @@ pub fn Search.is_done(self) -> Bool { @quiet_steps >= @best.places().size }
 
 pub fn Search.step(edit self) {
   claim @best.has_same_pans(old @best)
+  claim has_same_settings(@best, old @best)
   claim risky_drips(@best).0 <= risky_drips(old @best).0
 
   places = @best.places()
@@ -28,6 +29,11 @@ pub fn Search.step(edit self) {
   @steps += 1
 }
 
+// Otherwise a search could be rid of drips by moving the plate, or by adding a well.
+spec fn has_same_settings(after: Counter, before: Counter) -> Bool {
+  after.differs_only_in(before, range_list(0, before.wells.size))
+}
+
 // Counts the allergen drips, which matter most, and then the diet drips.
 pub fn risky_drips(counter: Counter) -> (Int, Int) {
   risks = find_drips(counter.pans(), counter.plate).map(drip => drip.risk())
@@ -36,7 +42,9 @@ pub fn risky_drips(counter: Counter) -> (Int, Int) {
 
 // Returns the counter after the best move of the pan at `place`, if any helps.
 fn improvement(counter: Counter, place: Place) -> Counter? {
-  claim if result is some(better) { better.has_same_pans(counter) }
+  claim if result is some(better) {
+    better.has_same_pans(counter) and has_same_settings(better, counter)
+  }
 
   mover = try counter.pan_at(place)
   risky = find_drips(counter.pans(), counter.plate).filter(drip => drip.risk() != :harmless)
@@ -53,7 +61,9 @@ fn improvement(counter: Counter, place: Place) -> Counter? {
 
 // Returns none if the move is refused, or would change any pan's size.
 fn moved(counter: Counter, mover: Placed, to: Place) -> Counter? {
-  claim if result is some(after) { after.has_same_pans(counter) }
+  claim if result is some(after) {
+    after.has_same_pans(counter) and has_same_settings(after, counter)
+  }
 
   var trial = counter
   outcome = trial.move(mover, to) catch _ { return none }
