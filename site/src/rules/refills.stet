@@ -21,6 +21,8 @@ pub fn schedule(demand: Demand, portions: Int, limit: Int) -> List<Load> {
   while from < demand.closing() or served_before < demand.total() {
     invariant served_before == loads.sum(load => load.served)
     invariant served_before <= demand.taken[from]
+
+    // So far, each pan was changed on time, and none has timed out without cause.
     invariant is_refilled_on_time(loads, demand, portions)
     invariant if times_out(loads) { would_outstay(demand, portions, limit) }
 
