@@ -22,17 +22,19 @@ Ctrl+Z undoes a change, and Escape puts down what you've picked. The sample alle
 
 **A spoon that carries a listed allergen over a dish without it is flagged.** This is proved for every straight path from any point of a pan to the middle of its plate, including paths over the next well. The measurements that place the pans and the plate are only tested.
 
-**Every pan's dish is the menu's.** Each pan has its own copy, and it's proved that in any kitchen that the page works on, each copy matches the menu in every field. It's also proved that saving a dish leaves each pan in its slot at its depth, unless its dish has changed between hot and cold. A saved kitchen whose copies differ is mended as it's read. Which pans that keeps, and the notice about it, are only tested.
+**Every pan's dish is the menu's.** Each pan has its own copy, and it's proved that in any kitchen that the page works on, each copy matches the menu in every field. It's also proved that saving a dish leaves each pan in its slot at its depth, unless its dish has changed between hot and cold, and changes no counter's service. A saved kitchen whose copies differ is mended as it's read. Which pans that keeps, and the notice about it, are only tested.
 
 **Food that would outstay the holding time is flagged.** It's proved that there's a flag if, at the estimated demand, any pan or refill would still have food a whole holding time after it went out, before closing. It's also proved that no pan is scheduled to stay out longer than the kitchen's limit for its heat, or its dish's own.
 
 **The refills meet the estimated demand.** It's proved that no pan serves more than it holds, that a slot's pans together serve its whole demand, and that, to the minute, none is called empty early or left standing empty. It's also proved that the refill list is in order of time, and has every change of pan with its portions, and nothing else. A slot's demand is proved to add up to its share of the students, rounded down. Counting the pans that share a dish, spreading the demand over the service, and the portions in a pan are only tested.
 
-**A change loses no pan.** It's proved that adding, moving, resizing or removing a pan, and each step of Rearrange, leaves every other pan on the counter with its dish and depth, and adds no other. The first four are proved to leave the other wells alone, and a refusal changes nothing. The sizes and slots of the other pans in a changed well are only tested.
+**A change loses no pan.** It's proved that adding, moving, resizing or removing a pan, and each step of Rearrange, leaves every other pan on the counter with its dish and depth, and adds no other. The first four are proved to leave the other wells alone, and a refusal changes nothing. Rearrange is proved to keep the service, the plate and each well's heat. The sizes and slots of the other pans in a changed well are only tested, as is that a change is accepted whenever there's room for it.
+
+**Nor does it lose another counter.** It's proved that adding, changing or deleting a counter leaves the others and the menu as they were, that deleting a dish changes no counter, and that the mending of a save leaves a sound kitchen as it is. Writing that to the browser and reading it back are only tested.
 
 These are checked at run time:
 - A pan that's moved or resized has to be on the counter as it was picked, and a resize is refused unless it gets its size.
-- Rearrange checks each move, and drops one that would add to the allergen drips or change a size. The first check is proved to work, and the second is tested. It's a local search, so it can miss an arrangement that you'd find.
+- Rearrange checks each move, and drops one that would raise the number of allergen drips or change a size. It's proved that its own count never rises, and the counting and the check on sizes are only tested. It can trade one drip for another, and can miss an arrangement that takes two moves to reach.
 
 The proofs end at the kitchen, the flags and the refill list, and say nothing about a call that panics. These are only tested:
 - that the controls make the right change, by mouse or by touch;
@@ -40,24 +42,28 @@ The proofs end at the kitchen, the flags and the refill list, and say nothing ab
 - that there are no false alarms;
 - that every pan hangs by two opposite edges, in all 45 layouts;
 - that a save which the browser refuses leaves the last one whole, with a warning until one works;
+- that a tab doesn't erase another's save, and that an open form keeps its entries;
 - that with the print styles at A4's width, the diagram, the flags, the pans to pull and the refill times all show, and none is cut off.
 
-No test covers the browser's print dialog, or where the sheets of paper break. Touch has only been tried in Chromium's emulation.
+No test covers the browser's print dialog, or where the sheets of paper break. Chromium's PDFs were checked by eye, with 24 wells and in dark mode. Touch has only been tried in Chromium's emulation.
 
 ## What it assumes
 
-The brief leaves these open, and the first two are worth the owner's look.
+The brief leaves these open, and those in bold are for the owner to decide.
 
 - **"Pans to pull"** means the pans, covers, bars and spoons to fetch from storage. Pans to take off the line at their holding time are marked in the refill times.
 - **Holding time** runs from when a pan goes on the counter, so time in a warmer before that isn't counted. A pan that empties, or a counter that closes, just at the limit is in time.
+- **A spoon goes to the middle of the plate,** which is 14 cm in front of the wells, either in line with the pan or 20 cm to one side. So with the plate in line, pans that are side by side are never flagged. Checking the whole plate, or all three places, would flag more.
+- **A dish's pans on a counter share its students equally,** and each share is rounded down. If students empty the front pan first, the back one can outstay without a flag.
+- **An empty pan is always refilled,** even if the new one will serve "0 portions" before closing. Leaving the slot empty would save that pan.
+- **If a saved menu and its pans disagree, the menu wins,** even if it lists fewer allergens, and a notice names the dishes until the next save. The page never saves such a kitchen itself. A dish that's only in a pan goes back on the menu, one that the menu gives the other heat leaves its well, and of two with one id, the first stays.
+- **The browser has the only copy,** and there's no export. If any of it can't be read, the page shows the samples, and the next change sets the old text aside as "kitchen.unread". A browser that's killed can lose its last minute of saves, and of two tabs that save in the same instant, one can lose.
+- **The refill list shows and prints 1,000 rows at a time,** and says so if there are more. It starts on a new sheet, which doesn't name the counter.
 - A well is 12 by 20 inches. Pans have typical volumes and go out 90% full, and a refill is a fresh pan.
-- Each dish is taken by a set share of the students, and its pans on a counter share them equally.
+- Each dish is taken by a set share of the students.
 - Refill times are rounded up to the minute. So a pan that runs out in the last minute, with students still to serve, has its refill listed at closing time.
-- If a saved menu and its pans disagree, the menu wins, and a notice names the dishes until the next save. A dish that's only in a pan goes back on the menu, one that the menu gives the other heat leaves its well, and of two with one id, the first stays.
-- The plate is 14 cm in front of the wells, either in line with the pan or 20 cm to one side.
 - If no layout has the sizes that were asked for, other pans in the well change size, and a notice says which.
 - Two more flags are only advice: a spoon over a dish of a stricter diet, and a pan that empties in under 8 minutes.
-- The refill list shows and prints 1,000 rows at a time.
 - A change in another tab clears Undo here. An open form keeps its entries, unless what it shows was changed, and then it starts over and says so. The counter in view is followed by its name.
 - If a tab has missed another's save, its next change is refused with a notice, and it catches up. If it also has changes that the browser refused, it keeps those on screen, and saves nothing until it's reloaded.
 
