@@ -105,3 +105,15 @@ fn alone(dish: Dish, size: PanSize, depth: Depth) -> Counter {
   _ = counter.resize(counter.pans()[0], size)
   counter
 }
+
+test "on the salad bar, a spoon crosses the pan beside it, and not the one beyond" {
+  tab = open_tab("/")
+  tab.click("Salad bar")
+  expect flags(tab) == [
+    "The spoon from Feta (2A) carries milk over Olives (2B).",
+    "The spoon from Walnuts (2C) carries tree nut over Olives (2B).",
+    "The spoon from Tuna salad (3A) carries egg and fish over Hummus (3B).",
+    "The spoon from Hummus (3B) carries sesame over Tuna salad (3A).",
+    "Beets (2E) would outstay its 3 h limit. Discard it at 2:00 pm.",
+  ]
+}
