@@ -94,8 +94,8 @@ pub fn Flag.culprit(self) -> Placed {
   }
 }
 
-// If a spoonful is ever above a dish that lacks one of its allergens, a flag names both pans and
-// that allergen.
+// If a spoonful, on its way to any part of the plate, is ever above a dish that lacks one of its
+// allergens, a flag names both pans and that allergen.
 pub proof fn every_allergen_drip_is_flagged(
   counter: Counter,
   holding: Holding,
@@ -108,7 +108,8 @@ pub proof fn every_allergen_drip_is_flagged(
   require counter.has(drip.from) and counter.has(drip.over)
   require drip.from.pan.dish.allergens.has(allergen)
     and not drip.over.pan.dish.allergens.has(allergen)
-  require spoonful.is_from(drip.from.area()) and spoonful.is_over(plate, drip.over.area())
+  require spoonful.is_from(drip.from.area()) and spoonful.lands_on_plate()
+  require spoonful.is_over(plate, drip.over.area())
 
   claim if review(counter, holding) returns found {
     found.flags.has(:allergen(drip)) and drip.allergens().has(allergen)

@@ -34,28 +34,38 @@ fn starts_before_end(a: Area, b: Area, plate: Point) -> Bool {
   start * to_end < end * to_start
 }
 
-// One moment of one spoonful. It was lifted at `from`, and has `to_go / whole` of its way left.
-pub data Spoonful { from: Point, to_go: Int, whole: Int } where 0 < to_go <= whole
+// One moment of one spoonful. It was lifted at `from`, will land `aside` to the right of the
+// plate's middle, and has `to_go / whole` of its way left. A millimeter is `scale` of its units, so
+// a path can start and end between the millimeters.
+pub data Spoonful { from: Point, aside: Int, to_go: Int, whole: Int, scale: Int }
+  where 0 < to_go <= whole and scale > 0
 
 pub spec fn Spoonful.is_from(self, pan: Area) -> Bool {
-  pan.left <= @from.x <= pan.right and pan.front <= @from.y <= pan.back
+  pan.left * @scale <= @from.x <= pan.right * @scale
+    and pan.front * @scale <= @from.y <= pan.back * @scale
 }
 
+// Students put food anywhere within 10 cm of the middle.
+pub spec fn Spoonful.lands_on_plate(self) -> Bool { @aside.abs() <= 100 * @scale }
+
 pub spec fn Spoonful.is_over(self, plate: Point, other: Area) -> Bool {
-  (x, y) = ((@from.x - plate.x) * @to_go, (@from.y - plate.y) * @to_go)
-  (other.left - plate.x) * @whole < x < (other.right - plate.x) * @whole
-    and (other.front - plate.y) * @whole < y < (other.back - plate.y) * @whole
+  x = (@from.x - plate.x * @scale) * @to_go + @aside * (@whole - @to_go)
+  y = (@from.y - plate.y * @scale) * @to_go
+  unit = @whole * @scale
+  (other.left - plate.x) * unit < x < (other.right - plate.x) * unit
+    and (other.front - plate.y) * unit < y < (other.back - plate.y) * unit
 }
 
 pub proof fn no_path_is_missed(spoonful: Spoonful, pan: Area, plate: Point, other: Area) {
   require plate.y < pan.front and plate.y < other.front
-  require spoonful.is_from(pan) and spoonful.is_over(plate, other)
+  require spoonful.is_from(pan) and spoonful.lands_on_plate() and spoonful.is_over(plate, other)
   claim passes_over(pan, plate, other)
 
-  (x, y) =
-    ((spoonful.from.x - plate.x) * spoonful.to_go, (spoonful.from.y - plate.y) * spoonful.to_go)
-  share_a_bearing(pan, spoonful.to_go, other, spoonful.whole, plate, x, y)
-  share_a_bearing(other, spoonful.whole, pan, spoonful.to_go, plate, x, y)
+  Spoonful { from, aside, to_go, whole, scale } = spoonful
+  x = (from.x - plate.x * scale) * to_go + aside * (whole - to_go)
+  y = (from.y - plate.y * scale) * to_go
+  share_a_bearing(pan, to_go * scale, other, whole * scale, plate, x, y)
+  share_a_bearing(other, whole * scale, pan, to_go * scale, plate, x, y)
 }
 
 // The line from the plate toward (x, y) goes through both areas, each at its own scale.

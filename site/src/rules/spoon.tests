@@ -1,4 +1,4 @@
-import ./layout { Cell, Slot }
+import ./layout { Cell, Slot, layouts }
 import ./measures { slot_area }
 import ./sizes { PanSize }
 
@@ -37,4 +37,36 @@ test "a slanting path can miss a pan that's straight in front" {
   back = pan(:ninth, 0, 4)
   expect crosses(back, Area { left: 0, right: 92, front: 0, back: 176 }, plate: :right)
   expect not crosses(back, Area { left: 0, right: 90, front: 0, back: 176 }, plate: :right)
+}
+
+// Carries a spoon from each corner of the pan to each centimeter of a 20 cm line, and looks under
+// it at every millimeter of the way.
+fn is_seen_over(from: Area, middle: Point, over: Area) -> Bool {
+  for (x, y) in [from.left, from.right].flat_map(x => [(x, from.front), (x, from.back)]) {
+    for landing in middle.x - 100..=middle.x + 100 by 10 {
+      for now in over.front..min(over.back, y) {
+        whole = y - middle.y
+        across = landing * whole + (x - landing) * (now - middle.y)
+        if over.left * whole < across < over.right * whole { return true }
+      }
+    }
+  }
+
+  false
+}
+
+test "of any two pans that could share a counter, a spoon crosses just those it's seen over" {
+  set_time_limit(2m)
+  plate = Plate.all[each(0..Plate.all.size)]
+  slots = Set.of(layouts.flat_map(layout => layout.slots))
+  for slot in slots {
+    from = slot_area(2, slot)
+    sharing = layouts.filter(layout => layout.slots.has(slot)).flat_map(layout => layout.slots)
+    var others = Set.of(sharing.filter(it => it != slot)).map(it => slot_area(2, it))
+    for well in [0, 1, 3, 4] { others += slots.map(it => slot_area(well, it)) }
+
+    for over in others {
+      expect crosses(from, over, plate) == is_seen_over(from, plate.position(from), over)
+    }
+  }
 }
