@@ -20,7 +20,7 @@ Ctrl+Z undoes a change, and Escape puts down what you've picked. The sample alle
 
 **Hot and cold dishes never share a well.** It's proved that a well holds only dishes of its own kind.
 
-**A spoon that carries a listed allergen over a dish without it is flagged.** This is proved for every straight path from any point of a pan to the middle of its plate, including paths over the next well. The measurements that place the pans and the plate are only tested.
+**A spoon that carries a listed allergen over a dish without it is flagged.** This is proved for every straight path from any point of a pan to any point of a 20 cm line across its plate, including paths over the next well. The measurements that place the pans and the plate's middle are only tested.
 
 **Every pan's dish is the menu's.** Each pan has its own copy, and it's proved that in any kitchen that the page works on, each copy matches the menu in every field. It's also proved that saving a dish leaves each pan in its slot at its depth, unless its dish has changed between hot and cold, and changes no counter's service. A saved kitchen whose copies differ is mended as it's read. Which pans that keeps, and the notice about it, are only tested.
 
@@ -53,7 +53,7 @@ The brief leaves these open, and those in bold are for the owner to decide.
 
 - **"Pans to pull"** means the pans, covers, bars and spoons to fetch from storage. Pans to take off the line at their holding time are marked in the refill times.
 - **Holding time** runs from when a pan goes on the counter, so time in a warmer before that isn't counted. A pan that empties, or a counter that closes, just at the limit is in time.
-- **A spoon goes to the middle of the plate,** which is 14 cm in front of the wells, either in line with the pan or 20 cm to one side. So with the plate in line, pans that are side by side are never flagged. Checking the whole plate, or all three places, would flag more.
+- A spoon ends anywhere on a line 20 cm long, parallel to the counter and centered on the plate's middle. That's 14 cm in front of the wells, either in line with the pan or 20 cm to one side. Touching a pan's edge doesn't count as crossing it.
 - **A dish's pans on a counter share its students equally,** and each share is rounded down. If students empty the front pan first, the back one can outstay without a flag.
 - **An empty pan is always refilled,** even if the new one will serve "0 portions" before closing. Leaving the slot empty would save that pan.
 - **If a saved menu and its pans disagree, the menu wins,** even if it lists fewer allergens, and a notice names the dishes until the next save. The page never saves such a kitchen itself. A dish that's only in a pan goes back on the menu, one that the menu gives the other heat leaves its well, and of two with one id, the first stays.

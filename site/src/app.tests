@@ -26,10 +26,12 @@ test "no run of clicks and typing breaks the page" {
 
 // The middle well runs from x = -162 to 162, and a point that's y back is scaled by 3600 / (3600 +
 // y).
-test "the middle well's bars and the shrimp's fan are drawn in the right places" {
+test "the middle well's bars and the shrimp's fan and plate are drawn in the right places" {
   tab = open_tab("/")
   first_bar = "M-168.1,-112.7 L-167.5,-120.3 L167.5,-120.3 L168.1,-112.7 Z"
   expect tab.count(css(".bar[d='{first_bar}']")) == 1
   expect tab.attribute(css("[data-from='3C'] .fan-edge"), "d")
-    == "M0.0,101.2 L-147.6,-222.7 L-141.3,-319.8 L141.3,-319.8 L147.6,-222.7 Z"
+    == "M-104.0,101.2 L-147.6,-222.7 L-141.3,-319.8 L141.3,-319.8 L147.6,-222.7 L104.0,101.2 Z"
+  radius = tab.attribute(css("[data-from='3C'] .china"), "rx")?.to_float()
+  expect radius?.to_fixed(1) == "104.0"
 }

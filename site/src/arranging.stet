@@ -56,7 +56,7 @@ pub action untangle() {
   }
 
   if search.best == before {
-    return toasts.show("No one move helps. Try half-long pans side by side, or another well.")
+    return toasts.show("No one move helps. Try a cover between the dishes, or another well.")
   }
 
   if not plan.change_counter(it => it = copy search.best) { return }

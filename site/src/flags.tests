@@ -1,5 +1,5 @@
 import test_tabs { css, open_tab, wait }
-import ./reading { flags, open_kitchen, press, well }
+import ./reading { facts, flags, open_kitchen, press, well }
 import ./rules/counter { Counter }
 import ./rules/dish { Dish, Holding }
 import ./rules/fixtures { counter_of, rice, well_of }
@@ -15,17 +15,22 @@ test "the main line's mistakes are listed, and marked on the pans that they harm
     "The spoon from Peanut tofu (1B) carries soy and peanut over Jasmine rice (1A).",
     "The spoon from Garlic shrimp (3C) carries milk and crustacean over Broccoli (3A).",
     "The spoon from Garlic shrimp (3C) carries milk and crustacean over Carrots (3B).",
+    "The spoon from Meatballs (4B) carries egg and wheat / gluten over Roast chicken (4A).",
+    "The spoon from Feta (5B) carries milk over Tomatoes (5A).",
     "Carrots (3B) would outstay its 2 h limit. Discard it at 1:00 pm.",
   ]
-  expect tab.count(css(".slot .allergen")) == 3 and tab.count(css(".slot .outstays")) == 1
+  expect tab.count(css(".slot .allergen")) == 5 and tab.count(css(".slot .outstays")) == 1
   expect tab.count(css("[aria-label='3B Carrots'] .flag-icon")) == 2
   expect tab.count(css("[aria-label='3C Garlic shrimp'] .flag-icon")) == 0
 }
 
 test "risky paths are always drawn, and others when they're asked for" {
   tab = open_tab("/")
-  expect tab.count(css(".spoon-path")) == 2
-  for from in ["1B", "3C"] { expect tab.count(css(".allergen[data-from='{from}']")) == 1 }
+  expect tab.count(css(".spoon-path")) == 4
+  for from in ["1B", "3C", "4B", "5B"] {
+    expect tab.count(css(".allergen[data-from='{from}']")) == 1
+  }
+
   tab.click("3A Broccoli")
 
   // The middle well is straight ahead. The pan's middle is 88 mm back, and the plate is 140 in
@@ -41,19 +46,24 @@ test "a flag leads to the pan that causes it" {
   expect tab.attribute("1B Peanut tofu", "aria-pressed") == "true"
 }
 
-test "the page's own fixes clear the main line, and Undo brings each back" {
+test "the page's own fixes clear the main line, but for the pans that are side by side" {
   tab = open_tab("/")
 
   // A 4 in pan holds 39 portions, and 42 are taken in the first two hours.
   tab.click("Use a 4 in pan for Carrots (3B)")
-  expect flags(tab).size == 3 and tab.count(css(".all-clear")) == 0
+  expect flags(tab).size == 5
   tab.click("Rearrange")
   wait(1s)
-  expect tab.is_visible("Allergen drips went from 3 to 0, and diet drips from 0 to 0.")
-  expect flags(tab) == [] and tab.count(css(".all-clear")) == 1
+  expect tab.is_visible("Allergen drips went from 5 to 2, and diet drips from 0 to 0.")
+  expect flags(tab).size == 2 and tab.count(css(".all-clear")) == 0
   expect well(tab, 1) == "Peanut tofu | 1A · 1/2 × 4 in | Jasmine rice | 1B · 1/2 × 4 in"
-  tab.click("Undo")
-  expect flags(tab).size == 3
+  tab.click("Rearrange")
+  wait(1s)
+  expect tab.is_visible("No one move helps. Try a cover between the dishes, or another well.")
+  press(tab, ["4A Roast chicken", "Remove", "5A Tomatoes", "Remove"])
+  expect flags(tab) == [] and tab.count(css(".all-clear")) == 1
+  press(tab, ["Undo", "Undo", "Undo"])
+  expect flags(tab).size == 5
 }
 
 test "an empty counter isn't called safe" {
@@ -115,5 +125,29 @@ test "on the salad bar, a spoon crosses the pan beside it, and not the one beyon
     "The spoon from Tuna salad (3A) carries egg and fish over Hummus (3B).",
     "The spoon from Hummus (3B) carries sesame over Tuna salad (3A).",
     "Beets (2E) would outstay its 3 h limit. Discard it at 2:00 pm.",
+  ]
+  for name in ["2A Feta", "2C Walnuts"] {
+    tab.click(name)
+    expect facts(tab)[1] == "Olives (2B)"
+  }
+}
+
+test "a full pan's spoon only reaches the next well if the plate is held to that side" {
+  tab = open_tab("/")
+  tab.click("2A Mac and cheese")
+  expect facts(tab)[1] == "no other pan"
+  press(tab, ["Service settings"])
+  tab.type("Students hold the plate", "To the left of the pan")
+  press(tab, ["Save", "2A Mac and cheese"])
+  expect facts(tab)[1] == "Jasmine rice (1A) and Peanut tofu (1B)"
+}
+
+test "taco night's plate, which is to the right, takes spoons over the next wells" {
+  tab = open_tab("/")
+  tab.click("Taco night")
+  expect flags(tab) == [
+    "The spoon from Queso (2B) carries milk over Salsa (3A).",
+    "The spoon from Queso (2B) carries milk over Guacamole (3C).",
+    "Taco beef (1A) isn't vegan, and its spoon passes over Black beans (2A).",
   ]
 }

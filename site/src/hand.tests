@@ -33,7 +33,7 @@ test "moving the peanut dish to the front clears its flag" {
   tab.click("Move")
   tab.click("1A Jasmine rice")
   expect well(tab, 1) == "Peanut tofu | 1A · 1/2 × 4 in | Jasmine rice | 1B · 1/2 × 4 in"
-  expect flags(tab).size == 3
+  expect flags(tab).size == 5
 }
 
 test "pans keep their depths when they're moved, resized or given another dish" {

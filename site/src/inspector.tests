@@ -38,12 +38,16 @@ test "the flags follow a new depth, a new dish and a removal" {
   tab = open_tab("/")
   tab.click("3B Carrots")
   tab.click("2½ in deep")
-  expect flags(tab).size == 3
+  expect flags(tab).size == 5
   tab.click("1B Peanut tofu")
   tab.type("Dish", "Taco beef")
   tab.click("3C Garlic shrimp")
   tab.click("Remove")
-  expect flags(tab) == ["Taco beef (1B) isn't vegan, and its spoon passes over Jasmine rice (1A)."]
+  expect flags(tab) == [
+    "The spoon from Meatballs (4B) carries egg and wheat / gluten over Roast chicken (4A).",
+    "The spoon from Feta (5B) carries milk over Tomatoes (5A).",
+    "Taco beef (1B) isn't vegan, and its spoon passes over Jasmine rice (1A).",
+  ]
 }
 
 test "Undo goes back to the counter that it changes, and a reload keeps the result" {

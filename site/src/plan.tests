@@ -32,10 +32,10 @@ test "a save that's refused is reported, and leaves the last one whole" {
   tab.set_storage_full(true)
   for name in ["1B Peanut tofu", "Remove"] { tab.click(name) }
   wait(1m)
-  expect tab.is_visible(refusal) and flags(tab).size == 3
+  expect tab.is_visible(refusal) and flags(tab).size == 5
   tab.reload()
   expect well(tab, 1) == "Jasmine rice | 1A · 1/2 × 4 in | Peanut tofu | 1B · 1/2 × 4 in"
-  expect well(tab, 2) == "Mac and cheese | 2A · 1/1 × 6 in" and flags(tab).size == 4
+  expect well(tab, 2) == "Mac and cheese | 2A · 1/1 × 6 in" and flags(tab).size == 6
 }
 
 test "the warning stays until a save works, which has the refused changes too" {

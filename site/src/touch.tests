@@ -44,7 +44,7 @@ test "a finger drags a pan, without scrolling the page" {
   lift(tab, "1A Jasmine rice")
   tab.finger_move("1B Peanut tofu", 50.0, 12.0)
   tab.finger_up()
-  expect well(tab, 1) == tofu_in_front and flags(tab).size == 3 and is_empty_handed(tab)
+  expect well(tab, 1) == tofu_in_front and flags(tab).size == 5 and is_empty_handed(tab)
   expect tab.bounding_box(css("#scene")) == scene
 }
 

@@ -10,19 +10,20 @@ test "a shorter holding time flags a last pan that sits through the lull" {
   tab.click("Save")
 
   // The last shrimp goes out at 12:36, and the last mac and cheese, just in time, at 12:38.
-  expect flags(tab)[3..] == [
+  expect flags(tab)[5..] == [
     "Carrots (3B) would outstay its 1 h 23 min limit. Discard it at 12:23 pm and 1:46 pm.",
     "Garlic shrimp (3C) would outstay its 1 h 23 min limit. Discard it at 1:59 pm.",
   ]
 }
 
-test "a plate on the left takes the meatballs over the chicken" {
+test "a plate on the left takes the meatballs over the chicken, and one on the right doesn't" {
   tab = open_tab("/")
+  side = each("left", "right")
   tab.click("Service settings")
-  tab.type("Students hold the plate", "To the left of the pan")
+  tab.type("Students hold the plate", "To the {side} of the pan")
   tab.click("Save")
-  expect flags(tab)
-    .has("The spoon from Meatballs (4B) carries egg and wheat / gluten over Roast chicken (4A).")
+  drip = "The spoon from Meatballs (4B) carries egg and wheat / gluten over Roast chicken (4A)."
+  expect flags(tab).has(drip) == (side == "left")
 }
 
 test "a new counter can run past midnight, and be deleted again" {
@@ -56,11 +57,15 @@ test "saving the settings keeps a rearrangement that ended while they were open"
   tab = open_tab("/")
   tab.click("Rearrange")
   tab.click("Service settings")
-  expect flags(tab).size == 4
+  expect flags(tab).size == 6
   wait(1s)
   tab.type("Name", "Lunch line")
   tab.click("Save")
-  expect flags(tab) == ["Carrots (3B) would outstay its 2 h limit. Discard it at 1:00 pm."]
+  expect flags(tab) == [
+    "The spoon from Meatballs (4B) carries egg and wheat / gluten over Roast chicken (4A).",
+    "The spoon from Feta (5B) carries milk over Tomatoes (5A).",
+    "Carrots (3B) would outstay its 2 h limit. Discard it at 1:00 pm.",
+  ]
 }
 
 test "wells can be switched, added and removed" {
@@ -81,8 +86,8 @@ test "the cold holding time and the crowd decide whether the beets outstay" {
   tab = open_tab("/")
   tab.click("Salad bar")
 
-  // A steady crowd takes 36 portions in four hours, from a pan that holds 37.
-  for (minutes, count) in [("239", 1), ("240", 0)] {
+  // A steady crowd takes 36 portions in four hours, from a pan that holds 37. Four flags are drips.
+  for (minutes, count) in [("239", 5), ("240", 4)] {
     tab.click("Service settings")
     tab.type("Crowd", "Steady")
     tab.type("Cold food (minutes)", minutes)

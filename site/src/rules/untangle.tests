@@ -1,6 +1,7 @@
+import ./dish { Dish }
 import ./fixtures { counter_of, outline, rice, satay, slaw, tofu, well_of }
 import ./layout { layouts }
-import ./sizes { Depth }
+import ./sizes { Depth, PanSize }
 import ./spoon { Plate }
 import ./well { Well }
 
@@ -26,10 +27,11 @@ test "if the dripping pan has nowhere to go, the one below it moves" {
   expect outline(untangled(counter)).ends_with("2A 1/1 cover, 3A 1/1 Slaw")
 }
 
-test "a harmless pan moves, if that brings two dripping ones to the front" {
+test "a harmless pan moves, if that brings dripping ones to the front" {
+  ninths: List<(Dish, PanSize)> = [(rice, :ninth), (rice, :ninth), (satay, :ninth)]
   wells = [
-    well_of([(satay, :third), (satay, :sixth), (satay, :sixth), (rice, :sixth), (rice, :sixth)]),
-    well_of([(rice, :third), (rice, :third), (rice, :sixth), (rice, :sixth)]),
+    well_of(ninths + ninths + [(rice, :sixth), (satay, :sixth)]),
+    well_of(List.filled(4, (satay, PanSize.sixth)) + [(rice, :third)]),
   ]
 
   counter = Counter { ..counter_of(wells), plate: :right }

@@ -1,8 +1,8 @@
 // Turns places on the counter into places in its picture, as seen by a student who stands at the
 // middle of the tray slide.
-import ../rules/layout { Slot }
+import ../rules/layout { Cell, Slot }
 import ../rules/measures { Area, Point, slot_area }
-import ../rules/spoon { Plate }
+import ../rules/spoon { Plate, landing_line }
 
 // The eye is farther off than a real student's, so that the back pans stay large enough to label.
 const eye_distance = 3600.0
@@ -29,7 +29,7 @@ pub fn well_area(well: Int) -> Area { slot_area(well, Slot { size: :full, column
 pub fn Camera.new(well_count: Int, plate: Plate) -> Camera {
   Camera {
     length: well_area(well_count - 1).right,
-    overhang: if plate == :ahead { 60 } else { 225 },
+    overhang: if plate == :ahead { 60 } else { 250 },
   }
 }
 
@@ -99,4 +99,14 @@ test "what's farther from the student is higher, and nearer the middle" {
   camera = Camera(2, :ahead)
   expect camera.project(Point { x: 0, y: 0 }).text() == "-344.0,0.0"
   expect camera.project(Point { x: 0, y: 400 }).text() == "-309.6,-250.0"
+}
+
+test "the plate for a small pan at the end of a counter is all in the picture" {
+  (well_count, plate) = (each(1, 5, 24), Plate.all[each(0..Plate.all.size)])
+  camera = Camera(well_count, plate)
+  for (well, column) in [(0, Cell(0)), (well_count - 1, Cell(4))] {
+    (left, right) =
+      landing_line(plate.position(slot_area(well, Slot { size: :ninth, column, row: 0 })))
+    expect [left, right].all(end => camera.project(end).x.abs() < camera.width() / 2.0)
+  }
 }

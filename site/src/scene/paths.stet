@@ -3,7 +3,8 @@ import ../plan
 import ../rules/counter { Placed }
 import ../rules/drips { Risk }
 import ../rules/measures { Area, Point }
-import ./camera { Camera, Spot, corners }
+import ../rules/spoon { landing_line }
+import ./camera { Camera, corners }
 
 // A harmless path only shows for the selected pan, unless they've all been asked for.
 pub view SpoonPaths(camera: Camera, shows_all: Bool) {
@@ -25,7 +26,7 @@ view SpoonPath(camera: Camera, placed: Placed, risk: Risk) {
     data-from={placed.place.label()}
     style.color={placed.pan.dish.color.paint}
   >
-    <Plate at={end}/>
+    <Plate camera={camera} middle={plate}/>
     <path class="fan" d="{camera.line(fan(area, plate))} Z {camera.outline(area)}"/>
     <path class="fan-edge" d="{camera.line(fan(area, plate))} Z"/>
     <path class="trace" d={camera.line([area.middle(), plate])}/>
@@ -44,26 +45,33 @@ view SpoonPath(camera: Camera, placed: Placed, risk: Risk) {
   </g>
 }
 
-view Plate(at: Spot) {
+// The plate is as wide as the line that a spoon may land on.
+view Plate(camera: Camera, middle: Point) {
+  at = camera.project(middle)
+  radius = camera.project(landing_line(middle).1).x - at.x
+
   <g class="plate" transform="translate({at.x} {at.y})">
-    <ellipse class="shadow" rx="80" ry="58" cy="7"/>
-    <ellipse class="china" rx="78" ry="56"/>
-    <ellipse class="dip" rx="55" ry="38" cy="2"/>
+    <ellipse class="shadow" rx={radius + 2.0} ry={0.74 * radius} cy="7"/>
+    <ellipse class="china" rx={radius} ry={0.72 * radius}/>
+    <ellipse class="dip" rx={0.7 * radius} ry={0.49 * radius} cy="2"/>
   </g>
 }
 
-// Returns the outline round a pan and its plate.
+// Returns the outline round a pan and the line across its plate.
 fn fan(pan: Area, plate: Point) -> List<Point> {
   [front_left, back_left, back_right, front_right] = corners(pan)
-  var points: List<Point> = [plate]
-  if pan.left < plate.x { points.push(front_left) }
+  (left_end, right_end) = landing_line(plate)
+  var points: List<Point> = [left_end]
+  if pan.left < left_end.x { points.push(front_left) }
   points.extend([back_left, back_right])
-  if pan.right > plate.x { points.push(front_right) }
-  points
+  if pan.right > right_end.x { points.push(front_right) }
+  points + [right_end]
 }
 
-test "a plate that's off to one side hides that side's front corner" {
-  pan = Area { left: 0, right: 10, front: 0, back: 20 }
-  outline = fan(pan, Point { x: 30, y: -5 }).map(point => (point.x, point.y))
-  expect outline == [(30, -5), (0, 0), (0, 20), (10, 20)]
+test "a plate that reaches past a side of the pan hides that side's front corner" {
+  pan = Area { left: 0, right: 100, front: 0, back: 20 }
+  outline = fan(pan, Point { x: 300, y: -5 }).map(point => (point.x, point.y))
+  expect outline == [(200, -5), (0, 0), (0, 20), (100, 20), (400, -5)]
+  wider = fan(pan, Point { x: 50, y: -5 }).map(point => (point.x, point.y))
+  expect wider == [(-50, -5), (0, 20), (100, 20), (150, -5)]
 }

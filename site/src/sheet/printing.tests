@@ -61,7 +61,7 @@ test "the diagram, the flags, the pans to pull and the refills print, and nothin
   tab = open_tab("/")
   on_screen = items(tab)
   print(tab)
-  expect items(tab) == on_screen and on_screen.map(texts => texts.size) == [5, 4, 10, 28]
+  expect items(tab) == on_screen and on_screen.map(texts => texts.size) == [5, 6, 10, 28]
   expect tab.bounding_boxes(css(".short-bar, .long-bar")).size == 5
   expect tab.is_visible("Setup sheet: Main line")
   expect tab.has_text(css("#refills"), "Discard hot food after 2 h and cold food after 3 h")
@@ -87,8 +87,9 @@ test "a long counter of small pans, with a long name and every allergen, fits th
   tab = open_kitchen([rice, stew], [counter])
   print(tab)
 
-  // A pan holds 7 portions. Each slot of rice serves 14, and each of stew 112.
-  expect items(tab).map(texts => texts.size) == [8, 8 * 2, 3, 64 + 8 * 15]
+  // A pan holds 7 portions. Each slot of rice serves 14, and each of stew 112. The stew's
+  // spoon crosses the five other pans in its own column and the next.
+  expect items(tab).map(texts => texts.size) == [8, 8 * 5, 3, 64 + 8 * 15]
   expect_nothing_cut_off(tab)
 }
 

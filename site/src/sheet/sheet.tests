@@ -71,7 +71,7 @@ test "an empty counter needs only covers" {
 test "the sheet has every flag, and each pan's allergens" {
   tab = open_tab("/")
   printed = tab.texts(css(".warnings li"))
-  expect printed.size == 4
+  expect printed.size == 6
   for index, flag in flags(tab) { expect printed[index].ends_with(flag) }
 
   expect tab.texts(css(".piece[data-place='3C'] *"))
