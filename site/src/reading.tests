@@ -18,6 +18,12 @@ pub fn press(tab: BrowserTab, controls: [Text]) {
   for control in controls { tab.press_in(control, "enter") }
 }
 
+pub fn set_students(tab: BrowserTab, students: Int) {
+  press(tab, ["Service settings"])
+  tab.type("Students", "{students}")
+  press(tab, ["Save"])
+}
+
 // Returns the labels of the pans and covers in one well, which is numbered from 1.
 pub fn well(tab: BrowserTab, number: Int) -> Text {
   tab.texts(css(".slot[aria-label^='{number}'] :is(b, small, .cover-tag)")).join(" | ")

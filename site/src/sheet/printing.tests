@@ -1,6 +1,6 @@
 // The page as it prints. Chromium applies the print styles here, but doesn't split it into sheets.
 import test_tabs { BoundingBox, BrowserTab, css, open_tab }
-import ../reading { open_kitchen, press }
+import ../reading { open_kitchen, press, set_students }
 import ../rules/counter { Counter }
 import ../rules/dish { Allergen, Dish }
 import ../rules/fixtures { counter_of, rice, well_of }
@@ -102,12 +102,6 @@ test "if the refills don't all print, the paper says how many there are" {
 
   // Each slot serves 888 portions, from 127 pans of 7.
   expect tab.has_text(css("#refills"), "1–1,000 of 1,134") and items(tab)[3].size == 1000
-}
-
-fn set_students(tab: BrowserTab, students: Int) {
-  press(tab, ["Service settings"])
-  tab.type("Students", "{students}")
-  press(tab, ["Save"])
 }
 
 test "a short list prints whole after a long one has been shown ten rows at a time" {

@@ -1,5 +1,5 @@
 import test_tabs { BrowserTab, css, open_tab }
-import ../reading { flags }
+import ../reading { facts, flags, press, set_students }
 
 with test_tabs
 
@@ -59,6 +59,16 @@ test "the pull list counts the pans, their refills, the bars and the spoons" {
     "Support bar, 20 in | 1 | 0 | 1",
     "Serving spoon | 11 | 0 | 11",
   ]
+}
+
+test "a pan that empties with nobody left to serve isn't refilled" {
+  tab = open_tab("/")
+  set_students(tab, 410)
+  refills = rows(tab, "#refills")
+  expect refills.filter(row => row.contains("Feta")) == ["12:16 pm | 5B Feta | Empty | 51 portions"]
+  expect refills.size == 27 and rows(tab, "#pulls").has("Sixth pan, 4 in | 2 | 5 | 7")
+  press(tab, ["5B Feta"])
+  expect facts(tab)[2] == "102 portions of 1 fl oz, from 2 pans"
 }
 
 test "an empty counter needs only covers" {
