@@ -2,7 +2,7 @@
 import ./counter { Counter, Placed }
 import ./dish { Dish, Holding }
 import ./refills {
-  Load, is_refilled_on_time, keeps_time, meets_demand, schedule, times_out, would_outstay,
+  Load, is_refilled_on_time, keeps_time, meets_demand, schedule, times_out, wastes_no_refill, would_outstay,
 }
 import ./service { Demand }
 import ./sizes { Depth, PanSize, portions_in }
@@ -20,6 +20,7 @@ pub type Outlook {
   claim keeps_time(@loads, @demand, @limit)
   claim meets_demand(@loads, @demand, @portions)
   claim is_refilled_on_time(@loads, @demand, @portions)
+  claim wastes_no_refill(@loads, @demand)
 
 pub fn demand_for(counter: Counter, dish: Dish) -> Demand {
   pan_count = counter.pans().count(other => other.pan.dish.id == dish.id)

@@ -13,6 +13,7 @@ pub fn schedule(demand: Demand, portions: Int, limit: Int) -> List<Load> {
   claim keeps_time(result, demand, limit)
   claim meets_demand(result, demand, portions)
   claim is_refilled_on_time(result, demand, portions)
+  claim wastes_no_refill(result, demand)
   claim would_outstay(demand, portions, limit) == times_out(result)
 
   var loads = List<Load>(), from = 0, served_before = 0
@@ -85,6 +86,11 @@ spec fn is_on_time(load: Load, served_before: Int, demand: Demand, portions: Int
   0 <= load.from <= load.until <= demand.closing()
     and served_before + load.served <= demand.taken[load.until]
     and every minute in load.from..load.until { demand.taken[minute] < served_before + portions }
+}
+
+// A refill only goes out if the pans before it have left somebody unserved.
+pub spec fn wastes_no_refill(loads: [Load], demand: Demand) -> Bool {
+  every index in 1..loads.size { loads[..index].sum(load => load.served) < demand.total() }
 }
 
 // Says when food would outstay, without using the schedule. If pans were only changed when empty,

@@ -57,3 +57,13 @@ test "a pan times out just when watching the counter would find stale food" (
 
   expect times_out(schedule(demand, portions, limit)) == is_stale
 }
+
+test "whatever the crowd, the last refill serves somebody" (
+  rush: Rush,
+  students: u8,
+  size: u8,
+  minutes: u8,
+) {
+  loads = schedule(Service { students, rush }.demand(70, 1), size % 20 + 1, Int(minutes) + 1)
+  expect loads.size == 1 or loads[loads.size - 1].served > 0
+}
