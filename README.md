@@ -24,9 +24,9 @@ Ctrl+Z undoes a change, and Escape puts down what you've picked. The sample alle
 
 **Every pan's dish is the menu's.** Each pan has its own copy, and it's proved that in any kitchen that the page works on, each copy matches the menu in every field. It's also proved that saving a dish leaves each pan in its slot at its depth, unless its dish has changed between hot and cold, and changes no counter's service. A saved kitchen whose copies differ is mended as it's read. Which pans that keeps, and the notice about it, are only tested.
 
-**Food that would outstay the holding time is flagged.** It's proved that there's a flag if, at the estimated demand, any pan or refill would still have food a whole holding time after it went out, before closing. It's also proved that no pan is scheduled to stay out longer than the kitchen's limit for its heat, or its dish's own.
+**Food that would outstay the holding time is flagged.** It's proved that there's a flag if, at the estimated demand, any pan or refill would still have food a whole holding time after it went out, before closing, and that the refill list has that food discarded, whether or not a refill follows. It's also proved that no food is scheduled to stay out longer than the kitchen's limit for its heat, or its dish's own.
 
-**The refills meet the estimated demand.** It's proved that no pan serves more than it holds, that a slot's pans together serve its whole demand, and that, to the minute, none is called empty early or left standing empty. It's also proved that the refill list is in order of time, and has every change of pan with its portions, and nothing else. A slot's demand is proved to add up to its share of the students, rounded down. Counting the pans that share a dish, spreading the demand over the service, and the portions in a pan are only tested.
+**The refills meet the estimated demand.** It's proved that no pan serves more than it holds, that a slot's pans together serve its whole demand, and that, to the minute, none is called empty early or refilled late. It's proved that the opening pan always goes out, and a refill only while its slot has portions left to serve. It's also proved that the refill list is in order of time, and has every change of pan and every discard with its portions, and nothing else. A slot's demand is proved to add up to its share of the students, rounded down. Counting the pans that share a dish, spreading the demand over the service, and the portions in a pan are only tested.
 
 **A change loses no pan.** It's proved that adding, moving, resizing or removing a pan, and each step of Rearrange, leaves every other pan on the counter with its dish and depth, and adds no other. The first four are proved to leave the other wells alone, and a refusal changes nothing. Rearrange is proved to keep the service, the plate and each well's heat. The sizes and slots of the other pans in a changed well are only tested, as is that a change is accepted whenever there's room for it.
 
@@ -55,7 +55,7 @@ The brief leaves these open, and those in bold are for the owner to decide.
 - **Holding time** runs from when a pan goes on the counter, so time in a warmer before that isn't counted. A pan that empties, or a counter that closes, just at the limit is in time.
 - A spoon ends anywhere on a line 20 cm long, parallel to the counter and centered on the plate's middle. That's 14 cm in front of the wells, either in line with the pan or 20 cm to one side. Touching a pan's edge doesn't count as crossing it.
 - **A dish's pans on a counter share its students equally,** and each share is rounded down. If students empty the front pan first, the back one can outstay without a flag.
-- **An empty pan is always refilled,** even if the new one will serve "0 portions" before closing. Leaving the slot empty would save that pan.
+- Once a slot has no portions left to serve, its pan isn't replaced, and stays in the well, empty. If it reached its holding time, its row says "No refill". While students are still to come, a refill goes out even if it will serve "0 portions" before its own holding time.
 - **If a saved menu and its pans disagree, the menu wins,** even if it lists fewer allergens, and a notice names the dishes until the next save. The page never saves such a kitchen itself. A dish that's only in a pan goes back on the menu, one that the menu gives the other heat leaves its well, and of two with one id, the first stays.
 - **The browser has the only copy,** and there's no export. If any of it can't be read, the page shows the samples, and the next change sets the old text aside as "kitchen.unread". A browser that's killed can lose its last minute of saves, and of two tabs that save in the same instant, one can lose.
 - **The refill list shows and prints 1,000 rows at a time,** and says so if there are more. It starts on a new sheet, which doesn't name the counter.
@@ -63,7 +63,7 @@ The brief leaves these open, and those in bold are for the owner to decide.
 - Each dish is taken by a set share of the students.
 - Refill times are rounded up to the minute. So a pan that runs out in the last minute, with students still to serve, has its refill listed at closing time.
 - If no layout has the sizes that were asked for, other pans in the well change size, and a notice says which.
-- Two more flags are only advice: a spoon over a dish of a stricter diet, and a pan that empties in under 8 minutes.
+- Two more flags are only advice: a spoon over a dish of a stricter diet, and a pan that empties in under 8 minutes, in a slot that gets a refill.
 - A change in another tab clears Undo here. An open form keeps its entries, unless what it shows was changed, and then it starts over and says so. The counter in view is followed by its name.
 - If a tab has missed another's save, its next change is refused with a notice, and it catches up. If it also has changes that the browser refused, it keeps those on screen, and saves nothing until it's reloaded.
 

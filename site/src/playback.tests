@@ -1,5 +1,5 @@
 import test_tabs { css, open_tab, wait }
-import ./reading { well }
+import ./reading { set_students, well }
 
 with test_tabs
 
@@ -52,4 +52,32 @@ test "the chart's blocks and a pan's bare floor are to scale" {
   expect tab.bounding_box(floor).height < 0.05 * whole
   tab.type("Time of day", "62")
   expect tab.bounding_box(floor).height > 0.85 * whole
+}
+
+test "a pan that isn't refilled stands empty until closing, and the chart has no block for that" {
+  (students, place, emptied, last_left, blocks) = each(
+    (
+      410,
+      "5B",
+      177,
+      "1 left",
+      ["11:00 am to 12:16 pm: 51 portions", "12:16 pm to 1:57 pm: 51 portions"][..],
+    ),
+    (0, "1A", 120, "48 left", ["11:00 am to 1:00 pm: 0 portions"][..]),
+  )
+  tab = open_tab("/")
+  set_students(tab, students)
+  track = ".track[data-place='{place}']"
+  expect tab.count(css("{track} .load")) == blocks.size
+  for index, block in blocks {
+    expect tab.attribute(css("{track} .load:nth-child({index + 1})"), "data-tip") == block
+  }
+
+  pan = ".pan[data-place='{place}']"
+  for (now, left) in [(emptied - 1, last_left), (emptied, "0 left"), (180, "0 left")] {
+    tab.type("Time of day", "{now}")
+    expect tab.texts(css(".slot[aria-label^='{place}'] small")) == [left]
+    is_bare = tab.attribute(css("{pan} .floor"), "d") == tab.attribute(css("{pan} .rim"), "d")
+    expect is_bare == (left == "0 left")
+  }
 }

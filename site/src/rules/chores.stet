@@ -31,44 +31,57 @@ fn pans_of(size: PanSize, depth: Depth, outlooks: [Outlook]) -> Pull {
   Pull { equipment: :pan(size, depth), at_opening: alike.size, for_refills }
 }
 
-// A change of pan. `discarded` portions go with the old one, and the new one will serve `needed`.
-pub data Refill { minute: Int, placed: Placed, discarded: Int, needed: Int }
+// A visit to a pan that's empty or at its holding time. `discarded` portions are thrown out, and the
+// new pan will serve `needed`, which is none if no pan goes out.
+pub data Refill { minute: Int, placed: Placed, discarded: Int, needed: Int? }
 
 pub fn refills(outlooks: [Outlook]) -> List<Refill> {
   claim every index in 1..result.size { result[index - 1].minute <= result[index].minute }
 
-  // Every change of pan is listed, and nothing else is.
-  claim result.size == outlooks.sum(outlook => outlook.loads.size - 1)
+  // Every change of pan and every discard is listed, and nothing else is.
+  claim result.size == outlooks.sum(visit_count)
   claim every outlook in outlooks {
-    every index in 1..outlook.loads.size {
-      any refill in result { refill.brings(outlook, index) }
+    every index in 0..outlook.loads.size {
+      if needs_a_visit(outlook, index) { any refill in result { refill.ends(outlook, index) } }
     }
   }
 
   claim every refill in result {
     any outlook in outlooks {
-      any index in 1..outlook.loads.size { refill.brings(outlook, index) }
+      any index in 0..outlook.loads.size { needs_a_visit(outlook, index) and refill.ends(outlook, index) }
     }
   }
 
   outlooks.flat_map(refills_of).sorted_by(refill => refill.minute)
 }
 
-// Whether this takes off the load before `index`, with what's left in it, and puts that one out.
-pub spec fn Refill.brings(self, outlook: Outlook, index: Int) -> Bool {
+// Whether another load follows this one, or its time is up with food left while the counter is open.
+pub spec fn needs_a_visit(outlook: Outlook, index: Int) -> Bool {
+  load = outlook.loads[index]
+  index + 1 < outlook.loads.size
+    or (load.served < outlook.portions and load.until < outlook.demand.closing())
+}
+
+pub spec fn visit_count(outlook: Outlook) -> Int {
+  outlook.loads.size - 1 + Int(needs_a_visit(outlook, outlook.loads.size - 1))
+}
+
+// Whether this throws out what's left of the load at `index`, and puts out the next if there is one.
+pub spec fn Refill.ends(self, outlook: Outlook, index: Int) -> Bool {
   @placed == outlook.placed
-    and @minute == outlook.loads[index - 1].until
-    and @discarded + outlook.loads[index - 1].served == outlook.portions
-    and @needed == outlook.loads[index].served
+    and @minute == outlook.loads[index].until
+    and @discarded + outlook.loads[index].served == outlook.portions
+    and @needed == outlook.loads.get(index + 1)?.served
 }
 
 fn refills_of(outlook: Outlook) -> List<Refill> {
-  claim result.size == outlook.loads.size - 1
-  claim every index, refill in result { refill.brings(outlook, index + 1) }
+  claim result.size == visit_count(outlook)
+  claim every index, refill in result { refill.ends(outlook, index) }
 
-  List.filled_by(outlook.loads.size - 1, index => {
-    (spent, fresh) = (outlook.loads[index], outlook.loads[index + 1])
-    discarded = outlook.portions - spent.served
-    Refill { minute: fresh.from, placed: outlook.placed, discarded, needed: fresh.served }
+  count = outlook.loads.size - 1 + Int(outlook.last_load().ending == :timed_out)
+  List.filled_by(count, index => {
+    spent = outlook.loads[index]
+    (discarded, needed) = (outlook.portions - spent.served, outlook.loads.get(index + 1)?.served)
+    Refill { minute: spent.until, placed: outlook.placed, discarded, needed }
   })
 }

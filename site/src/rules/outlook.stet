@@ -55,6 +55,8 @@ pub spec fn food_would_outstay(placed: Placed, counter: Counter, holding: Holdin
 
 pub fn Outlook.outstays(self) -> Bool { times_out(@loads) }
 
+pub fn Outlook.last_load(self) -> Load { @loads[@loads.size - 1] }
+
 pub fn Outlook.served(self) -> Int { @demand.total() }
 
 // Returns the fewest minutes that any pan takes to empty, or none if none does.
@@ -84,6 +86,8 @@ fn Outlook.would_suit(self, size: PanSize, depth: Depth) -> Bool {
 
 // Returns the portions that are left in whichever pan is out at this minute of the service.
 pub fn Outlook.left_at(self, minute: Int) -> Size {
+  last = @last_load()
+  if last.ending == :timed_out and minute >= last.until { return 0 }
   replaced = @loads[..@loads.size - 1].filter(load => load.until <= minute)
   @portions + replaced.sum(load => load.served) - @demand.taken[minute]
 }

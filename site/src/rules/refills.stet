@@ -1,4 +1,4 @@
-// The pans that follow one another through a slot, from opening to closing.
+// The pans that follow one another through a slot, for as long as anybody is left to serve.
 import ./service { Demand }
 
 pub type Ending = emptied | timed_out | closed
@@ -6,7 +6,8 @@ pub type Ending = emptied | timed_out | closed
 // One pan's time on the counter, in minutes after opening, and how many portions it serves.
 pub data Load { from: Int, until: Int, served: Int, ending: Ending }
 
-// A pan is replaced by a full one when it's empty, or else when it reaches the holding time.
+// A pan is done when it's empty, or else when it reaches the holding time. A full one replaces it
+// if there are portions left to serve, and otherwise it stays in the well, empty.
 pub fn schedule(demand: Demand, portions: Int, limit: Int) -> List<Load> {
   require portions >= 1 and limit >= 1
 
@@ -19,13 +20,14 @@ pub fn schedule(demand: Demand, portions: Int, limit: Int) -> List<Load> {
   var loads = List<Load>(), from = 0, served_before = 0
 
   // Times are rounded up, so a pan that empties at closing may still leave students to serve.
-  while from < demand.closing() or served_before < demand.total() {
+  while loads.is_empty() or served_before < demand.total() {
     invariant served_before == loads.sum(load => load.served)
     invariant served_before <= demand.taken[from]
 
     // So far, each pan was changed on time, and none has timed out without cause.
     invariant is_refilled_on_time(loads, demand, portions)
     invariant if times_out(loads) { would_outstay(demand, portions, limit) }
+    invariant wastes_no_refill(loads, demand)
 
     // Until a pan times out, every pan has been eaten to the bottom, and none has outstayed.
     invariant times_out(loads) or from == demand.closing() or served_before == loads.size * portions
@@ -59,12 +61,18 @@ fn next_load(demand: Demand, portions: Int, limit: Int, from: Int, served_before
 
 pub fn times_out(loads: [Load]) -> Bool { loads.any(load => load.ending == :timed_out) }
 
-// The slot always has a pan, and no pan stays past the holding time.
+// The pans follow one another from opening, and none has food past the holding time. One that isn't
+// eaten keeps its food until just then, or until closing.
 pub spec fn keeps_time(loads: [Load], demand: Demand, limit: Int) -> Bool {
   loads.first()?.from == 0
-    and loads.last()?.until == demand.closing()
     and (every index in 1..loads.size { loads[index].from == loads[index - 1].until })
-    and every load in loads { 0 <= load.until - load.from <= limit }
+    and every load in loads {
+      0 <= load.until - load.from <= limit and match load.ending {
+        :emptied => true
+        :timed_out => load.until - load.from == limit and load.until < demand.closing()
+        :closed => load.until == demand.closing()
+      }
+    }
 }
 
 // No pan serves more than it holds, only one that has served it all is called empty, and together
@@ -75,7 +83,7 @@ pub spec fn meets_demand(loads: [Load], demand: Demand, portions: Int) -> Bool {
   }
 }
 
-// No pan is changed before students have taken what it serves, and none is left standing empty.
+// No pan is changed before students have taken what it serves, and no refill is late.
 pub spec fn is_refilled_on_time(loads: [Load], demand: Demand, portions: Int) -> Bool {
   every index, load in loads {
     is_on_time(load, loads[..index].sum(it => it.served), demand, portions)
@@ -95,12 +103,15 @@ pub spec fn wastes_no_refill(loads: [Load], demand: Demand) -> Bool {
 
 // Says when food would outstay, without using the schedule. If pans were only changed when empty,
 // the one that's out at any minute would be number `taken / portions`. Food outstays if that's
-// still the same pan a whole holding time later, while the counter is open.
+// still the same pan a whole holding time later, while the counter is open. After the first, a
+// pan only goes out if those before it don't meet the demand.
 pub spec fn would_outstay(demand: Demand, portions: Int, limit: Int) -> Bool {
   any minute in 0..demand.closing() { outstays(demand, portions, limit, minute) }
 }
 
 spec fn outstays(demand: Demand, portions: Int, limit: Int, minute: Int) -> Bool {
+  number = demand.taken[minute] / portions
   minute + limit < demand.closing()
-    and demand.taken[minute] / portions == demand.taken[minute + limit] / portions
+    and number == demand.taken[minute + limit] / portions
+    and (number == 0 or number * portions < demand.total())
 }

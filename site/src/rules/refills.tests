@@ -28,10 +28,21 @@ test "a pan that runs out in the last minute is refilled, unless everyone has be
   expect outline(schedule(double, 200, 120)) == [(100, 200, :emptied)]
 }
 
-test "a dish that nobody takes is pulled at every limit" {
+test "a dish that nobody takes goes out at opening, and is discarded once" {
   nobody = Service { opens: 0, closes: 100 }.demand(0, 1)
-  expect outline(schedule(nobody, 9, 45))
-    == [(45, 0, :timed_out), (90, 0, :timed_out), (100, 0, :closed)]
+  expect outline(schedule(nobody, 9, 45)) == [(45, 0, :timed_out)]
+}
+
+test "a refill that will serve none goes out if a student is still to come" {
+  one = Service { opens: 0, closes: 100, students: 1 }.demand(100, 1)
+  expect outline(schedule(one, 9, 45))
+    == [(45, 0, :timed_out), (90, 0, :timed_out), (100, 1, :closed)]
+}
+
+test "a pan that was eaten to the bottom doesn't outstay, however long it then stands" {
+  // The only portion is taken after 31 minutes, of 80.
+  one = Service { opens: 0, closes: 80, students: 3, rush: :early }.demand(50, 1)
+  expect outline(schedule(one, 1, 35)) == [(31, 1, :emptied)]
 }
 
 test "a refill that comes after the rush can outstay, though the first pan didn't" {
@@ -51,6 +62,7 @@ test "a pan times out just when watching the counter would find stale food" (
   var age = 0, is_stale = false
   for minute in 1..demand.closing() {
     is_new_pan = demand.taken[minute] / portions != demand.taken[minute - 1] / portions
+    if is_new_pan and demand.taken[minute] / portions * portions == demand.total() { break }
     age = if is_new_pan { 0 } else { age + 1 }
     if age >= limit { is_stale = true }
   }

@@ -1,6 +1,7 @@
+import ./chores { pull_list, refills }
 import ./dish { Dish }
 import ./fixtures { counter_of, rice, satay, tofu, well_of }
-import ./service { Service }
+import ./service { Rush, Service }
 
 // By default, 300 students come steadily for three hours, and take a portion every two minutes.
 // A half pan that is 4 inches deep holds 6.7 quarts, and 90% of that is 48 portions of 4 ounces.
@@ -52,9 +53,44 @@ test "a pan's level falls, and is full again at the refill" {
   expect [0, 20, 95, 96, 180].map(minute => outlook.left_at(minute)) == [48, 38, 1, 48, 6]
 }
 
-test "a pan's level is never above full, and only reaches nothing at closing" (service: Service) {
+test "a pan's level is never above full, and only reaches nothing once everyone is served" (
+  service: Service,
+) {
   outlook = review(Counter { ..halves(tofu, rice), service }, Holding {}).outlooks[0]
   for minute in 0..=service.length() {
-    expect Int(minute < service.length()) <= outlook.left_at(minute) <= outlook.portions
+    is_wanted = minute == 0 or outlook.demand.taken[minute] < outlook.served()
+    expect Int(is_wanted) <= outlook.left_at(minute) <= outlook.portions
   }
+}
+
+// The runner has only the refill list, and the students take what they find.
+test "a runner who follows the list serves everyone in time, and sees what the page shows" (
+  rush: Rush,
+  students: u8,
+  ounces: u8,
+  minutes: u8,
+) {
+  dish = Dish { ..rice, portion: ounces % 16 + 1 }
+  counter = Counter { ..halves(dish, tofu), service: Service { students, rush } }
+  limit = Int(minutes) + 5
+  outlook = review(counter, Holding { hot: limit }).outlooks[0]
+  (list, taken) = (refills([outlook]), outlook.demand.taken)
+  var left = outlook.portions, put_out = 0, pans = 1
+  for minute in 1..taken.size {
+    left -= taken[minute] - taken[minute - 1]
+    for refill in list.filter(it => it.minute == minute) {
+      expect refill.discarded == max(left, 0)
+      left -= refill.discarded
+      expect (refill.needed is not none) == (left < 0 or taken[minute] < outlook.served())
+      if refill.needed is not none {
+        (left, put_out, pans) = (left + outlook.portions, minute, pans + 1)
+      }
+    }
+
+    expect left == outlook.left_at(minute)
+    expect left == 0 or minute - put_out < limit or minute == taken.size - 1
+  }
+
+  expect pull_list(counter, [outlook])[0].for_refills == pans - 1
+  expect outlook.outstays() == list.any(refill => refill.discarded > 0)
 }

@@ -53,11 +53,13 @@ pub view Cover(camera: Camera, area: Area) {
   </g>
 }
 
-// The back wall shows more in a deeper pan. As a pan empties, its floor shows from the back.
+// The back wall shows more in a deeper pan. As a pan empties, its floor shows from the back. Even
+// the last portion is wide enough to see, so that only an empty pan looks empty.
 pub view FilledPan(camera: Camera, placed: Placed, percent_left: Int) {
   live mouth = inset(placed.area(), rim)
   live wall = placed.pan.depth.millimeters * (160 - percent_left) / 420
-  live bare = (@mouth.back - @mouth.front - @wall) * (100 - percent_left) / 110
+  live floor = @mouth.back - @mouth.front - @wall
+  live bare = if percent_left == 0 { @floor } else { @floor * (100 - percent_left) / 110 }
 
   <g class="pan" data-place={placed.place.label()}>
     <Food camera={camera} area={@mouth} dish={placed.pan.dish}/>

@@ -71,6 +71,31 @@ test "a pan that empties with nobody left to serve isn't refilled" {
   expect facts(tab)[2] == "102 portions of 1 fl oz, from 2 pans"
 }
 
+test "with no students, each hot pan is flagged and listed for discarding, and none is refilled" {
+  tab = open_tab("/")
+  set_students(tab, 0)
+  expect flags(tab).count(flag => flag.ends_with("2 h limit. Discard it at 1:00 pm.")) == 8
+  refills = rows(tab, "#refills")
+  expect refills.size == 8 and refills.all(row => row.ends_with(" | No refill"))
+  expect refills[0] == "1:00 pm | 1A Jasmine rice | Discard about 48 | No refill"
+  expect tab.texts(css("#pulls tbody td:nth-child(3)")) == List.filled(10, "0")
+}
+
+test "a refill that serves none still goes out while its place has a student to come" {
+  tab = open_tab("/")
+  set_students(tab, 9)
+  press(tab, ["Service settings"])
+  tab.type("Hot food (minutes)", "60")
+  press(tab, ["Save"])
+  refills = rows(tab, "#refills")
+  expect refills.filter(row => row.contains("Carrots")) == [
+    "12:00 pm | 3B Carrots | Discard about 58 | 0 portions",
+    "1:00 pm | 3B Carrots | Discard about 58 | 1 portion",
+  ]
+  expect refills.last_where(row => row.contains("Jasmine rice"))
+    == "1:00 pm | 1A Jasmine rice | Discard about 46 | No refill"
+}
+
 test "an empty counter needs only covers" {
   tab = open_tab("/")
   tab.click("Breakfast")

@@ -6,7 +6,7 @@ import ../rules/chores { Equipment, Pull, Refill, pull_list, refills }
 import ../words
 
 data PullRow { item: Text, at_opening: Int, for_refills: Int, total: Int }
-data RefillRow { number: Int, minute: Int, pan: Text, chore: Text, is_late: Bool, needed: Int }
+data RefillRow { number: Int, minute: Int, pan: Text, chore: Text, is_late: Bool, needed: Int? }
 
 PullRow is fields.Fields
 RefillRow is fields.Fields
@@ -71,7 +71,7 @@ pub view RefillTable() {
       match field {
         "minute" => "{words.clock(plan.counter.service, row.minute)}"
         "chore" => if row.is_late { <b class="late">{row.chore}</b> } else { {row.chore} }
-        "needed" => "{row.needed.with_noun("portion", "portions")}"
+        "needed" => "{row.needed?.with_noun("portion", "portions") else "No refill"}"
         else => "{row.pan}"
       }
     }
