@@ -129,3 +129,11 @@ test "whatever was done to the last list's pages, a new list prints as it would 
   print(tab)
   expect printed == items(tab)
 }
+
+test "the printed refill times are headed with their counter and its hours" {
+  set_time_limit(2m)
+  tab = open_tab("/")
+  set_students(tab, 410)
+  print(tab)
+  expect tab.texts(css("#refills h3")) == ["Refill times: Main line, 11:00 am to 2:00 pm"]
+}
