@@ -6,6 +6,7 @@ import ../rules/dish { Allergen, Dish }
 import ../rules/fixtures { counter_of, rice, well_of }
 import ../rules/service { Service }
 import ../rules/sizes { PanSize }
+import ../rules/well { Well }
 
 with test_tabs
 
@@ -136,4 +137,38 @@ test "the printed refill times are headed with their counter and its hours" {
   set_students(tab, 410)
   print(tab)
   expect tab.texts(css("#refills h3")) == ["Refill times: Main line, 11:00 am to 2:00 pm"]
+}
+
+// The sheets go to different people. These are the parts that each begin one.
+const sheet_tops: List<Text> = ["#sheet > header", "#refills > :first-child"]
+
+test "each sheet begins with the name and the hours of the counter that it's for" {
+  set_time_limit(2m)
+  early = Counter {
+    ..counter_of([well_of([(rice, :full)])]),
+    name: "Early",
+    service: Service { opens: 0, closes: 90 },
+  }
+
+  late = Counter {
+    ..early,
+    name: "Late" + "e".repeat(150),
+    service: Service { opens: 22 * 60, closes: 60 },
+  }
+
+  idle = Counter { name: "Idle", wells: [Well.covered(:cold)] }
+  tab = open_kitchen([rice], [early, late, idle])
+  for (counter, hours) in [
+    (late, "10:00 pm to 1:00 am"),
+    (idle, "11:00 am to 2:00 pm"),
+    (early, "12:00 am to 1:30 am"),
+  ] {
+    tab.set_printing(false)
+    press(tab, [counter.name])
+    print(tab)
+    for top in sheet_tops {
+      expect tab.has_text(css(top), counter.name) and tab.has_text(css(top), hours)
+      expect not tab.overflows_horizontally(css(top))
+    }
+  }
 }
