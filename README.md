@@ -58,7 +58,7 @@ The brief leaves these open, and those in bold are for the owner to decide.
 - Once a slot has no portions left to serve, its pan isn't replaced, and stays in the well, empty. If it reached its holding time, its row says "No refill". While students are still to come, a refill goes out even if it will serve "0 portions" before its own holding time.
 - **If a saved menu and its pans disagree, the menu wins,** even if it lists fewer allergens, and a notice names the dishes until the next save. The page never saves such a kitchen itself. A dish that's only in a pan goes back on the menu, one that the menu gives the other heat leaves its well, and of two with one id, the first stays.
 - **The browser has the only copy,** and there's no export. If any of it can't be read, the page shows the samples, and the next change sets the old text aside as "kitchen.unread". A browser that's killed can lose its last minute of saves, and of two tabs that save in the same instant, one can lose.
-- **The refill list shows and prints 1,000 rows at a time,** and says so if there are more. It starts on a new sheet, which doesn't name the counter.
+- **The refill list shows and prints 1,000 rows at a time,** and says so if there are more. It starts on a new sheet, headed with the counter's name and hours.
 - A well is 12 by 20 inches. Pans have typical volumes and go out 90% full, and a refill is a fresh pan.
 - Each dish is taken by a set share of the students.
 - Refill times are rounded up to the minute. So a pan that runs out in the last minute, with students still to serve, has its refill listed at closing time.

@@ -27,7 +27,7 @@ pub view Sheet() {
         <PullTable/>
       </section>
       <section id="refills">
-        <h3>"Refill times"</h3>
+        <h3>"Refill times: {plan.counter.name}, {words.hours(service)}"</h3>
         <p class="muted">
           "These are estimates, so time each pan from when it goes out. {holding_note()}"
         </p>
