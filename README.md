@@ -47,18 +47,19 @@ The proofs end at the kitchen, the flags and the refill list, and say nothing ab
 
 No test covers the browser's print dialog, or where the sheets of paper break. Chromium's PDFs were checked by eye, with 24 wells and in dark mode. Touch has only been tried in Chromium's emulation.
 
-## What it assumes
+## What's been decided
 
-The brief leaves these open, and those in bold are for the owner to decide.
+The brief leaves these out, and they're settled as follows.
 
-- **"Pans to pull"** means the pans, covers, bars and spoons to fetch from storage. Pans to take off the line at their holding time are marked in the refill times.
-- **Holding time** runs from when a pan goes on the counter, so time in a warmer before that isn't counted. A pan that empties, or a counter that closes, just at the limit is in time.
+- "Pans to pull" means the pans, covers, bars and spoons to fetch from storage. Pans to take off the line at their holding time are marked in the refill times.
+- Holding time runs from when a pan goes on the counter, so time in a warmer before that isn't counted. A pan that empties, or a counter that closes, just at the limit is in time.
 - A spoon ends anywhere on a line 20 cm long, parallel to the counter and centered on the plate's middle. That's 14 cm in front of the wells, either in line with the pan or 20 cm to one side. Touching a pan's edge doesn't count as crossing it.
-- **A dish's pans on a counter share its students equally,** and each share is rounded down. If students empty the front pan first, the back one can outstay without a flag.
+- A dish's pans on a counter share its students equally, and each share is rounded down. If students empty the front pan first, the back one can outstay without a flag.
 - Once a slot has no portions left to serve, its pan isn't replaced, and stays in the well, empty. If it reached its holding time, its row says "No refill". While students are still to come, a refill goes out even if it will serve "0 portions" before its own holding time.
-- **If a saved menu and its pans disagree, the menu wins,** even if it lists fewer allergens, and a notice names the dishes until the next save. The page never saves such a kitchen itself. A dish that's only in a pan goes back on the menu, one that the menu gives the other heat leaves its well, and of two with one id, the first stays.
-- **The browser has the only copy,** and there's no export. If any of it can't be read, the page shows the samples, and the next change sets the old text aside as "kitchen.unread". A browser that's killed can lose its last minute of saves, and of two tabs that save in the same instant, one can lose.
-- **The refill list shows and prints 1,000 rows at a time,** and says so if there are more. It starts on a new sheet, headed with the counter's name and hours.
+- If the menu and the pans disagree in the browser's own copy, the menu wins, even if it lists fewer allergens, and a notice names the dishes until the next save. The page never saves such a kitchen itself. A dish that's only in a pan goes back on the menu, one that the menu gives the other heat leaves its well, and of two with one id, the first stays.
+- If any of the browser's own copy can't be read, the page shows the samples, and the next change sets the old text aside as "kitchen.unread". A browser that's killed can lose its last minute of saves, and of two tabs that save in the same instant, one can lose.
+- The refill list shows and prints 1,000 rows at a time, and says so if there are more. It starts on a new sheet, headed with the counter's name and hours.
+- The sample allergens, volumes and times are only examples.
 - A well is 12 by 20 inches. Pans have typical volumes and go out 90% full, and a refill is a fresh pan.
 - Each dish is taken by a set share of the students.
 - Refill times are rounded up to the minute. So a pan that runs out in the last minute, with students still to serve, has its refill listed at closing time.
