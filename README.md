@@ -11,6 +11,7 @@ It's written in Stet, whose pages are experimental, and has only been tried in C
 3. Select a pan to change its dish, size or depth. Drag it, or press **Move**, to swap it with another.
 4. Clear the flags, by hand or with **Rearrange**. **Play the service** shows the pans emptying.
 5. **Print sheet** prints the diagram, any flags that are left, the pans to pull and the refill times.
+6. **Save a copy** downloads the whole kitchen as it's shown, as kitchen.json, even if the browser refuses to save it.
 
 Ctrl+Z undoes a change, and Escape puts down what you've picked. The sample allergens and holding times are only examples, so enter your own.
 
@@ -31,6 +32,8 @@ Ctrl+Z undoes a change, and Escape puts down what you've picked. The sample alle
 **A change loses no pan.** It's proved that adding, moving, resizing or removing a pan, and each step of Rearrange, leaves every other pan on the counter with its dish and depth, and adds no other. The first four are proved to leave the other wells alone, and a refusal changes nothing. Rearrange is proved to keep the service, the plate and each well's heat. The sizes and slots of the other pans in a changed well are only tested, as is that a change is accepted whenever there's room for it.
 
 **Nor does it lose another counter.** It's proved that adding, changing or deleting a counter leaves the others and the menu as they were, that deleting a dish changes no counter, and that the mending of a save leaves a sound kitchen as it is. Writing that to the browser and reading it back are only tested.
+
+**A copy opens as exactly the kitchen that was saved.** It's proved that any kitchen's file is accepted and gives that kitchen back, and that a file is only accepted if it needs no mending. The download and the choice of a file are only tested.
 
 These are checked at run time:
 - A pan that's moved or resized has to be on the counter as it was picked, and a resize is refused unless it gets its size.

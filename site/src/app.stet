@@ -4,6 +4,7 @@ import widgets/shortcuts
 import widgets/tabs
 import widgets/toasts
 import widgets/tooltips
+import ./copy_buttons { CopyButtons }
 import ./flags { Flags }
 import ./forms/counter_form { CounterForm }
 import ./hand
@@ -124,6 +125,7 @@ view TopBar() {
       >
         <Icon name={icons.redo_2}/>
       </button>
+      <CopyButtons/>
       <button class="primary" aria-label="Print sheet" on.click={Window.print()}>
         <Icon name={icons.printer}/><span class="wide-only">"Print sheet"</span>
       </button>
