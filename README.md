@@ -11,7 +11,7 @@ It's written in Stet, whose pages are experimental, and has only been tried in C
 3. Select a pan to change its dish, size or depth. Drag it, or press **Move**, to swap it with another.
 4. Clear the flags, by hand or with **Rearrange**. **Play the service** shows the pans emptying.
 5. **Print sheet** prints the diagram, any flags that are left, the pans to pull and the refill times.
-6. **Save a copy** downloads the whole kitchen as it's shown, as kitchen.json, even if the browser refuses to save it.
+6. **Save a copy** downloads the whole kitchen as it's shown, as kitchen.json, even if the browser refuses to save it. **Open a copy** replaces the kitchen with such a file's, as one step for Undo, and shows its first counter.
 
 Ctrl+Z undoes a change, and Escape puts down what you've picked. The sample allergens and holding times are only examples, so enter your own.
 
@@ -45,6 +45,7 @@ The proofs end at the kitchen, the flags and the refill list, and say nothing ab
 - that there are no false alarms;
 - that every pan hangs by two opposite edges, in all 45 layouts;
 - that a save which the browser refuses leaves the last one whole, with a warning until one works;
+- that a copy is saved and opened when the browser refuses to save, or can't read its own, and that a refused file changes nothing;
 - that a tab doesn't erase another's save, and that an open form keeps its entries;
 - that with the print styles at A4's width, the diagram, the flags, the pans to pull and the refill times all show, and none is cut off.
 
@@ -61,6 +62,7 @@ The brief leaves these out, and they're settled as follows.
 - Once a slot has no portions left to serve, its pan isn't replaced, and stays in the well, empty. If it reached its holding time, its row says "No refill". While students are still to come, a refill goes out even if it will serve "0 portions" before its own holding time.
 - If the menu and the pans disagree in the browser's own copy, the menu wins, even if it lists fewer allergens, and a notice names the dishes until the next save. The page never saves such a kitchen itself. A dish that's only in a pan goes back on the menu, one that the menu gives the other heat leaves its well, and of two with one id, the first stays.
 - If any of the browser's own copy can't be read, the page shows the samples, and the next change sets the old text aside as "kitchen.unread". A browser that's killed can lose its last minute of saves, and of two tabs that save in the same instant, one can lose.
+- A file is never mended. It's refused, and nothing changes, if it can't be read, has a field that the page doesn't know, breaks a rule above, gives two dishes one id, or has pans that disagree with its menu. Two dishes may share a name in it, as they may in the browser's own copy, so that any kitchen that's shown can be saved and opened.
 - The refill list shows and prints 1,000 rows at a time, and says so if there are more. It starts on a new sheet, headed with the counter's name and hours.
 - The sample allergens, volumes and times are only examples.
 - A well is 12 by 20 inches. Pans have typical volumes and go out 90% full, and a refill is a fresh pan.
@@ -78,9 +80,9 @@ The brief leaves these out, and they're settled as follows.
     stet prove          # proves the claims
     stet release        # writes the site to site/dist
 
-site/src/rules/ has the rules, with no state or views, and the main claims are in its well.stet, counter.stet, kitchen.stet, refills.stet and review.stet. In site/src/, plan.stet has the saved state, scene/ draws the counter, sheet/ is what prints, and forms/ has the dialogs.
+site/src/rules/ has the rules, with no state or views, and the main claims are in its well.stet, counter.stet, kitchen.stet, copies.stet, refills.stet and review.stet. In site/src/, plan.stet has the saved state, scene/ draws the counter, sheet/ is what prints, and forms/ has the dialogs.
 
-It uses Stet's look, icons, data tables, tabs, dialogs, menus, toasts, tooltips, shortcuts and undo, and the dragging from extra/sortable. These parts were left:
+It uses Stet's look, icons, data tables, tabs, dialogs, menus, toasts, tooltips, shortcuts and undo, the file button from uploads, and the dragging from extra/sortable. These parts were left:
 - `Sortable` orders the rows of a list, and pans are fitted in two dimensions.
 - `MultiSelect` hides what isn't chosen. The 14 allergens are checkboxes, so that each is read against the recipe.
 - extra/zoomable pans by dragging, which here moves a pan. A narrow screen scrolls the counter instead.

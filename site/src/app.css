@@ -35,7 +35,7 @@ main > :global([role=tabpanel]) { margin: 0; padding: 0; }
 }
 
 @media (width < 48rem) {
-  h1 { flex: 1 1 calc(100% - 12rem); }
+  h1 { flex: 1 1 calc(100% - 16rem); margin: 0; }
   .counters { order: 1; flex: 1 1 70%; }
   .new-counter { order: 2; }
 }

@@ -43,7 +43,12 @@ view Page() {
     <TopBar/>
     if plan.is_unreadable {
       <p class="alert warning" role="alert">
-        "The kitchen that was saved here couldn't be read, so this is the sample one."
+        // What the browser refused to save may be a copy that was opened.
+        if plan.is_unsaved {
+          "The kitchen that was saved here couldn't be read."
+        } else {
+          "The kitchen that was saved here couldn't be read, so this is the sample one."
+        }
       </p>
     }
     if plan.is_unsaved {

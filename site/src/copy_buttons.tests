@@ -1,6 +1,6 @@
 import json
-import test_tabs { BrowserTab, open_tab }
-import ./reading { open_kitchen, press }
+import test_tabs { BrowserTab, css, open_tab, role }
+import ./reading { open_copy, open_kitchen, press }
 import ./rules/dish { Dish }
 import ./rules/fixtures { counter_of, rice, satay, well_of }
 import ./rules/saved { SavedKitchen }
@@ -35,4 +35,113 @@ test "a copy of a kitchen that was mended has the pans as they're shown" {
   ]))
   tab = open_kitchen([rice, satay], [counters[1]])
   expect json.decode<SavedKitchen>(saved_copy(tab)).counters == [counters[0]]
+}
+
+const opened = "Opened the copy in lunch.json. Undo brings back the kitchen that was here."
+
+fn counter_names(tab: BrowserTab) -> List<Text> { tab.texts(role(:tab)) }
+
+test "a copy brings the menu, the holding times and the counters to another browser" {
+  set_time_limit(2m)
+  first = open_tab("/")
+  press(first, ["3A Broccoli", "Edit this dish"])
+  first.click("sesame")
+  press(first, ["Save", "Service settings"])
+  first.type("Cold food (minutes)", "200")
+  press(first, ["Save", "Breakfast", "Service settings", "Delete counter"])
+  file = saved_copy(first)
+
+  tab = open_tab("/", browser: "office")
+  press(tab, ["Taco night"])
+  open_copy(tab, file)
+  expect tab.is_visible(opened)
+  is_undone = each(true, false)
+  if not is_undone { tab.reload() }
+  expect counter_names(tab) == ["Main line", "Salad bar", "Taco night"]
+  expect tab.is_visible("Setup sheet: Main line") and saved_copy(tab) == file
+  expect tab.texts(css(".piece[data-place='3A'] i")) == ["sesame"]
+  expect tab.has_text(css("#refills"), "cold food after 3 h 20 min")
+  if is_undone {
+    press(tab, ["Undo"])
+    expect counter_names(tab).size == 4 and tab.is_visible("Setup sheet: Taco night")
+    expect saved_copy(tab) == json.encode(sample_kitchen()) and tab.is_disabled("Undo")
+    press(tab, ["Redo"])
+    expect saved_copy(tab) == file and tab.is_visible("Setup sheet: Main line")
+  }
+}
+
+test "a bad file is refused with a notice, and leaves the kitchen, the view and Undo alone" {
+  set_time_limit(2m)
+  tab = open_tab("/")
+  sound = saved_copy(tab)
+  var no_peanut = sample_kitchen()
+  no_peanut.dishes[2].allergens = [:soy]
+  unreadable = "It can't be read as a kitchen, or breaks one of the rules."
+  (file, reason): (List<u8>, Text) = each(
+    ([], unreadable),
+    ([0xff, 0xd8], unreadable),
+    (sound.bytes[..sound.size / 2], unreadable),
+    (sound.replace(`{"heat":"hot","layout"`, `{"heat":"cold","layout"`).bytes, unreadable),
+    (json.encode(no_peanut).bytes, "Its menu and pans disagree about Peanut tofu."),
+  )
+  press(tab, ["Salad bar", "2A Feta", "Remove", "2B Olives", "Remove", "Undo"])
+  before = saved_copy(tab)
+  open_copy(tab, file)
+  expect tab.is_visible("lunch.json wasn't opened, and nothing has changed. {reason}")
+  expect saved_copy(tab) == before and tab.stored(:local, "kitchen") == before
+  expect tab.is_visible("Setup sheet: Salad bar") and not tab.is_disabled("Redo")
+  press(tab, ["Undo"])
+  expect saved_copy(tab) == sound and tab.is_disabled("Undo")
+}
+
+test "a copy takes the place of an unreadable kitchen, even if it's just like the sample" {
+  var kitchen = sample_kitchen()
+  kitchen.holding.hot = each(120, 90)
+  tab = open_tab("/")
+  tab.store(:local, "kitchen", "damaged")
+  tab.reload()
+  press(tab, ["Salad bar"])
+  expect tab.has_text(role(:alert), "this is the sample one")
+  open_copy(tab, json.encode(kitchen))
+  expect tab.is_visible(opened) and tab.is_visible("Setup sheet: Main line")
+  expect tab.count(css(".alert")) == 0 and not tab.is_disabled("Undo")
+  expect tab.stored(:local, "kitchen") == json.encode(kitchen)
+  expect tab.stored(:local, "kitchen.unread") == "damaged"
+}
+
+test "a copy opens when the browser refuses to save, and the page warns that it isn't kept" {
+  file =
+    json.encode(SavedKitchen { dishes: [rice], counters: [counter_of([well_of([(rice, :full)])])] })
+  tab = open_tab("/")
+  if each(true, false) { tab.store(:local, "kitchen", "damaged") }
+  tab.set_storage_full(true)
+  open_copy(tab, file)
+  expect saved_copy(tab) == file and tab.count(css(".unsaved")) == 1
+  expect not tab.has_text(css("body"), "this is the sample one")
+  tab.set_storage_full(false)
+  open_copy(tab, file)
+  expect tab.stored(:local, "kitchen") == file and tab.count(css(".alert")) == 0
+}
+
+test "the same file can be opened again, and another tab follows" {
+  file =
+    json.encode(SavedKitchen { dishes: [rice], counters: [counter_of([well_of([(rice, :full)])])] })
+  (tab, other) = (open_tab("/"), open_tab("/"))
+  press(other, ["Breakfast"])
+  open_copy(tab, file)
+  press(other, ["1A Rice", "Remove"])
+  expect tab.is_visible("1A Cover")
+  open_copy(tab, file)
+  expect other.is_visible("1A Rice")
+}
+
+test "a copy doesn't erase a save that this tab hasn't heard of" {
+  tab = open_tab("/")
+  file = saved_copy(tab)
+  var newer = sample_kitchen()
+  newer.holding.hot = 90
+  tab.store(:local, "kitchen", json.encode(newer), is_heard: false)
+  open_copy(tab, file)
+  expect tab.stored(:local, "kitchen") == json.encode(newer)
+  expect tab.count(css(".toast")) == 1 and tab.has_text(css(".toast"), "Another tab has changed")
 }

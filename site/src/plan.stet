@@ -15,22 +15,27 @@ data Version { kitchen: Kitchen, in_view: InView }
 
 type Overtaken {}
 
+// A slot only writes a value that differs from its own, so its default is one that no kitchen is
+// saved as. Otherwise a copy of the sample couldn't replace text that's unreadable.
+fn nothing_saved() -> SavedKitchen { SavedKitchen { ..sample_kitchen(), dishes: [] } }
+
 // The slot's own notice can be dismissed, and is then silent while later saves fail.
 live saved =
-  storage.slot("kitchen", sample_kitchen(), shows_notice: false, on.outside_change: start_afresh())
+  storage.slot("kitchen", nothing_saved(), shows_notice: false, on.outside_change: start_afresh())
 
+live stored = @saved.found else sample_kitchen()
 var history = History<Version>.new(max_steps: 200)
 var counters_in_view = InView {}
 var chosen_counter: Size = 0
 pub var selection: Place? = none
 
-pub live kitchen = @saved.value.kitchen()
+pub live kitchen = @stored.kitchen()
 pub live counter_index: Size = min(@chosen_counter, @kitchen.counters.size - 1)
 pub live counter = @kitchen.counters[@counter_index]
 pub live findings = review(@counter, @kitchen.holding)
 pub live is_unreadable = @saved.is_unreadable
 pub live is_unsaved = @saved.has_failed
-pub live mended_dishes = @saved.value.mismatches()
+pub live mended_dishes = @stored.mismatches()
 pub live can_undo = @history.can_undo()
 pub live can_redo = @history.can_redo()
 
@@ -44,16 +49,20 @@ pub fn choose_counter(index: Size) {
 
 pub fn select(place: Place?) { @selection = place }
 
-// Saves a change as one step for Undo. Returns false if another tab's change came first.
+// Saves a change, if it's any, as one step for Undo. Returns false if another tab's came first.
 pub fn change_kitchen(change: fn(edit Kitchen), then_show: Size? = none) -> Bool {
+  var changed = copy @kitchen
+  change(edit changed)
+  changed == @kitchen or replace_kitchen(changed, then_show)
+}
+
+// This saves even a kitchen that's just like the one shown, which the browser may not have.
+pub fn replace_kitchen(changed: Kitchen, then_show: Size?) -> Bool {
   before = Version {
     kitchen: @kitchen,
     in_view: InView { ..@counters_in_view, last: @counter_index },
   }
 
-  var changed = copy @kitchen
-  change(edit changed)
-  if changed == @kitchen { return true }
   if not save(changed) { return false }
   if then_show is some(index) { choose_counter(index) }
   @history.record(before)

@@ -24,6 +24,11 @@ pub fn set_students(tab: BrowserTab, students: Int) {
   press(tab, ["Save"])
 }
 
+pub fn open_copy(tab: BrowserTab, contents: [u8]) {
+  tab.add_file("lunch.json", "application/json", contents)
+  tab.type(css("input[type=file]"), "lunch.json")
+}
+
 // Returns the labels of the pans and covers in one well, which is numbered from 1.
 pub fn well(tab: BrowserTab, number: Int) -> Text {
   tab.texts(css(".slot[aria-label^='{number}'] :is(b, small, .cover-tag)")).join(" | ")

@@ -31,8 +31,8 @@ fn pans_of(size: PanSize, depth: Depth, outlooks: [Outlook]) -> Pull {
   Pull { equipment: :pan(size, depth), at_opening: alike.size, for_refills }
 }
 
-// A visit to a pan that's empty or at its holding time. `discarded` portions are thrown out, and the
-// new pan will serve `needed`, which is none if no pan goes out.
+// A visit to a pan that's empty or at its holding time. `discarded` portions are thrown out, and
+// the new pan will serve `needed`, which is none if no pan goes out.
 pub data Refill { minute: Int, placed: Placed, discarded: Int, needed: Int? }
 
 pub fn refills(outlooks: [Outlook]) -> List<Refill> {
@@ -42,20 +42,25 @@ pub fn refills(outlooks: [Outlook]) -> List<Refill> {
   claim result.size == outlooks.sum(visit_count)
   claim every outlook in outlooks {
     every index in 0..outlook.loads.size {
-      if needs_a_visit(outlook, index) { any refill in result { refill.ends(outlook, index) } }
+      if needs_a_visit(outlook, index) {
+        any refill in result { refill.ends(outlook, index) }
+      }
     }
   }
 
   claim every refill in result {
     any outlook in outlooks {
-      any index in 0..outlook.loads.size { needs_a_visit(outlook, index) and refill.ends(outlook, index) }
+      any index in 0..outlook.loads.size {
+        needs_a_visit(outlook, index) and refill.ends(outlook, index)
+      }
     }
   }
 
   outlooks.flat_map(refills_of).sorted_by(refill => refill.minute)
 }
 
-// Whether another load follows this one, or its time is up with food left while the counter is open.
+// Whether another load follows this one, or its time is up with food left while the counter is
+// open.
 pub spec fn needs_a_visit(outlook: Outlook, index: Int) -> Bool {
   load = outlook.loads[index]
   index + 1 < outlook.loads.size
@@ -66,7 +71,8 @@ pub spec fn visit_count(outlook: Outlook) -> Int {
   outlook.loads.size - 1 + Int(needs_a_visit(outlook, outlook.loads.size - 1))
 }
 
-// Whether this throws out what's left of the load at `index`, and puts out the next if there is one.
+// Whether this throws out what's left of the load at `index`, and puts out the next if there is
+// one.
 pub spec fn Refill.ends(self, outlook: Outlook, index: Int) -> Bool {
   @placed == outlook.placed
     and @minute == outlook.loads[index].until

@@ -2,7 +2,8 @@
 import ./counter { Counter, Placed }
 import ./dish { Dish, Holding }
 import ./refills {
-  Load, is_refilled_on_time, keeps_time, meets_demand, schedule, times_out, wastes_no_refill, would_outstay,
+  Load, is_refilled_on_time, keeps_time, meets_demand, schedule, times_out, wastes_no_refill,
+  would_outstay,
 }
 import ./service { Demand }
 import ./sizes { Depth, PanSize, portions_in }

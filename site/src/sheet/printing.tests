@@ -61,7 +61,10 @@ test "the diagram, the flags, the pans to pull and the refills print, and nothin
   set_time_limit(2m)
   tab = open_tab("/")
   on_screen = items(tab)
+  copy_buttons: List<Text> = ["Save a copy", "Open a copy"]
+  expect copy_buttons.all(name => tab.is_visible(name))
   print(tab)
+  expect not copy_buttons.any(name => tab.is_visible(name))
   expect items(tab) == on_screen and on_screen.map(texts => texts.size) == [5, 6, 10, 28]
   expect tab.bounding_boxes(css(".short-bar, .long-bar")).size == 5
   expect tab.is_visible("Setup sheet: Main line")
