@@ -25,6 +25,8 @@ pub fn schedule(demand: Demand, portions: Int, limit: Int) -> List<Load> {
     invariant served_before <= demand.taken[from]
 
     // So far, each pan was changed on time, and none has timed out without cause.
+    invariant from == (loads.last()?.until else 0)
+    invariant loads.is_empty() or keeps_time(loads, demand, limit)
     invariant is_refilled_on_time(loads, demand, portions)
     invariant if times_out(loads) { would_outstay(demand, portions, limit) }
     invariant wastes_no_refill(loads, demand)
