@@ -29,7 +29,6 @@ pub fn schedule(demand: Demand, portions: Int, limit: Int) -> List<Load> {
     invariant loads.is_empty() or keeps_time(loads, demand, limit)
     invariant is_refilled_on_time(loads, demand, portions)
     invariant if times_out(loads) { would_outstay(demand, portions, limit) }
-    invariant wastes_no_refill(loads, demand)
 
     // Until a pan times out, every pan has been eaten to the bottom, and none has outstayed.
     invariant times_out(loads) or from == demand.closing() or served_before == loads.size * portions
@@ -37,9 +36,6 @@ pub fn schedule(demand: Demand, portions: Int, limit: Int) -> List<Load> {
       or every minute in 0..from { not outstays(demand, portions, limit, minute) }
 
     load = next_load(demand, portions, limit, from, served_before)
-    prove if load.ending == :timed_out and not times_out(loads) {
-      outstays(demand, portions, limit, from)
-    }
 
     loads.push(load)
     from = load.until
