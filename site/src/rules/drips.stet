@@ -26,6 +26,8 @@ pub fn Drip.risk(self) -> Risk {
 }
 
 pub fn crosses(from: Placed, over: Placed, plate: Plate) -> Bool {
+  // No spoon reaches past the next well, and Rearrange asks this of a great many pairs.
+  if (Int(from.place.well) - over.place.well).abs() > 1 { return false }
   from.place != over.place and passes_over(from.area(), plate.position(from.area()), over.area())
 }
 
