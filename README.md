@@ -33,7 +33,7 @@ Ctrl+Z undoes a change, and Escape puts down what you've picked. The sample alle
 
 **Nor does it lose another counter.** It's proved that adding, changing or deleting a counter leaves the others and the menu as they were, that deleting a dish changes no counter, and that the mending of a save leaves a sound kitchen as it is. Writing that to the browser and reading it back are only tested.
 
-**A copy opens as exactly the kitchen that was saved.** It's proved that any kitchen's file is accepted and gives that kitchen back, and that a file is only accepted if it needs no mending. The download and the choice of a file are only tested.
+**A copy opens as exactly the kitchen that was saved.** It's proved that any kitchen's file is accepted and gives that kitchen back. That a file needs no mending is checked each time that one is opened. The download and the choice of a file are only tested.
 
 These are checked at run time:
 - A pan that's moved or resized has to be on the counter as it was picked, and a resize is refused unless it gets its size.
@@ -62,7 +62,7 @@ The brief leaves these out, and they're settled as follows.
 - Once a slot has no portions left to serve, its pan isn't replaced, and stays in the well, empty. If it reached its holding time, its row says "No refill". While students are still to come, a refill goes out even if it will serve "0 portions" before its own holding time.
 - If the menu and the pans disagree in the browser's own copy, the menu wins, even if it lists fewer allergens, and a notice names the dishes until the next save. The page never saves such a kitchen itself. A dish that's only in a pan goes back on the menu, one that the menu gives the other heat leaves its well, and of two with one id, the first stays.
 - If any of the browser's own copy can't be read, the page shows the samples, and the next change sets the old text aside as "kitchen.unread". A browser that's killed can lose its last minute of saves, and of two tabs that save in the same instant, one can lose.
-- A file is never mended. It's refused, and nothing changes, if it can't be read, has a field that the page doesn't know, breaks a rule above, gives two dishes one id, or has pans that disagree with its menu. Two dishes may share a name in it, as they may in the browser's own copy, so that any kitchen that's shown can be saved and opened.
+- A file is never mended. It's refused, and nothing changes, if it can't be read, has a field that the page doesn't know, has a value out of range or a well that's misfilled or mixes hot and cold, gives two dishes one id, or has pans that disagree with its menu. Two dishes may share a name in it, as they may in the browser's own copy, so that any kitchen that's shown can be saved and opened.
 - The refill list shows and prints 1,000 rows at a time, and says so if there are more. It starts on a new sheet, headed with the counter's name and hours.
 - The sample allergens, volumes and times are only examples.
 - A well is 12 by 20 inches. Pans have typical volumes and go out 90% full, and a refill is a fresh pan.
