@@ -51,6 +51,14 @@ The proofs end at the kitchen, the flags and the refill list, and say nothing ab
 
 No test covers the browser's print dialog, or where the sheets of paper break. Chromium's PDFs were checked by eye, with 24 wells and in dark mode. Touch has only been tried in Chromium's emulation.
 
+## Fills and batches
+
+- Each counter fills its pans **Full** or **To need**, with a **Spare** of 0 to 100%. A pan's need is what its place has still to serve by the pan's holding time, or by closing if that's sooner. To need, it gets that plus the spare, which is a percentage of a full pan, rounded up. It gets at least 1 portion, and at most all it holds. Either way, no pan gets more than its dish's **Largest batch**, of 1 to 9,999 portions.
+- A dish's pans on a counter are batched in the order that they go out, with ties by place. A batch is ready when its first pan goes out, and starts the dish's **Minutes to make**, 0 to 720, before that. A pan joins the latest batch if it would wait no longer than allowed and the batch would stay within the largest, and otherwise begins a new one.
+- Made food **may wait** 0 to 1,440 minutes before it goes out, and no longer than its dish's own holding time.
+- The cook's list has each dish's portions to make, served and left over, and then the batches in order of start, with ties by the first pan's place. A batch with no minutes to make sorts by its ready time.
+- Older saves and copies open as Full, with 10% spare, waits of 30 minutes for hot food and 240 for cold, and no minutes to make or largest batch.
+
 ## What's been decided
 
 The brief leaves these out, and they're settled as follows.
@@ -63,13 +71,14 @@ The brief leaves these out, and they're settled as follows.
 - If the menu and the pans disagree in the browser's own copy, the menu wins, even if it lists fewer allergens, and a notice names the dishes until the next save. The page never saves such a kitchen itself. A dish that's only in a pan goes back on the menu, one that the menu gives the other heat leaves its well, and of two with one id, the first stays.
 - If any of the browser's own copy can't be read, the page shows the samples, and the next change sets the old text aside as "kitchen.unread". A browser that's killed can lose its last minute of saves, and of two tabs that save in the same instant, one can lose.
 - A file is never mended. It's refused, and nothing changes, if it can't be read, has a field that the page doesn't know, has a value out of range or a well that's misfilled or mixes hot and cold, gives two dishes one id, or has pans that disagree with its menu. Two dishes may share a name in it, as they may in the browser's own copy, so that any kitchen that's shown can be saved and opened.
-- The refill list shows and prints 1,000 rows at a time, and says so if there are more. It starts on a new sheet, headed with the counter's name and hours.
+- The refill list and the cook's list show and print 1,000 rows at a time, and say so if there are more. Each starts on a new sheet, headed with the counter's name and hours.
 - The sample allergens, volumes and times are only examples.
-- A well is 12 by 20 inches. Pans have typical volumes and go out 90% full, and a refill is a fresh pan.
+- A well is 12 by 20 inches. Pans have typical volumes, a full one is filled to 90% of that, and a refill is a fresh pan.
 - Each dish is taken by a set share of the students.
 - Refill times are rounded up to the minute. So a pan that runs out in the last minute, with students still to serve, has its refill listed at closing time.
 - If no layout has the sizes that were asked for, other pans in the well change size, and a notice says which.
-- Two more flags are only advice: a spoon over a dish of a stricter diet, and a pan that empties in under 8 minutes, in a slot that gets a refill.
+- Two more flags are only advice: a spoon over a dish of a stricter diet, and a pan that empties in under 8 minutes, in a slot that gets a refill. A slot's last pan only counts if it went out full.
+- Notices keep off the Flags panel, and a new one about the arrangement replaces the last.
 - A change in another tab clears Undo here. An open form keeps its entries, unless what it shows was changed, and then it starts over and says so. The counter in view is followed by its name.
 - If a tab has missed another's save, its next change is refused with a notice, and it catches up. If it also has changes that the browser refused, it keeps those on screen, and saves nothing until it's reloaded.
 
