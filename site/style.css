@@ -46,3 +46,6 @@
   grid-template-columns: repeat(auto-fill, minmax(7rem, 1fr));
   gap: 0.3rem 0.5rem;
 }
+
+/* The flags are on the right. */
+.toasts { --toasts-inset: auto auto 1rem 1rem; }

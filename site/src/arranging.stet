@@ -25,11 +25,19 @@ pub fn remove(place: Place) {
   if plan.change_counter(counter => counter.remove(place)) { plan.select(none) }
 }
 
+// A new notice replaces the last. Only a toast with a button can be taken back, which it is when
+// the action that's waiting for it is stopped.
+action notify(text: Text, kind: toasts.Kind = :info) {
+  restart if running
+
+  _ = await toasts.show_with_button(text, "OK", kind: kind, duration: 5s)
+}
+
 // The pan that a change is about is then selected.
 fn apply(change: fn(edit Counter) -> Outcome fails Refusal) {
   var counter = copy plan.counter
   outcome = change(edit counter) catch refusal {
-    return toasts.show(words.refusal_text(refusal), kind: :warning)
+    return notify(words.refusal_text(refusal), kind: :warning)
   }
 
   if not plan.change_counter(it => it = copy counter) { return }
@@ -39,7 +47,7 @@ fn apply(change: fn(edit Counter) -> Outcome fails Refusal) {
 
 fn report_sizes(resized: [Placed]) {
   changes = resized.map(placed => "{words.pan_name(placed)} is now a {placed.slot.size.mark} pan")
-  if not changes.is_empty() { toasts.show("To fit the well, {words.listed(changes)}.") }
+  if not changes.is_empty() { notify("To fit the well, {words.listed(changes)}.") }
 }
 
 pub action untangle() {
@@ -56,13 +64,13 @@ pub action untangle() {
   }
 
   if search.best == before {
-    return toasts.show("No one move helps. Try a cover between the dishes, or another well.")
+    return notify("No one move helps. Try a cover between the dishes, or another well.")
   }
 
   if not plan.change_counter(it => it = copy search.best) { return }
   plan.select(none)
   (was, now) = (risky_drips(before), risky_drips(search.best))
-  toasts.show(
+  notify(
     "Allergen drips went from {was.0} to {now.0}, and diet drips from {was.1} to {now.1}.",
     kind: :success,
   )

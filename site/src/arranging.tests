@@ -1,5 +1,5 @@
-import test_tabs { css, open_tab }
-import ./reading { open_kitchen, press }
+import test_tabs { css, open_tab, wait }
+import ./reading { open_copy, open_kitchen, press }
 import ./rules/fixtures { counter_of, rice, well_of }
 import ./rules/layout { layouts }
 
@@ -16,6 +16,38 @@ test "a pan that shrinks for another of its dish is reported" {
   tab = open_kitchen([rice], [counter_of([well_of([(rice, :third), (rice, :two_thirds)])])])
   press(tab, ["1A Rice", "Two-thirds pan"])
   expect tab.is_visible("To fit the well, Rice (1B) is now a 1/3 pan.")
+}
+
+test "a notice about the arrangement replaces the last, and leaves one about a file" {
+  tab = open_tab("/")
+  open_copy(tab, "")
+  for (controls, notice) in [
+    (["1A Jasmine rice", "Two-thirds pan"].map(it => "{it}"), "To fit the well"),
+    (["Full pan"], "There isn't room"),
+    (["Full pan"], "There isn't room"),
+    (["Rearrange"], "Allergen drips went"),
+    (["Rearrange"], "No one move helps"),
+  ] {
+    press(tab, controls)
+    wait(500ms)
+    shown = tab.texts(css(".toast"))
+    expect shown.size == 2 and shown.any(text => text.starts_with(notice))
+    expect shown.any(text => text.starts_with("lunch.json wasn't opened"))
+  }
+
+  wait(5s)
+  expect tab.count(css(".toast")) == 0
+}
+
+// The page scrolls under the notices, so they have to keep out of the flags' whole column.
+test "notices stay beside the flags" {
+  set_time_limit(2m)
+  tab = open_tab("/")
+  tab.resize(each(1000, 1366, 1920), 768)
+  open_copy(tab, "")
+  press(tab, ["1A Jasmine rice", "Two-thirds pan"])
+  (notices, panel) = (tab.bounding_boxes(css(".toast")), tab.bounding_box(css("#flags")))
+  expect notices.size == 2 and notices.all(box => box.x >= 0.0 and box.x + box.width < panel.x)
 }
 
 // A sauce is the quickest to draw.
