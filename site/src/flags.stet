@@ -63,13 +63,22 @@ view Remedy(outlook: Outlook, kind: FlagKind) {
   } else {
     <span class="muted remedy">
       if kind == :rushed {
-        "No other depth suits. Try a larger size, or a second pan."
+        "No other depth suits. {rush_advice(outlook)}"
       } else if outlook.suits_a_smaller_size() {
         "No other depth suits. Try a smaller size."
       } else {
         "No other depth or smaller size suits. Discard it on time, or serve something else."
       }
     </span>
+  }
+}
+
+// A larger size is no help to a pan that something else keeps from being filled.
+fn rush_advice(outlook: Outlook) -> Str {
+  if outlook.rushed_load()?.fill == outlook.placed.pan.dish.largest_batch {
+    "Try a larger batch, or a second pan."
+  } else {
+    "Try a larger size, or a second pan."
   }
 }
 

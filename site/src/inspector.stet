@@ -117,6 +117,7 @@ view DepthButton(placed: Placed, depth: Depth) {
 
 view Facts(outlook: Outlook) {
   dish = outlook.placed.pan.dish
+  (opening, capacity) = (outlook.loads[0].fill, outlook.filling.capacity)
 
   <dl>
     <dt>"Allergens"</dt>
@@ -127,6 +128,10 @@ view Facts(outlook: Outlook) {
     <dd>
       "{outlook.served().with_noun("portion", "portions")} of {dish.portion} fl oz, from {outlook.loads.size.with_noun("pan", "pans")}"
     </dd>
+    if opening < capacity {
+      <dt>"Opens with"</dt>
+      <dd>"{opening} of the {capacity} portions that it holds"</dd>
+    }
     <dt>"Empties"</dt>
     <dd>{words.emptying(outlook)}</dd>
     <dt>"May stay out"</dt>

@@ -1,6 +1,6 @@
 // Works the page and reads it back, for the page tests to share.
 import json
-import test_tabs { BrowserTab, css, open_blank_tab }
+import test_tabs { BrowserTab, css, open_blank_tab, role }
 import ./rules/counter { Counter }
 import ./rules/dish { Dish }
 import ./rules/saved { SavedKitchen }
@@ -22,6 +22,23 @@ pub fn set_students(tab: BrowserTab, students: Int) {
   press(tab, ["Service settings"])
   tab.type("Students", "{students}")
   press(tab, ["Save"])
+}
+
+// Fills in some fields of the form that's open, and saves it.
+fn submit(tab: BrowserTab, entries: [(Text, Text)]) {
+  for (label, text) in entries { tab.type(label, text) }
+  press(tab, ["Save"])
+}
+
+pub fn set_dish(tab: BrowserTab, name: Str, entries: [(Text, Text)]) {
+  press(tab, ["Edit a dish", role(:menuitem, name)])
+  submit(tab, entries)
+}
+
+// Returns the rows of the table in one section of the sheet.
+pub fn rows(tab: BrowserTab, section: Str) -> List<Text> {
+  columns = tab.count(css("{section} thead th"))
+  tab.texts(css("{section} tbody td")).chunks(columns).map(row => row.join(" | "))
 }
 
 pub fn open_copy(tab: BrowserTab, contents: [u8]) {

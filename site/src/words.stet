@@ -26,6 +26,8 @@ pub fn duration(minutes: Int) -> Text {
   }
 }
 
+pub fn portions(count: Int) -> Text { count.with_noun("portion", "portions") }
+
 pub fn listed(items: [Text]) -> Text {
   if items.size <= 1 { return items.join("") }
   "{items[..items.size - 1].join(", ")} and {items[items.size - 1]}"
@@ -62,7 +64,10 @@ pub fn flag_text(flag: Flag, service: Service) -> Text {
         .map(load => clock(service, load.until))
       "{pan_name(outlook.placed)} would outstay its {duration(outlook.limit)} limit. Discard it at {listed(times)}."
     }
-    :rushed(outlook) => "{pan_name(outlook.placed)} empties in {duration(outlook.fastest() else panic("a rushed pan empties"))} at the peak."
+    :rushed(outlook) => {
+      load = outlook.rushed_load() else panic("a rushed pan empties")
+      "{pan_name(outlook.placed)} empties in {duration(load.minutes())} at the peak."
+    }
   }
 }
 

@@ -132,6 +132,10 @@ view Details(edit dish: Dish, is_heat_fixed: Bool) {
       "Students who take it (%)" <input inputmode="numeric" required value={edit @dish.popularity}/>
     </label>
     <label>
+      "Largest batch (portions)"
+      <input inputmode="numeric" placeholder="No limit" value={edit @dish.largest_batch}/>
+    </label>
+    <label>
       "Color"
       <select value={edit @dish.color}>
         for color in Color.all { <option value={color.name}>{color.name}</option> }

@@ -32,8 +32,8 @@ fn pans_of(size: PanSize, depth: Depth, outlooks: [Outlook]) -> Pull {
 }
 
 // A visit to a pan that's empty or at its holding time. `discarded` portions are thrown out, and
-// the new pan will serve `needed`, which is none if no pan goes out.
-pub data Refill { minute: Int, placed: Placed, discarded: Int, needed: Int? }
+// the new pan gets `fill` and will serve `needed`, which are none if no pan goes out.
+pub data Refill { minute: Int, placed: Placed, discarded: Int, fill: Int?, needed: Int? }
 
 pub fn refills(outlooks: [Outlook]) -> List<Refill> {
   claim every index in 1..result.size { result[index - 1].minute <= result[index].minute }
@@ -64,7 +64,7 @@ pub fn refills(outlooks: [Outlook]) -> List<Refill> {
 pub spec fn needs_a_visit(outlook: Outlook, index: Int) -> Bool {
   load = outlook.loads[index]
   index + 1 < outlook.loads.size
-    or (load.served < outlook.portions and load.until < outlook.demand.closing())
+    or (load.served < load.fill and load.until < outlook.demand.closing())
 }
 
 pub spec fn visit_count(outlook: Outlook) -> Int {
@@ -76,7 +76,8 @@ pub spec fn visit_count(outlook: Outlook) -> Int {
 pub spec fn Refill.ends(self, outlook: Outlook, index: Int) -> Bool {
   @placed == outlook.placed
     and @minute == outlook.loads[index].until
-    and @discarded + outlook.loads[index].served == outlook.portions
+    and @discarded + outlook.loads[index].served == outlook.loads[index].fill
+    and @fill == outlook.loads.get(index + 1)?.fill
     and @needed == outlook.loads.get(index + 1)?.served
 }
 
@@ -86,8 +87,13 @@ fn refills_of(outlook: Outlook) -> List<Refill> {
 
   count = outlook.loads.size - 1 + Int(outlook.last_load().ending == :timed_out)
   List.filled_by(count, index => {
-    spent = outlook.loads[index]
-    (discarded, needed) = (outlook.portions - spent.served, outlook.loads.get(index + 1)?.served)
-    Refill { minute: spent.until, placed: outlook.placed, discarded, needed }
+    (spent, next) = (outlook.loads[index], outlook.loads.get(index + 1))
+    Refill {
+      minute: spent.until,
+      placed: outlook.placed,
+      discarded: spent.fill - spent.served,
+      fill: next?.fill,
+      needed: next?.served,
+    }
   })
 }

@@ -53,6 +53,7 @@ pub type Texture = chunks | grains | beans | noodles | leaves | sticks | sauce
 pub type Name = Text where not it.is_blank(), "Give it a name."
 pub type Percent = Int where 0 <= it <= 100, "Give a whole number from 0 to 100."
 pub type HoldingTime = Int where 5 <= it <= 1440, "A holding time is 5 to 1,440 minutes."
+pub type BatchSize = Int where 1 <= it <= 9999, "A batch is 1 to 9,999 portions."
 
 pub data Dish {
   key id: Int,
@@ -63,6 +64,7 @@ pub data Dish {
   portion: Ounces = 4,
   popularity: Percent = 30,        // This many students in a hundred take a portion.
   own_limit: HoldingTime? = none,  // Some dishes, such as fries, spoil before the kitchen's limit.
+  largest_batch: BatchSize? = none,
   color: Color = :golden,
   texture: Texture = :chunks,
 }

@@ -1,8 +1,9 @@
 // How one pan will fare through a service.
 import ./counter { Counter, Placed }
 import ./dish { Dish, Holding }
+import ./fills { Filling }
 import ./refills {
-  Load, is_refilled_on_time, keeps_time, meets_demand, schedule, times_out, wastes_no_refill,
+  Load, is_refilled_on_time, keeps_time, meets_demand, never_overfills, schedule, times_out, wastes_no_refill,
   would_outstay,
 }
 import ./service { Demand }
@@ -13,19 +14,26 @@ pub const shortest_refill = 8
 
 pub type Outlook {
   pub readonly placed: Placed,
-  pub readonly portions: Int,
+  pub readonly filling: Filling,
   pub readonly limit: Int,
   pub readonly demand: Demand,
   pub readonly loads: List<Load>,
 }
   claim keeps_time(@loads, @demand, @limit)
-  claim meets_demand(@loads, @demand, @portions)
-  claim is_refilled_on_time(@loads, @demand, @portions)
+  claim never_overfills(@loads, @filling)
+  claim meets_demand(@loads, @demand)
+  claim is_refilled_on_time(@loads, @demand)
   claim wastes_no_refill(@loads, @demand)
 
 pub fn demand_for(counter: Counter, dish: Dish) -> Demand {
   pan_count = counter.pans().count(other => other.pan.dish.id == dish.id)
   counter.service.demand(dish.popularity, max(pan_count, 1))
+}
+
+fn filling_for(placed: Placed) -> Filling {
+  dish = placed.pan.dish
+  capacity = portions_in(placed.slot.size, placed.pan.depth, dish.portion)
+  Filling { capacity, largest_batch: dish.largest_batch }
 }
 
 pub fn outlook_for(placed: Placed, counter: Counter, holding: Holding) -> Outlook {
@@ -34,23 +42,24 @@ pub fn outlook_for(placed: Placed, counter: Counter, holding: Holding) -> Outloo
   claim every load in result.loads { load.until - load.from <= holding.limit_for(placed.pan.dish) }
 
   dish = placed.pan.dish
-  portions = portions_in(placed.slot.size, placed.pan.depth, dish.portion)
+  filling = filling_for(placed)
   (demand, limit) = (demand_for(counter, dish), holding.limit_for(dish))
-  Outlook { placed, portions, limit, demand, loads: schedule(demand, portions, limit) }
+  Outlook { placed, filling, limit, demand, loads: schedule(demand, filling, limit) }
 }
 
-// Whether this goes by the pan's own size and depth, and its dish's limit and demand.
+// Whether this goes by the pan's own size and depth, and its dish's batch, limit and demand.
 pub spec fn Outlook.is_for(self, placed: Placed, counter: Counter, holding: Holding) -> Bool {
   dish = placed.pan.dish
   @placed == placed
-    and @portions == portions_in(placed.slot.size, placed.pan.depth, dish.portion)
+    and @filling.capacity == portions_in(placed.slot.size, placed.pan.depth, dish.portion)
+    and @filling.largest_batch == dish.largest_batch
     and @limit == holding.limit_for(dish)
     and @demand == demand_for(counter, dish)
 }
 
 pub spec fn food_would_outstay(placed: Placed, counter: Counter, holding: Holding) -> Bool {
   dish = placed.pan.dish
-  portions = portions_in(placed.slot.size, placed.pan.depth, dish.portion)
+  portions = filling_for(placed).most()
   would_outstay(demand_for(counter, dish), portions, holding.limit_for(dish))
 }
 
@@ -62,12 +71,19 @@ pub fn Outlook.served(self) -> Int { @demand.total() }
 
 // Returns the fewest minutes that any pan takes to empty, or none if none does.
 pub fn Outlook.fastest(self) -> Int? {
-  @loads.filter(load => load.ending == :emptied).map(load => load.until - load.from).min()
+  @loads.filter(load => load.ending == :emptied).map(load => load.minutes()).min()
 }
 
-pub fn Outlook.is_rushed(self) -> Bool {
-  @loads.size > 1 and @fastest() is some(minutes) and minutes < shortest_refill
+// Returns the fastest pan that a runner couldn't keep up with. A last pan only counts if it's full.
+pub fn Outlook.rushed_load(self) -> Load? {
+  if @loads.size == 1 { return none }
+  counted = @loads[..@loads.size - Int(@last_load().fill < @filling.capacity)]
+  counted
+    .filter(load => load.ending == :emptied and load.minutes() < shortest_refill)
+    .min_by(load => load.minutes())
 }
+
+pub fn Outlook.is_rushed(self) -> Bool { @rushed_load() is not none }
 
 // Returns the depth that needs the fewest refills without outstaying or being rushed, if any does.
 pub fn Outlook.best_depth(self) -> Depth? {
@@ -80,8 +96,8 @@ pub fn Outlook.suits_a_smaller_size(self) -> Bool {
 }
 
 fn Outlook.would_suit(self, size: PanSize, depth: Depth) -> Bool {
-  portions = portions_in(size, depth, @placed.pan.dish.portion)
-  trial = Outlook { ..self, portions, loads: schedule(@demand, portions, @limit) }
+  filling = Filling { ..@filling, capacity: portions_in(size, depth, @placed.pan.dish.portion) }
+  trial = Outlook { ..self, filling, loads: schedule(@demand, filling, @limit) }
   not trial.outstays() and not trial.is_rushed()
 }
 
@@ -90,5 +106,5 @@ pub fn Outlook.left_at(self, minute: Int) -> Size {
   last = @last_load()
   if last.ending == :timed_out and minute >= last.until { return 0 }
   replaced = @loads[..@loads.size - 1].filter(load => load.until <= minute)
-  @portions + replaced.sum(load => load.served) - @demand.taken[minute]
+  @loads[replaced.size].fill + replaced.sum(load => load.served) - @demand.taken[minute]
 }

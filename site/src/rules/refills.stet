@@ -1,19 +1,25 @@
 // The pans that follow one another through a slot, for as long as anybody is left to serve.
+import ./fills { Filling }
 import ./service { Demand }
 
 pub type Ending = emptied | timed_out | closed
 
-// One pan's time on the counter, in minutes after opening, and how many portions it serves.
-pub data Load { from: Int, until: Int, served: Int, ending: Ending }
+// One pan's time on the counter, in minutes after opening, the portions that it goes out with, and
+// how many of them it serves.
+pub data Load { from: Int, until: Int, fill: Int, served: Int, ending: Ending }
 
-// A pan is done when it's empty, or else when it reaches the holding time. A full one replaces it
+pub fn Load.minutes(self) -> Int { @until - @from }
+
+// A pan is done when it's empty, or else when it reaches the holding time. A fresh one replaces it
 // if there are portions left to serve, and otherwise it stays in the well, empty.
-pub fn schedule(demand: Demand, portions: Int, limit: Int) -> List<Load> {
-  require portions >= 1 and limit >= 1
+pub fn schedule(demand: Demand, filling: Filling, limit: Int) -> List<Load> {
+  require limit >= 1
+  spec portions = filling.most()
 
   claim keeps_time(result, demand, limit)
-  claim meets_demand(result, demand, portions)
-  claim is_refilled_on_time(result, demand, portions)
+  claim never_overfills(result, filling)
+  claim meets_demand(result, demand)
+  claim is_refilled_on_time(result, demand)
   claim wastes_no_refill(result, demand)
   claim would_outstay(demand, portions, limit) == times_out(result)
 
@@ -27,7 +33,7 @@ pub fn schedule(demand: Demand, portions: Int, limit: Int) -> List<Load> {
     // So far, each pan was changed on time, and none has timed out without cause.
     invariant from == (loads.last()?.until else 0)
     invariant loads.is_empty() or keeps_time(loads, demand, limit)
-    invariant is_refilled_on_time(loads, demand, portions)
+    invariant is_refilled_on_time(loads, demand)
     invariant if times_out(loads) { would_outstay(demand, portions, limit) }
 
     // Until a pan times out, every pan has been eaten to the bottom, and none has outstayed.
@@ -35,7 +41,7 @@ pub fn schedule(demand: Demand, portions: Int, limit: Int) -> List<Load> {
     invariant times_out(loads)
       or every minute in 0..from { not outstays(demand, portions, limit, minute) }
 
-    load = next_load(demand, portions, limit, from, served_before)
+    load = next_load(demand, filling, limit, from, served_before)
 
     loads.push(load)
     from = load.until
@@ -45,16 +51,17 @@ pub fn schedule(demand: Demand, portions: Int, limit: Int) -> List<Load> {
   loads
 }
 
-fn next_load(demand: Demand, portions: Int, limit: Int, from: Int, served_before: Int) -> Load {
+fn next_load(demand: Demand, filling: Filling, limit: Int, from: Int, served_before: Int) -> Load {
   deadline = min(from + limit, demand.closing())
+  fill = filling.most()
   for minute in from..=deadline {
-    if demand.taken[minute] >= served_before + portions {
-      return Load { from, until: minute, served: portions, ending: :emptied }
+    if demand.taken[minute] >= served_before + fill {
+      return Load { from, until: minute, fill, served: fill, ending: :emptied }
     }
   }
 
   ending = if deadline == demand.closing() { Ending.closed } else { Ending.timed_out }
-  Load { from, until: deadline, served: demand.taken[deadline] - served_before, ending }
+  Load { from, until: deadline, fill, served: demand.taken[deadline] - served_before, ending }
 }
 
 pub fn times_out(loads: [Load]) -> Bool { loads.any(load => load.ending == :timed_out) }
@@ -73,25 +80,32 @@ pub spec fn keeps_time(loads: [Load], demand: Demand, limit: Int) -> Bool {
     }
 }
 
-// No pan serves more than it holds, only one that has served it all is called empty, and together
-// they serve the whole demand.
-pub spec fn meets_demand(loads: [Load], demand: Demand, portions: Int) -> Bool {
+// No pan goes out bare, or with more than it holds or than one batch can be.
+pub spec fn never_overfills(loads: [Load], filling: Filling) -> Bool {
+  every load in loads {
+    1 <= load.fill <= filling.capacity and load.fill <= (filling.largest_batch else load.fill)
+  }
+}
+
+// No pan serves more than it was given, only one that has served it all is called empty, and
+// together they serve the whole demand.
+pub spec fn meets_demand(loads: [Load], demand: Demand) -> Bool {
   loads.sum(load => load.served) == demand.total() and every load in loads {
-    0 <= load.served <= portions and (load.ending == :emptied) == (load.served == portions)
+    0 <= load.served <= load.fill and (load.ending == :emptied) == (load.served == load.fill)
   }
 }
 
 // No pan is changed before students have taken what it serves, and no refill is late.
-pub spec fn is_refilled_on_time(loads: [Load], demand: Demand, portions: Int) -> Bool {
+pub spec fn is_refilled_on_time(loads: [Load], demand: Demand) -> Bool {
   every index, load in loads {
-    is_on_time(load, loads[..index].sum(it => it.served), demand, portions)
+    is_on_time(load, loads[..index].sum(it => it.served), demand)
   }
 }
 
-spec fn is_on_time(load: Load, served_before: Int, demand: Demand, portions: Int) -> Bool {
+spec fn is_on_time(load: Load, served_before: Int, demand: Demand) -> Bool {
   0 <= load.from <= load.until <= demand.closing()
     and served_before + load.served <= demand.taken[load.until]
-    and every minute in load.from..load.until { demand.taken[minute] < served_before + portions }
+    and every minute in load.from..load.until { demand.taken[minute] < served_before + load.fill }
 }
 
 // A refill only goes out if the pans before it have left somebody unserved.

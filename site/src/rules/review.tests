@@ -43,6 +43,18 @@ test "a pan that empties too fast for a runner needs a deeper one" {
   expect review(counter, Holding {}).outlooks[0].best_depth() == :deep
 }
 
+// A pan holds 48, and the rush comes at the end.
+test "a last pan that empties fast only counts if it's full" {
+  late = Service { opens: 0, closes: 24, students: 96, rush: :late }
+  for (largest_batch, students, is_rushed) in [(48, 96, true), (47, 94, false)] {
+    dish = Dish { ..rice, popularity: 100, largest_batch }
+    counter = Counter { ..halves(dish, tofu), service: Service { ..late, students } }
+    outlook = review(counter, Holding {}).outlooks[0]
+    expect outlook.loads.map(load => load.minutes() < 8) == [false, true]
+    expect outlook.last_load().ending == :emptied and outlook.is_rushed() == is_rushed
+  }
+}
+
 test "a shallower pan is suggested only if it would be in time" {
   expect review(halves(tofu, rice), Holding { hot: 60 }).outlooks[0].best_depth() == :shallow
   expect review(halves(tofu, rice), Holding { hot: 59 }).outlooks[0].best_depth() is none
@@ -59,7 +71,7 @@ test "a pan's level is never above full, and only reaches nothing once everyone 
   outlook = review(Counter { ..halves(tofu, rice), service }, Holding {}).outlooks[0]
   for minute in 0..=service.length() {
     is_wanted = minute == 0 or outlook.demand.taken[minute] < outlook.served()
-    expect Int(is_wanted) <= outlook.left_at(minute) <= outlook.portions
+    expect Int(is_wanted) <= outlook.left_at(minute) <= outlook.filling.capacity
   }
 }
 
@@ -69,22 +81,22 @@ test "a runner who follows the list serves everyone in time, and sees what the p
   students: u8,
   ounces: u8,
   minutes: u8,
+  batch: u8?,
 ) {
-  dish = Dish { ..rice, portion: ounces % 16 + 1 }
+  dish = Dish { ..rice, portion: ounces % 16 + 1, largest_batch: batch.map(it => Int(it) + 1) }
   counter = Counter { ..halves(dish, tofu), service: Service { students, rush } }
   limit = Int(minutes) + 5
   outlook = review(counter, Holding { hot: limit }).outlooks[0]
   (list, taken) = (refills([outlook]), outlook.demand.taken)
-  var left = outlook.portions, put_out = 0, pans = 1
+  var left = outlook.loads[0].fill, put_out = 0, pans = 1
   for minute in 1..taken.size {
     left -= taken[minute] - taken[minute - 1]
     for refill in list.filter(it => it.minute == minute) {
       expect refill.discarded == max(left, 0)
       left -= refill.discarded
       expect (refill.needed is not none) == (left < 0 or taken[minute] < outlook.served())
-      if refill.needed is not none {
-        (left, put_out, pans) = (left + outlook.portions, minute, pans + 1)
-      }
+      expect (refill.fill is none) == (refill.needed is none)
+      if refill.fill is some(fill) { (left, put_out, pans) = (left + fill, minute, pans + 1) }
     }
 
     expect left == outlook.left_at(minute)

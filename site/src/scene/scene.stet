@@ -45,7 +45,7 @@ view WellPicture(camera: Camera, index: Size, well: Well) {
       <FilledPan
         camera={camera}
         placed={outlook.placed}
-        percent_left={(100 * outlook.left_at(playback.minute)).ceil_div(outlook.portions)}
+        percent_left={(100 * outlook.left_at(playback.minute)).ceil_div(outlook.filling.capacity)}
       />
     } else {
       <Cover camera={camera} area={slot_area(index, slot)}/>

@@ -1,47 +1,40 @@
-import test_tabs { BrowserTab, css, open_tab }
-import ../reading { facts, flags, press, set_students }
+import test_tabs { css, open_tab }
+import ../reading { facts, flags, press, rows, set_dish, set_students }
 
 with test_tabs
-
-fn rows(tab: BrowserTab, section: Str) -> List<Text> {
-  tab.texts(css("{section} tbody td"))
-    .filter(cell => not cell.is_empty())
-    .chunks(4)
-    .map(row => row.join(" | "))
-}
 
 // The figures in the next two tests were worked out by a separate script.
 test "the refills are listed in order of time, with the pan that has to be discarded" {
   tab = open_tab("/")
   expect rows(tab, "#refills") == [
-    "11:49 am | 4A Roast chicken | Empty | 32 portions",
-    "11:51 am | 5A Tomatoes | Empty | 25 portions",
-    "11:54 am | 4B Meatballs | Empty | 32 portions",
-    "11:56 am | 1A Jasmine rice | Empty | 48 portions",
-    "11:57 am | 5C Mixed greens | Empty | 44 portions",
-    "12:02 pm | 3C Garlic shrimp | Empty | 29 portions",
-    "12:03 pm | 2A Mac and cheese | Empty | 67 portions",
-    "12:05 pm | 3A Broccoli | Empty | 39 portions",
-    "12:09 pm | 1B Peanut tofu | Empty | 38 portions",
-    "12:11 pm | 4A Roast chicken | Empty | 32 portions",
-    "12:14 pm | 5A Tomatoes | Empty | 25 portions",
-    "12:15 pm | 5B Feta | Empty | 51 portions",
-    "12:21 pm | 4B Meatballs | Empty | 32 portions",
-    "12:23 pm | 1A Jasmine rice | Empty | 48 portions",
-    "12:26 pm | 5C Mixed greens | Empty | 44 portions",
-    "12:30 pm | 4A Roast chicken | Empty | 32 portions",
-    "12:36 pm | 3C Garlic shrimp | Empty | 26 portions",
-    "12:38 pm | 2A Mac and cheese | Empty | 55 portions",
-    "12:39 pm | 5A Tomatoes | Empty | 25 portions",
-    "12:43 pm | 3A Broccoli | Empty | 27 portions",
-    "12:54 pm | 4B Meatballs | Empty | 21 portions",
-    "12:56 pm | 1B Peanut tofu | Empty | 16 portions",
-    "1:00 pm | 3B Carrots | Discard about 16 | 8 portions",
-    "1:04 pm | 1A Jasmine rice | Empty | 24 portions",
-    "1:07 pm | 4A Roast chicken | Empty | 19 portions",
-    "1:14 pm | 5C Mixed greens | Empty | 15 portions",
-    "1:32 pm | 5A Tomatoes | Empty | 5 portions",
-    "1:40 pm | 5B Feta | Empty | 3 portions",
+    "11:49 am | 4A Roast chicken | Empty | 32 portions | 32 portions",
+    "11:51 am | 5A Tomatoes | Empty | 25 portions | 25 portions",
+    "11:54 am | 4B Meatballs | Empty | 32 portions | 32 portions",
+    "11:56 am | 1A Jasmine rice | Empty | 48 portions | 48 portions",
+    "11:57 am | 5C Mixed greens | Empty | 44 portions | 44 portions",
+    "12:02 pm | 3C Garlic shrimp | Empty | 29 portions | 29 portions",
+    "12:03 pm | 2A Mac and cheese | Empty | 67 portions | 67 portions",
+    "12:05 pm | 3A Broccoli | Empty | 39 portions | 39 portions",
+    "12:09 pm | 1B Peanut tofu | Empty | 38 portions | 38 portions",
+    "12:11 pm | 4A Roast chicken | Empty | 32 portions | 32 portions",
+    "12:14 pm | 5A Tomatoes | Empty | 25 portions | 25 portions",
+    "12:15 pm | 5B Feta | Empty | 51 portions | 51 portions",
+    "12:21 pm | 4B Meatballs | Empty | 32 portions | 32 portions",
+    "12:23 pm | 1A Jasmine rice | Empty | 48 portions | 48 portions",
+    "12:26 pm | 5C Mixed greens | Empty | 44 portions | 44 portions",
+    "12:30 pm | 4A Roast chicken | Empty | 32 portions | 32 portions",
+    "12:36 pm | 3C Garlic shrimp | Empty | 29 portions | 26 portions",
+    "12:38 pm | 2A Mac and cheese | Empty | 67 portions | 55 portions",
+    "12:39 pm | 5A Tomatoes | Empty | 25 portions | 25 portions",
+    "12:43 pm | 3A Broccoli | Empty | 39 portions | 27 portions",
+    "12:54 pm | 4B Meatballs | Empty | 32 portions | 21 portions",
+    "12:56 pm | 1B Peanut tofu | Empty | 38 portions | 16 portions",
+    "1:00 pm | 3B Carrots | Discard about 16 | 58 portions | 8 portions",
+    "1:04 pm | 1A Jasmine rice | Empty | 48 portions | 24 portions",
+    "1:07 pm | 4A Roast chicken | Empty | 32 portions | 19 portions",
+    "1:14 pm | 5C Mixed greens | Empty | 44 portions | 15 portions",
+    "1:32 pm | 5A Tomatoes | Empty | 25 portions | 5 portions",
+    "1:40 pm | 5B Feta | Empty | 51 portions | 3 portions",
   ]
 }
 
@@ -65,7 +58,8 @@ test "a pan that empties with nobody left to serve isn't refilled" {
   tab = open_tab("/")
   set_students(tab, 410)
   refills = rows(tab, "#refills")
-  expect refills.filter(row => row.contains("Feta")) == ["12:16 pm | 5B Feta | Empty | 51 portions"]
+  expect refills.filter(row => row.contains("Feta"))
+    == ["12:16 pm | 5B Feta | Empty | 51 portions | 51 portions"]
   expect refills.size == 27 and rows(tab, "#pulls").has("Sixth pan, 4 in | 2 | 5 | 7")
   press(tab, ["5B Feta"])
   expect facts(tab)[2] == "102 portions of 1 fl oz, from 2 pans"
@@ -77,7 +71,7 @@ test "with no students, each hot pan is flagged and listed for discarding, and n
   expect flags(tab).count(flag => flag.ends_with("2 h limit. Discard it at 1:00 pm.")) == 8
   refills = rows(tab, "#refills")
   expect refills.size == 8 and refills.all(row => row.ends_with(" | No refill"))
-  expect refills[0] == "1:00 pm | 1A Jasmine rice | Discard about 48 | No refill"
+  expect refills[0] == "1:00 pm | 1A Jasmine rice | Discard about 48 |  | No refill"
   expect tab.texts(css("#pulls tbody td:nth-child(3)")) == List.filled(10, "0")
 }
 
@@ -89,11 +83,28 @@ test "a refill that serves none still goes out while its place has a student to 
   press(tab, ["Save"])
   refills = rows(tab, "#refills")
   expect refills.filter(row => row.contains("Carrots")) == [
-    "12:00 pm | 3B Carrots | Discard about 58 | 0 portions",
-    "1:00 pm | 3B Carrots | Discard about 58 | 1 portion",
+    "12:00 pm | 3B Carrots | Discard about 58 | 58 portions | 0 portions",
+    "1:00 pm | 3B Carrots | Discard about 58 | 58 portions | 1 portion",
   ]
   expect refills.last_where(row => row.contains("Jasmine rice"))
-    == "1:00 pm | 1A Jasmine rice | Discard about 46 | No refill"
+    == "1:00 pm | 1A Jasmine rice | Discard about 46 |  | No refill"
+}
+
+test "no pan gets more than its dish's largest batch" {
+  tab = open_tab("/")
+  set_dish(tab, "Mac and cheese", [("Largest batch (portions)", "50")])
+  expect rows(tab, "#refills").filter(row => row.contains("Mac")) == [
+    "11:54 am | 2A Mac and cheese | Empty | 50 portions | 50 portions",
+    "12:19 pm | 2A Mac and cheese | Empty | 50 portions | 50 portions",
+    "12:51 pm | 2A Mac and cheese | Empty | 50 portions | 39 portions",
+  ]
+  expect rows(tab, "#pulls")[0] == "Full pan, 4 in | 1 | 3 | 4"
+  press(tab, ["2A Mac and cheese"])
+  expect facts(tab)[2..4]
+    == ["189 portions of 6 fl oz, from 4 pans", "50 of the 67 portions that it holds"]
+  set_dish(tab, "Mac and cheese", [("Largest batch (portions)", "10")])
+  expect flags(tab).last() == "Mac and cheese (2A) empties in 4 min at the peak."
+  expect tab.is_visible("No other depth suits. Try a larger batch, or a second pan.")
 }
 
 test "an empty counter needs only covers" {

@@ -6,7 +6,7 @@ import ../rules/chores { Equipment, Pull, Refill, pull_list, refills }
 import ../words
 
 data PullRow { item: Text, at_opening: Int, for_refills: Int, total: Int }
-data RefillRow { number: Int, minute: Int, pan: Text, chore: Text, is_late: Bool, needed: Int? }
+data RefillRow { number: Int, minute: Int, pan: Text, chore: Text, is_late: Bool, fill: Int?, needed: Int? }
 
 PullRow is fields.Fields
 RefillRow is fields.Fields
@@ -47,6 +47,7 @@ pub view RefillTable() {
     column("minute", "Time", width: 80),
     column("pan", "Pan", cell_class: "wrap"),
     column("chore", "Old pan", cell_class: "wrap"),
+    column("fill", "Fill with"),
     column("needed", "New pan serves"),
   ]
   live due = refills(plan.findings.outlooks)
@@ -71,7 +72,8 @@ pub view RefillTable() {
       match field {
         "minute" => "{words.clock(plan.counter.service, row.minute)}"
         "chore" => if row.is_late { <b class="late">{row.chore}</b> } else { {row.chore} }
-        "needed" => "{row.needed?.with_noun("portion", "portions") else "No refill"}"
+        "fill" => "{row.fill.map(words.portions) else ""}"
+        "needed" => "{row.needed.map(words.portions) else "No refill"}"
         else => "{row.pan}"
       }
     }
@@ -87,6 +89,7 @@ fn refill_row(number: Int, refill: Refill) -> RefillRow {
     pan: "{refill.placed.place.label()} {refill.placed.pan.dish.name}",
     chore: if is_late { "Discard about {refill.discarded}" } else { "Empty" },
     is_late,
+    fill: refill.fill,
     needed: refill.needed,
   }
 }
