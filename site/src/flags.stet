@@ -75,8 +75,11 @@ view Remedy(outlook: Outlook, kind: FlagKind) {
 
 // A larger size is no help to a pan that something else keeps from being filled.
 fn rush_advice(outlook: Outlook) -> Str {
-  if outlook.rushed_load()?.fill == outlook.placed.pan.dish.largest_batch {
+  load = outlook.rushed_load() else panic("a rushed pan empties")
+  if outlook.filling.largest_batch == load.fill {
     "Try a larger batch, or a second pan."
+  } else if load.fill < outlook.filling.capacity {
+    "It only gets what's taken within its holding time."
   } else {
     "Try a larger size, or a second pan."
   }

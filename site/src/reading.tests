@@ -18,16 +18,21 @@ pub fn press(tab: BrowserTab, controls: [Text]) {
   for control in controls { tab.press_in(control, "enter") }
 }
 
-pub fn set_students(tab: BrowserTab, students: Int) {
-  press(tab, ["Service settings"])
-  tab.type("Students", "{students}")
-  press(tab, ["Save"])
-}
-
 // Fills in some fields of the form that's open, and saves it.
 fn submit(tab: BrowserTab, entries: [(Text, Text)]) {
   for (label, text) in entries { tab.type(label, text) }
   press(tab, ["Save"])
+}
+
+pub fn set_service(tab: BrowserTab, entries: [(Text, Text)]) {
+  press(tab, ["Service settings"])
+  submit(tab, entries)
+}
+
+pub fn set_students(tab: BrowserTab, students: Int) { set_service(tab, [("Students", "{students}")]) }
+
+pub fn fill_to_need(tab: BrowserTab, spare: Int) {
+  set_service(tab, [("Fill pans", "To need"), ("Spare (% of a full pan)", "{spare}")])
 }
 
 pub fn set_dish(tab: BrowserTab, name: Str, entries: [(Text, Text)]) {

@@ -1,10 +1,11 @@
-// The dialog for a counter's name and service, and the kitchen's holding times.
+// The dialog for a counter's name, service and fills, and the kitchen's holding times.
 import time { TimeOfDay }
 import unicode
 import widgets/dialog
 import ../plan
 import ../rules/counter { Counter }
 import ../rules/dish { Holding }
+import ../rules/fills { FillRule }
 import ../rules/service { MinuteOfDay, Rush }
 import ../rules/spoon { Plate }
 import ../rules/well { Well }
@@ -74,6 +75,7 @@ view CounterDialog(is_new: Bool, has_restarted: Bool, on.close) {
         <p class="alert danger" role="alert">"Give the counter a name."</p>
       }
       <ServiceFields counter={edit @draft}/>
+      <FillFields counter={edit @draft}/>
       <HoldingFields holding={edit @holding}/>
       <footer>
         if not is_new and plan.kitchen.counters.size > 1 {
@@ -111,6 +113,20 @@ view ServiceFields(edit counter: Counter) {
       for plate in Plate.all { <option value={plate.name}>{plate.label}</option> }
     </select>
   </label>
+}
+
+view FillFields(edit counter: Counter) {
+  <div class="fields">
+    <label>
+      "Fill pans"
+      <select value={edit @counter.fill_rule}>
+        for rule in FillRule.all { <option value={rule.name}>{rule.label}</option> }
+      </select>
+    </label>
+    <label>
+      "Spare (% of a full pan)" <input inputmode="numeric" required value={edit @counter.spare}/>
+    </label>
+  </div>
 }
 
 view TimeField(label: Str, edit minute: MinuteOfDay) {

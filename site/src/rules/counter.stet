@@ -1,7 +1,8 @@
 // A row of wells, and the changes that a supervisor makes to it. A change that's refused leaves the
 // counter as it was.
 import json { Json }
-import ./dish { Dish, Name, has_unique_ids }
+import ./dish { Dish, Name, Percent, has_unique_ids }
+import ./fills { FillRule }
 import ./fitting { Priority, Wish }
 import ./layout { Slot }
 import ./measures { Area, slot_area }
@@ -15,6 +16,8 @@ pub data Counter {
   wells: List<Well>,
   service: Service = Service {},
   plate: Plate = :ahead,
+  fill_rule: FillRule = :full,
+  spare: Percent = 10,
 } where not wells.is_empty()
 
 pub Counter is Json

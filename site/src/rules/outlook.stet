@@ -3,7 +3,7 @@ import ./counter { Counter, Placed }
 import ./dish { Dish, Holding }
 import ./fills { Filling }
 import ./refills {
-  Load, is_refilled_on_time, keeps_time, meets_demand, never_overfills, schedule, times_out, wastes_no_refill,
+  Load, follows_the_filling, is_refilled_on_time, keeps_time, leaves_stale_food, meets_demand, never_overfills, schedule, times_out, wastes_no_refill,
   would_outstay,
 }
 import ./service { Demand }
@@ -20,6 +20,7 @@ pub type Outlook {
   pub readonly loads: List<Load>,
 }
   claim keeps_time(@loads, @demand, @limit)
+  claim follows_the_filling(@loads, @demand, @filling, @limit)
   claim never_overfills(@loads, @filling)
   claim meets_demand(@loads, @demand)
   claim is_refilled_on_time(@loads, @demand)
@@ -30,36 +31,40 @@ pub fn demand_for(counter: Counter, dish: Dish) -> Demand {
   counter.service.demand(dish.popularity, max(pan_count, 1))
 }
 
-fn filling_for(placed: Placed) -> Filling {
+fn filling_for(placed: Placed, counter: Counter) -> Filling {
   dish = placed.pan.dish
   capacity = portions_in(placed.slot.size, placed.pan.depth, dish.portion)
-  Filling { capacity, largest_batch: dish.largest_batch }
+  Filling { capacity, largest_batch: dish.largest_batch, rule: counter.fill_rule, spare: counter.spare }
 }
 
 pub fn outlook_for(placed: Placed, counter: Counter, holding: Holding) -> Outlook {
   claim result.is_for(placed, counter, holding)
-  claim food_would_outstay(placed, counter, holding) == result.outstays()
+  claim result.has_stale_food() == result.outstays()
+  claim if counter.fill_rule == :full { full_pans_would_outstay(placed, counter, holding) == result.outstays() }
   claim every load in result.loads { load.until - load.from <= holding.limit_for(placed.pan.dish) }
 
   dish = placed.pan.dish
-  filling = filling_for(placed)
+  filling = filling_for(placed, counter)
   (demand, limit) = (demand_for(counter, dish), holding.limit_for(dish))
   Outlook { placed, filling, limit, demand, loads: schedule(demand, filling, limit) }
 }
 
-// Whether this goes by the pan's own size and depth, and its dish's batch, limit and demand.
+// Whether this goes by the pan's own size and depth, its dish's batch, limit and demand, and its counter's way of filling.
 pub spec fn Outlook.is_for(self, placed: Placed, counter: Counter, holding: Holding) -> Bool {
   dish = placed.pan.dish
   @placed == placed
     and @filling.capacity == portions_in(placed.slot.size, placed.pan.depth, dish.portion)
     and @filling.largest_batch == dish.largest_batch
+    and (@filling.rule, @filling.spare) == (counter.fill_rule, counter.spare)
     and @limit == holding.limit_for(dish)
     and @demand == demand_for(counter, dish)
 }
 
-pub spec fn food_would_outstay(placed: Placed, counter: Counter, holding: Holding) -> Bool {
+pub spec fn Outlook.has_stale_food(self) -> Bool { leaves_stale_food(@loads, @demand, @limit) }
+
+pub spec fn full_pans_would_outstay(placed: Placed, counter: Counter, holding: Holding) -> Bool {
   dish = placed.pan.dish
-  portions = filling_for(placed).most()
+  portions = filling_for(placed, counter).most()
   would_outstay(demand_for(counter, dish), portions, holding.limit_for(dish))
 }
 

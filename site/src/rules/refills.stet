@@ -15,13 +15,21 @@ pub fn Load.minutes(self) -> Int { @until - @from }
 pub fn schedule(demand: Demand, filling: Filling, limit: Int) -> List<Load> {
   require limit >= 1
   spec portions = filling.most()
+  spec is_full = filling.rule == :full
 
   claim keeps_time(result, demand, limit)
+  claim follows_the_filling(result, demand, filling, limit)
   claim never_overfills(result, filling)
   claim meets_demand(result, demand)
   claim is_refilled_on_time(result, demand)
   claim wastes_no_refill(result, demand)
-  claim would_outstay(demand, portions, limit) == times_out(result)
+  claim leaves_stale_food(result, demand, limit) == times_out(result)
+  claim if is_full { would_outstay(demand, portions, limit) == times_out(result) }
+
+  // Filled to need, no pan leaves more than the spare, or the one portion that it has to have.
+  claim if filling.rule == :to_need {
+    every load in result { load.fill - load.served <= max(filling.spare_portions(), 1) }
+  }
 
   var loads = List<Load>(), from = 0, served_before = 0
 
@@ -34,11 +42,15 @@ pub fn schedule(demand: Demand, filling: Filling, limit: Int) -> List<Load> {
     invariant from == (loads.last()?.until else 0)
     invariant loads.is_empty() or keeps_time(loads, demand, limit)
     invariant is_refilled_on_time(loads, demand)
-    invariant if times_out(loads) { would_outstay(demand, portions, limit) }
+    invariant if is_full and times_out(loads) { would_outstay(demand, portions, limit) }
 
-    // Until a pan times out, every pan has been eaten to the bottom, and none has outstayed.
-    invariant times_out(loads) or from == demand.closing() or served_before == loads.size * portions
-    invariant times_out(loads)
+    // Until a pan times out, every full pan has been eaten to the bottom, and none has outstayed.
+    invariant not is_full
+      or times_out(loads)
+      or from == demand.closing()
+      or served_before == loads.size * portions
+    invariant not is_full
+      or times_out(loads)
       or every minute in 0..from { not outstays(demand, portions, limit, minute) }
 
     load = next_load(demand, filling, limit, from, served_before)
@@ -53,7 +65,7 @@ pub fn schedule(demand: Demand, filling: Filling, limit: Int) -> List<Load> {
 
 fn next_load(demand: Demand, filling: Filling, limit: Int, from: Int, served_before: Int) -> Load {
   deadline = min(from + limit, demand.closing())
-  fill = filling.most()
+  fill = filling.fill_for(demand.taken[deadline] - served_before)
   for minute in from..=deadline {
     if demand.taken[minute] >= served_before + fill {
       return Load { from, until: minute, fill, served: fill, ending: :emptied }
@@ -78,6 +90,23 @@ pub spec fn keeps_time(loads: [Load], demand: Demand, limit: Int) -> Bool {
         :closed => load.until == demand.closing()
       }
     }
+}
+
+// Each pan is filled for what's still to serve by its holding time, or by closing if that's sooner.
+pub spec fn follows_the_filling(
+  loads: [Load],
+  demand: Demand,
+  filling: Filling,
+  limit: Int,
+) -> Bool {
+  every index, load in loads {
+    need =
+      demand.taken[min(load.from + limit, demand.closing())] - loads[..index].sum(it => it.served)
+    load.fill == min(filling.most(), match filling.rule {
+      :full => filling.capacity
+      :to_need => max(need + filling.spare_portions(), 1)
+    })
+  }
 }
 
 // No pan goes out bare, or with more than it holds or than one batch can be.
@@ -113,10 +142,20 @@ pub spec fn wastes_no_refill(loads: [Load], demand: Demand) -> Bool {
   every index in 1..loads.size { loads[..index].sum(load => load.served) < demand.total() }
 }
 
-// Says when food would outstay, without using the schedule. If pans were only changed when empty,
-// the one that's out at any minute would be number `taken / portions`. Food outstays if that's
-// still the same pan a whole holding time later, while the counter is open. After the first, a
-// pan only goes out if those before it don't meet the demand.
+// Whether a whole holding time after some pan went out, with the counter still open, students won't
+// have taken all that it was given.
+pub spec fn leaves_stale_food(loads: [Load], demand: Demand, limit: Int) -> Bool {
+  any index, load in loads {
+    load.from + limit < demand.closing()
+      and demand.taken[load.from + limit] < loads[..index].sum(it => it.served) + load.fill
+  }
+}
+
+// Says when food would outstay in pans that all get the same, without using the schedule. If pans
+// were only changed when empty, the one that's out at any minute would be number
+// `taken / portions`. Food outstays if that's still the same pan a whole holding time later, while
+// the counter is open. After the first, a pan only goes out if those before it don't meet the
+// demand.
 pub spec fn would_outstay(demand: Demand, portions: Int, limit: Int) -> Bool {
   any minute in 0..demand.closing() { outstays(demand, portions, limit, minute) }
 }

@@ -1,3 +1,5 @@
+import ./dish { Percent }
+import ./fills { FillRule }
 import ./service { Rush, Service }
 
 // One portion a minute, for 100 minutes.
@@ -80,4 +82,46 @@ test "whatever the crowd, the last refill serves somebody" (
 ) {
   loads = schedule(Service { students, rush }.demand(70, 1), full(size % 20 + 1), Int(minutes) + 1)
   expect loads.size == 1 or loads[loads.size - 1].served > 0
+}
+
+test "a pan that's filled to need gets what's taken by its holding time, or by closing" {
+  filling = Filling { capacity: 95, rule: :to_need }
+  expect schedule(steady(), filling, 60).map(load => (load.fill, load.until, load.ending))
+    == [(60, 60, :emptied), (40, 100, :emptied)]
+  expect schedule(steady(), Filling { ..filling, spare: 10 }, 60)
+      .map(load => (load.fill, load.until, load.ending))
+    == [(70, 60, :timed_out), (50, 100, :closed)]
+}
+
+// The model has a queue with the minute that each student comes, and serves them one at a time.
+test "the pans go out as they would for a queue of students" (
+  rush: Rush,
+  students: u8,
+  size: u8,
+  minutes: u8,
+  rule: FillRule,
+  spare: Percent,
+  batch: u8?,
+) {
+  (capacity, limit, largest_batch) =
+    (Int(size % 60) + 1, Int(minutes) + 1, batch.map(it => Int(it) + 1))
+  demand = Service { students, rush }.demand(100, 1)
+  var queue = List<Int>(), expected = List<(Int, Int, Int)>(), now = 0
+  for minute in 1..=180 { queue.grow_by(demand.taken[minute] - queue.size, minute) }
+
+  while expected.is_empty() or not queue.is_empty() {
+    (from, need) = (now, queue.count(comes => comes <= now + limit))
+    var fill = if rule == :full { capacity } else { need + (capacity * spare + 99) / 100 }
+    fill = min(min(max(fill, 1), capacity), largest_batch else 9999)
+    var left = fill
+    while left > 0 and queue.first() is some(comes) and comes <= from + limit {
+      (now, left) = (queue.remove(0), left - 1)
+    }
+
+    if left > 0 { now = from + limit }
+    expected.push((from, fill, fill - left))
+  }
+
+  loads = schedule(demand, Filling { capacity, largest_batch, rule, spare }, limit)
+  expect loads.map(load => (load.from, load.fill, load.served)) == expected
 }

@@ -2,7 +2,7 @@
 import ./counter { Counter, Place, Placed }
 import ./dish { Allergen, Holding }
 import ./drips { Drip, Risk, crosses, find_drips }
-import ./outlook { Outlook, food_would_outstay, outlook_for }
+import ./outlook { Outlook, full_pans_would_outstay, outlook_for }
 import ./spoon { Spoonful, no_path_is_missed }
 
 pub table FlagKind | title: Str          | is_about_safety: Bool {
@@ -20,8 +20,14 @@ pub fn review(counter: Counter, holding: Holding) -> Review {
   claim result.outlooks.map(outlook => outlook.placed) == counter.pans()
   claim every outlook in result.outlooks { outlook.is_for(outlook.placed, counter, holding) }
 
+  claim every outlook in result.outlooks {
+    if outlook.has_stale_food() { result.flags.has(:outstays(outlook)) }
+  }
+
   claim every placed: Placed {
-    if counter.has(placed) and food_would_outstay(placed, counter, holding) {
+    if counter.has(placed)
+        and counter.fill_rule == :full
+        and full_pans_would_outstay(placed, counter, holding) {
       any outlook in result.outlooks {
         outlook.placed == placed and result.flags.has(:outstays(outlook))
       }

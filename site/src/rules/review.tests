@@ -1,5 +1,6 @@
 import ./chores { pull_list, refills }
-import ./dish { Dish }
+import ./dish { Dish, Percent }
+import ./fills { FillRule }
 import ./fixtures { counter_of, rice, satay, tofu, well_of }
 import ./service { Rush, Service }
 
@@ -43,6 +44,15 @@ test "a pan that empties too fast for a runner needs a deeper one" {
   expect review(counter, Holding {}).outlooks[0].best_depth() == :deep
 }
 
+// The pans hold 30, 48 and 72, and 30 portions are taken in the hour. Only the smallest has no room
+// for a spare.
+test "a depth is suggested by what its own pans would be filled with" {
+  counter = Counter { ..halves(tofu, rice), fill_rule: :to_need }
+  expect review(counter, Holding { hot: 60 }).outlooks[0].best_depth() == :shallow
+  expect review(Counter { ..counter, spare: 0 }, Holding { hot: 60 }).outlooks[0].best_depth()
+    == :deep
+}
+
 // A pan holds 48, and the rush comes at the end.
 test "a last pan that empties fast only counts if it's full" {
   late = Service { opens: 0, closes: 24, students: 96, rush: :late }
@@ -82,9 +92,11 @@ test "a runner who follows the list serves everyone in time, and sees what the p
   ounces: u8,
   minutes: u8,
   batch: u8?,
+  fill_rule: FillRule,
+  spare: Percent,
 ) {
   dish = Dish { ..rice, portion: ounces % 16 + 1, largest_batch: batch.map(it => Int(it) + 1) }
-  counter = Counter { ..halves(dish, tofu), service: Service { students, rush } }
+  counter = Counter { ..halves(dish, tofu), service: Service { students, rush }, fill_rule, spare }
   limit = Int(minutes) + 5
   outlook = review(counter, Holding { hot: limit }).outlooks[0]
   (list, taken) = (refills([outlook]), outlook.demand.taken)
