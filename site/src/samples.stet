@@ -48,6 +48,7 @@ fn Sample.dish(self) -> Dish {
     diet: @diet,
     portion: @portion,
     popularity: @share,
+    minutes_to_make: if @heat == :hot { 30 } else { 15 },
     color: @color,
     texture: @texture,
   }

@@ -53,6 +53,8 @@ pub type Texture = chunks | grains | beans | noodles | leaves | sticks | sauce
 pub type Name = Text where not it.is_blank(), "Give it a name."
 pub type Percent = Int where 0 <= it <= 100, "Give a whole number from 0 to 100."
 pub type HoldingTime = Int where 5 <= it <= 1440, "A holding time is 5 to 1,440 minutes."
+pub type Wait = Int where 0 <= it <= 1440, "A wait is 0 to 1,440 minutes."
+pub type MakingTime = Int where 0 <= it <= 720, "Give a whole number from 0 to 720."
 pub type BatchSize = Int where 1 <= it <= 9999, "A batch is 1 to 9,999 portions."
 
 pub data Dish {
@@ -64,6 +66,7 @@ pub data Dish {
   portion: Ounces = 4,
   popularity: Percent = 30,        // This many students in a hundred take a portion.
   own_limit: HoldingTime? = none,  // Some dishes, such as fries, spoil before the kitchen's limit.
+  minutes_to_make: MakingTime? = none,
   largest_batch: BatchSize? = none,
   color: Color = :golden,
   texture: Texture = :chunks,
@@ -75,8 +78,8 @@ pub spec fn has_unique_ids(menu: [Dish]) -> Bool {
   }
 }
 
-// The most minutes that the kitchen lets a pan stay on a counter.
-pub data Holding { hot: HoldingTime = 120, cold: HoldingTime = 180 }
+// The most minutes that the kitchen lets a pan stay on a counter, and lets made food wait before it goes out.
+pub data Holding { hot: HoldingTime = 120, cold: HoldingTime = 180, hot_wait: Wait = 30, cold_wait: Wait = 240 }
 
 pub Dish is Json
 pub Holding is Json
@@ -90,6 +93,21 @@ pub fn Holding.limit_for(self, dish: Dish) -> HoldingTime {
   usual = match dish.heat {
     :hot => @hot
     :cold => @cold
+  }
+
+  min(usual, dish.own_limit else usual)
+}
+
+pub fn Holding.wait_for(self, dish: Dish) -> Wait {
+  spec kitchens = if dish.heat == :hot { @hot_wait } else { @cold_wait }
+
+  claim result <= kitchens
+  claim if dish.own_limit is some(own) { result <= own }
+  claim dish.own_limit == result or result == kitchens
+
+  usual = match dish.heat {
+    :hot => @hot_wait
+    :cold => @cold_wait
   }
 
   min(usual, dish.own_limit else usual)

@@ -19,6 +19,7 @@ pub type Outlook {
   pub readonly demand: Demand,
   pub readonly loads: List<Load>,
 }
+  claim @filling.largest_batch == @placed.pan.dish.largest_batch
   claim keeps_time(@loads, @demand, @limit)
   claim follows_the_filling(@loads, @demand, @filling, @limit)
   claim never_overfills(@loads, @filling)
@@ -49,12 +50,11 @@ pub fn outlook_for(placed: Placed, counter: Counter, holding: Holding) -> Outloo
   Outlook { placed, filling, limit, demand, loads: schedule(demand, filling, limit) }
 }
 
-// Whether this goes by the pan's own size and depth, its dish's batch, limit and demand, and its counter's way of filling.
+// Whether this goes by the pan's own size and depth, its dish's limit and demand, and its counter's way of filling.
 pub spec fn Outlook.is_for(self, placed: Placed, counter: Counter, holding: Holding) -> Bool {
   dish = placed.pan.dish
   @placed == placed
     and @filling.capacity == portions_in(placed.slot.size, placed.pan.depth, dish.portion)
-    and @filling.largest_batch == dish.largest_batch
     and (@filling.rule, @filling.spare) == (counter.fill_rule, counter.spare)
     and @limit == holding.limit_for(dish)
     and @demand == demand_for(counter, dish)

@@ -29,7 +29,7 @@ pub Depth is Json
 // A portion in fluid ounces. The smallest pan holds one of the largest.
 pub type Ounces = Int where 1 <= it <= 16, "A portion is 1 to 16 fluid ounces."
 
-const ounces_per_quart = 32
+pub const ounces_per_quart = 32
 
 // Nobody can carry a pan that's filled to the brim.
 const percent_filled = 90

@@ -1,0 +1,85 @@
+// What the cooks have to make, and when. Times are in minutes after opening.
+import ./counter { Place }
+import ./dish { Dish, Holding }
+import ./outlook { Outlook }
+import ./sizes { ounces_per_quart }
+
+// One pan that goes out, at opening or as a refill.
+pub data PanOut { dish: Dish, place: Place, minute: Int, fill: Int }
+
+pub data Batch { dish: Dish, ready: Int, portions: Int, pans: List<PanOut> }
+
+pub fn Batch.start(self) -> Int? { @ready - (try @dish.minutes_to_make) }
+
+// A batch with no start goes by when it's ready.
+pub fn Batch.listed_at(self) -> Int { @start() else @ready }
+
+pub fn Batch.tenths_of_quarts(self) -> Int {
+  claim 32 * (result - 1) < 10 * @portions * @dish.portion <= 32 * result
+
+  (10 * @portions * @dish.portion).ceil_div(ounces_per_quart)
+}
+
+pub fn batches(outlooks: [Outlook], holding: Holding) -> List<Batch> {
+  // Every pan that goes out is in exactly one batch, and nothing else is in any.
+  claim every pan: PanOut {
+    result.sum(batch => batch.pans.count_of(pan))
+      == outlooks.sum(outlook => count_in_slot(outlook, pan))
+  }
+
+  claim every batch in result { batch.is_sound(holding) }
+  claim every index in 1..result.size { result[index - 1].order() <= result[index].order() }
+
+  var pans = outlooks.flat_map(pans_out)
+  pans.sort_by(pan => (pan.dish.id, pan.minute, pan.place.well, pan.place.slot))
+  gather(pans, holding).sorted_by(batch => batch.order())
+}
+
+fn Batch.order(self) -> (Int, Int, Int) { (@listed_at(), @pans[0].place.well, @pans[0].place.slot) }
+
+// Counts this pan among those of one slot. Two can be alike, if one empties within the minute.
+spec fn count_in_slot(outlook: Outlook, pan: PanOut) -> Int {
+  outlook.loads.count(load => {
+    (pan.dish, pan.place) == (outlook.placed.pan.dish, outlook.placed.place)
+      and (pan.minute, pan.fill) == (load.from, load.fill)
+  })
+}
+
+// A batch is ready just as its first pan goes out, keeps none waiting too long, is within the
+// largest, and has exactly its pans' portions.
+spec fn Batch.is_sound(self, holding: Holding) -> Bool {
+  @pans.first()?.minute == @ready
+    and @portions == @pans.sum(pan => pan.fill)
+    and @portions <= (@dish.largest_batch else @portions)
+    and every pan in @pans {
+      pan.dish == @dish and 0 <= pan.minute - @ready <= holding.wait_for(@dish)
+    }
+}
+
+fn pans_out(outlook: Outlook) -> List<PanOut> {
+  (dish, place) = (outlook.placed.pan.dish, outlook.placed.place)
+  outlook.loads.map(load => PanOut { dish, place, minute: load.from, fill: load.fill })
+}
+
+// Each dish's pans have to come together, in the order that they go out.
+fn gather(pans: [PanOut], holding: Holding) -> List<Batch> {
+  var found = List<Batch>()
+  for pan in pans {
+    if found.last() is some(latest) and latest.has_room_for(pan, holding) {
+      edit batch = found[found.size - 1]
+      batch.portions += pan.fill
+      batch.pans.push(pan)
+    } else {
+      found.push(Batch { dish: pan.dish, ready: pan.minute, portions: pan.fill, pans: [pan] })
+    }
+  }
+
+  found
+}
+
+fn Batch.has_room_for(self, pan: PanOut, holding: Holding) -> Bool {
+  portions = @portions + pan.fill
+  pan.dish == @dish
+    and pan.minute - @ready <= holding.wait_for(@dish)
+    and portions <= (@dish.largest_batch else portions)
+}
