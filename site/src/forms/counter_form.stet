@@ -145,7 +145,7 @@ view TimeField(label: Str, edit minute: MinuteOfDay) {
 
 view HoldingFields(edit holding: Holding) {
   <fieldset>
-    <legend>"The kitchen's holding times, for every counter"</legend>
+    <legend>"The kitchen's holding times and waits, for every counter"</legend>
     <div class="fields">
       <label>
         "Hot food (minutes)" <input inputmode="numeric" required value={edit @holding.hot}/>
@@ -153,6 +153,13 @@ view HoldingFields(edit holding: Holding) {
       <label>
         "Cold food (minutes)" <input inputmode="numeric" required value={edit @holding.cold}/>
       </label>
+      <label>
+        "Hot may wait (minutes)" <input inputmode="numeric" required value={edit @holding.hot_wait}/>
+      </label>
+      <label>
+        "Cold may wait (minutes)" <input inputmode="numeric" required value={edit @holding.cold_wait}/>
+      </label>
     </div>
+    <small class="muted">"Made food may wait that long before it goes out."</small>
   </fieldset>
 }

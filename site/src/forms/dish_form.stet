@@ -132,6 +132,10 @@ view Details(edit dish: Dish, is_heat_fixed: Bool) {
       "Students who take it (%)" <input inputmode="numeric" required value={edit @dish.popularity}/>
     </label>
     <label>
+      "Minutes to make"
+      <input inputmode="numeric" placeholder="Not set" value={edit @dish.minutes_to_make}/>
+    </label>
+    <label>
       "Largest batch (portions)"
       <input inputmode="numeric" placeholder="No limit" value={edit @dish.largest_batch}/>
     </label>
