@@ -29,7 +29,9 @@ pub fn set_service(tab: BrowserTab, entries: [(Text, Text)]) {
   submit(tab, entries)
 }
 
-pub fn set_students(tab: BrowserTab, students: Int) { set_service(tab, [("Students", "{students}")]) }
+pub fn set_students(tab: BrowserTab, students: Int) {
+  set_service(tab, [("Students", "{students}")])
+}
 
 pub fn fill_to_need(tab: BrowserTab, spare: Int) {
   set_service(tab, [("Fill pans", "To need"), ("Spare (% of a full pan)", "{spare}")])
@@ -45,6 +47,9 @@ pub fn rows(tab: BrowserTab, section: Str) -> List<Text> {
   columns = tab.count(css("{section} thead th"))
   tab.texts(css("{section} tbody td")).chunks(columns).map(row => row.join(" | "))
 }
+
+// Returns the portions to make, served and left over, for the whole counter.
+pub fn totals(tab: BrowserTab) -> Text { tab.texts(css("#dishes .total"))[1..].join(" | ") }
 
 pub fn open_copy(tab: BrowserTab, contents: [u8]) {
   tab.add_file("lunch.json", "application/json", contents)

@@ -6,11 +6,15 @@ import ./rules/review { Flag }
 import ./rules/service { Service, minutes_a_day }
 import ./rules/well { Refusal }
 
-// Returns the time of day, some minutes after a service opens.
+// Returns the time of day, some minutes after a service opens, or before if they're negative.
 pub fn clock(service: Service, minute: Int) -> Text {
-  of_day = (service.opens + minute) % minutes_a_day
+  of_day = (service.opens + minute).floor_mod(minutes_a_day)
   hour = of_day / 60
   "{(hour + 11) % 12 + 1}:{(of_day % 60).zero_pad(2)} {if hour < 12 { "am" } else { "pm" }}"
+}
+
+pub fn start(service: Service, minute: Int) -> Text {
+  clock(service, minute) + if service.opens + minute < 0 { ", day before" } else { "" }
 }
 
 pub fn hours(service: Service) -> Text {
@@ -73,6 +77,9 @@ pub fn flag_text(flag: Flag, service: Service) -> Text {
 
 expect [0, 59, 720, 1440].map(minute => clock(Service { opens: 0 }, minute))
   == ["12:00 am", "12:59 am", "12:00 pm", "12:00 am"]
+
+expect [-61, -60, 1440].map(minute => start(Service { opens: 60 }, minute))
+  == ["11:59 pm, day before", "12:00 am", "1:00 am"]
 
 expect [0, 45, 120, 135].map(duration) == ["under a minute", "45 min", "2 h", "2 h 15 min"]
 expect allergen_list([:milk, :egg, :tree_nut]) == "milk, egg and tree nut"

@@ -154,10 +154,12 @@ view HoldingFields(edit holding: Holding) {
         "Cold food (minutes)" <input inputmode="numeric" required value={edit @holding.cold}/>
       </label>
       <label>
-        "Hot may wait (minutes)" <input inputmode="numeric" required value={edit @holding.hot_wait}/>
+        "Hot may wait (minutes)"
+        <input inputmode="numeric" required value={edit @holding.hot_wait}/>
       </label>
       <label>
-        "Cold may wait (minutes)" <input inputmode="numeric" required value={edit @holding.cold_wait}/>
+        "Cold may wait (minutes)"
+        <input inputmode="numeric" required value={edit @holding.cold_wait}/>
       </label>
     </div>
     <small class="muted">"Made food may wait that long before it goes out."</small>

@@ -83,3 +83,18 @@ fn Batch.has_room_for(self, pan: PanOut, holding: Holding) -> Bool {
     and pan.minute - @ready <= holding.wait_for(@dish)
     and portions <= (@dish.largest_batch else portions)
 }
+
+pub data DishTotal { dish: Dish, to_make: Int, served: Int }
+
+// The dishes are in order of their first place.
+pub fn dish_totals(outlooks: [Outlook]) -> List<DishTotal> {
+  var totals = Map<Int, DishTotal>()
+  for outlook in outlooks {
+    dish = outlook.placed.pan.dish
+    edit total = totals.get_or_insert(dish.id, DishTotal { dish, to_make: 0, served: 0 })
+    total.to_make += outlook.loads.sum(load => load.fill)
+    total.served += outlook.served()
+  }
+
+  totals.values()
+}

@@ -92,4 +92,6 @@ test "the batches are those of a cook who follows the clock" (
       batch.pans.map(pan => (pan.place.label(), pan.minute, pan.fill)),
     )
   ) == model(outlooks, holding)
+  expect dish_totals(outlooks).map(total => (total.dish, total.to_make))
+    == menu.map(dish => (dish, found.filter(it => it.dish == dish).sum(it => it.portions)))
 }

@@ -78,8 +78,14 @@ pub spec fn has_unique_ids(menu: [Dish]) -> Bool {
   }
 }
 
-// The most minutes that the kitchen lets a pan stay on a counter, and lets made food wait before it goes out.
-pub data Holding { hot: HoldingTime = 120, cold: HoldingTime = 180, hot_wait: Wait = 30, cold_wait: Wait = 240 }
+// The most minutes that the kitchen lets a pan stay on a counter, and lets made food wait before it
+// goes out.
+pub data Holding {
+  hot: HoldingTime = 120,
+  cold: HoldingTime = 180,
+  hot_wait: Wait = 30,
+  cold_wait: Wait = 240,
+}
 
 pub Dish is Json
 pub Holding is Json

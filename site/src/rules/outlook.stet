@@ -3,8 +3,8 @@ import ./counter { Counter, Placed }
 import ./dish { Dish, Holding }
 import ./fills { Filling }
 import ./refills {
-  Load, follows_the_filling, is_refilled_on_time, keeps_time, leaves_stale_food, meets_demand, never_overfills, schedule, times_out, wastes_no_refill,
-  would_outstay,
+  Load, follows_the_filling, is_refilled_on_time, keeps_time, leaves_stale_food, meets_demand,
+  never_overfills, schedule, times_out, wastes_no_refill, would_outstay,
 }
 import ./service { Demand }
 import ./sizes { Depth, PanSize, portions_in }
@@ -35,13 +35,21 @@ pub fn demand_for(counter: Counter, dish: Dish) -> Demand {
 fn filling_for(placed: Placed, counter: Counter) -> Filling {
   dish = placed.pan.dish
   capacity = portions_in(placed.slot.size, placed.pan.depth, dish.portion)
-  Filling { capacity, largest_batch: dish.largest_batch, rule: counter.fill_rule, spare: counter.spare }
+  Filling {
+    capacity,
+    largest_batch: dish.largest_batch,
+    rule: counter.fill_rule,
+    spare: counter.spare,
+  }
 }
 
 pub fn outlook_for(placed: Placed, counter: Counter, holding: Holding) -> Outlook {
   claim result.is_for(placed, counter, holding)
   claim result.has_stale_food() == result.outstays()
-  claim if counter.fill_rule == :full { full_pans_would_outstay(placed, counter, holding) == result.outstays() }
+  claim if counter.fill_rule == :full {
+    full_pans_would_outstay(placed, counter, holding) == result.outstays()
+  }
+
   claim every load in result.loads { load.until - load.from <= holding.limit_for(placed.pan.dish) }
 
   dish = placed.pan.dish
@@ -50,7 +58,8 @@ pub fn outlook_for(placed: Placed, counter: Counter, holding: Holding) -> Outloo
   Outlook { placed, filling, limit, demand, loads: schedule(demand, filling, limit) }
 }
 
-// Whether this goes by the pan's own size and depth, its dish's limit and demand, and its counter's way of filling.
+// Whether this goes by the pan's own size and depth, its dish's limit and demand, and its counter's
+// way of filling.
 pub spec fn Outlook.is_for(self, placed: Placed, counter: Counter, holding: Holding) -> Bool {
   dish = placed.pan.dish
   @placed == placed

@@ -1,6 +1,6 @@
 // The page as it prints. Chromium applies the print styles here, but doesn't split it into sheets.
 import test_tabs { BoundingBox, BrowserTab, css, open_tab }
-import ../reading { open_kitchen, press, set_students }
+import ../reading { open_kitchen, press, rows, set_students }
 import ../rules/counter { Counter }
 import ../rules/dish { Allergen, Dish }
 import ../rules/fixtures { counter_of, rice, well_of }
@@ -28,6 +28,7 @@ fn is_within(inner: BoundingBox, outer: BoundingBox) -> Bool {
 // Each part of the sheet, in order, and the items in it.
 const parts: List<(Text, Text)> = [
   ("#diagram", ".well"), (".warnings", "li"), ("#pulls", "tbody tr"), ("#refills", "tbody tr"),
+  ("#dishes", "tbody tr"), ("#batches", "tbody tr"),
 ]
 
 fn items(tab: BrowserTab) -> List<List<Text>> {
@@ -57,7 +58,7 @@ fn expect_nothing_cut_off(tab: BrowserTab) {
   expect not tab.overflows_horizontally(css("html"))
 }
 
-test "the diagram, the flags, the pans to pull and the refills print, and nothing else does" {
+test "the diagram, the flags, the pans to pull, the refills and the cook's list print, and nothing else does" {
   set_time_limit(2m)
   tab = open_tab("/")
   on_screen = items(tab)
@@ -65,7 +66,7 @@ test "the diagram, the flags, the pans to pull and the refills print, and nothin
   expect copy_buttons.all(name => tab.is_visible(name))
   print(tab)
   expect not copy_buttons.any(name => tab.is_visible(name))
-  expect items(tab) == on_screen and on_screen.map(texts => texts.size) == [5, 6, 10, 28]
+  expect items(tab) == on_screen and on_screen.map(texts => texts.size) == [5, 6, 10, 28, 12, 27]
   expect tab.bounding_boxes(css(".short-bar, .long-bar")).size == 5
   expect tab.is_visible("Setup sheet: Main line")
   expect tab.has_text(css("#refills"), "Discard hot food after 2 h and cold food after 3 h")
@@ -85,15 +86,23 @@ test "notices and a held pan don't print over the sheet" {
 
 test "a long counter of small pans, with a long name and every allergen, fits the paper" {
   set_time_limit(2m)
-  stew = Dish { id: 9, name: "Stew" + "w".repeat(120), heat: :hot, allergens: Allergen.all }
+  stew = Dish {
+    id: 9,
+    name: "Stew" + "w".repeat(120),
+    heat: :hot,
+    allergens: Allergen.all,
+    minutes_to_make: 720,
+  }
+
   ninths = well_of(List.filled(8, (rice, PanSize.ninth)) + [(stew, :ninth)])
   counter = Counter { ..counter_of(List.filled(8, ninths)), service: Service { students: 3000 } }
   tab = open_kitchen([rice, stew], [counter])
   print(tab)
 
   // A pan holds 7 portions. Each slot of rice serves 14, and each of stew 112. The stew's
-  // spoon crosses the five other pans in its own column and the next.
-  expect items(tab).map(texts => texts.size) == [8, 8 * 5, 3, 64 + 8 * 15]
+  // spoon crosses the five other pans in its own column and the next. A batch of stew lasts three
+  // refills, which come 11 minutes apart.
+  expect items(tab).map(texts => texts.size) == [8, 8 * 5, 3, 64 + 8 * 15, 3, 2 + 6]
   expect_nothing_cut_off(tab)
 }
 
@@ -106,6 +115,24 @@ test "if the refills don't all print, the paper says how many there are" {
 
   // Each slot serves 888 portions, from 127 pans of 7.
   expect tab.has_text(css("#refills"), "1–1,000 of 1,134") and items(tab)[3].size == 1000
+}
+
+test "the batches show 1,000 at a time, and a new list starts from its first page" {
+  set_time_limit(2m)
+  single = Dish { ..rice, popularity: 100, largest_batch: 1 }
+  counter = Counter {
+    ..counter_of([well_of([(single, :full)])]),
+    service: Service { students: 1001 },
+  }
+
+  tab = open_kitchen([single], [counter])
+  expect tab.count(css("#batches tbody tr")) == 1000
+  press(tab, ["Next page"])
+  expect rows(tab, "#batches") == ["Not set | 2:00 pm | Rice | 1 | 0.2 | 1 for 1A at 2:00 pm"]
+  set_students(tab, 1002)
+  print(tab)
+  expect tab.has_text(css("#batches"), "1–1,000 of 1,002")
+    and tab.count(css("#batches tbody tr")) == 1000
 }
 
 test "a short list prints whole after a long one has been shown ten rows at a time" {
@@ -143,7 +170,11 @@ test "the printed refill times are headed with their counter and its hours" {
 }
 
 // The sheets go to different people. These are the parts that each begin one.
-const sheet_tops: List<Text> = ["#sheet > header", "#refills > :first-child"]
+const sheet_tops: List<Text> = [
+  "#sheet > header",
+  "#refills > :first-child",
+  "#cooking > :first-child",
+]
 
 test "each sheet begins with the name and the hours of the counter that it's for" {
   set_time_limit(2m)

@@ -19,13 +19,23 @@ h3 { margin: 0; font-size: 0.95rem; }
   align-items: start;
 }
 
+.lists #cooking {
+  grid-area: auto / 1 / auto / -1;
+  grid-template: none / minmax(0, 1fr);
+  gap: 0.75rem;
+  margin-top: 1rem;
+}
+
+#dishes { max-width: 36rem; }
+#batches { max-width: 60rem; }
+#batches :global(td) { vertical-align: top; }
 .lists :global(:is(td, th)) { height: auto; padding-block: 0.25rem; }
 
 .lists :global(tr:has(.late)) {
   --row-background: color-mix(in srgb, var(--late) 28%, var(--card));
 }
 
-@media screen and (width < 62rem) {
+@media screen and (width < 72rem) {
   .lists { grid-template-columns: minmax(0, 1fr); }
   .lists :global(:is(td, th)) { padding-inline: 0.35rem; font-size: 0.78rem; }
   h3 { margin-top: 0.5rem; }
@@ -39,10 +49,12 @@ h3 { margin: 0; font-size: 0.95rem; }
   .lists :global(th svg) { display: none; }
 
   /* Paper can't scroll, so neither a table's overhang nor a long word may widen it. */
-  .lists section > :global(:has(table)) { margin-inline: 0; padding-inline: 0; }
+  .lists section :global(:has(table)) { margin-inline: 0; padding-inline: 0; }
   .lists :global(td.wrap) { min-width: 12rem; overflow-wrap: anywhere; }
 
-  /* The runner takes this page, and the first stays with whoever sets up. */
-  #refills { break-before: page; }
+  /* The runner and the cook each take a page, and the first stays with whoever sets up. */
+  #refills, #cooking { break-before: page; }
+  #batches { margin-top: 0.8rem; }
+  #batches :global(td.wrap) { min-width: 8rem; }
   h3, h3 + p { break-after: avoid; }
 }

@@ -1,6 +1,7 @@
 // The setup sheet, which is the only part of the page that prints.
 import ../plan
 import ../words
+import ./cooks_list { BatchTable, DishTable }
 import ./diagram { Diagram }
 import ./tables { PullTable, RefillTable }
 
@@ -32,6 +33,15 @@ pub view Sheet() {
           "These are estimates, so time each pan from when it goes out. {holding_note()}"
         </p>
         <RefillTable/>
+      </section>
+      <section id="cooking">
+        <h3>"Cook's list: {plan.counter.name}, {words.hours(service)}"</h3>
+        if plan.findings.outlooks.is_empty() {
+          <p class="muted">"There's nothing to make."</p>
+        } else {
+          <div id="dishes"><DishTable/></div>
+          <div id="batches"><BatchTable/></div>
+        }
       </section>
     </div>
   </section>

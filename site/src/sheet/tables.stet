@@ -1,4 +1,4 @@
-// The setup sheet's two lists.
+// The setup sheet's pans to pull and refill times.
 import fields
 import extra/data_table { Query, column }
 import ../plan
@@ -6,7 +6,16 @@ import ../rules/chores { Equipment, Pull, Refill, pull_list, refills }
 import ../words
 
 data PullRow { item: Text, at_opening: Int, for_refills: Int, total: Int }
-data RefillRow { number: Int, minute: Int, pan: Text, chore: Text, is_late: Bool, fill: Int?, needed: Int? }
+
+data RefillRow {
+  number: Int,
+  minute: Int,
+  pan: Text,
+  chore: Text,
+  is_late: Bool,
+  fill: Int?,
+  needed: Int?,
+}
 
 PullRow is fields.Fields
 RefillRow is fields.Fields
@@ -41,8 +50,21 @@ fn name_of(equipment: Equipment) -> Text {
   }
 }
 
+// Paging that was chosen for one list would leave rows of the next off the paper.
+pub helper long_pages() {
+  pub var query = one_long_page
+
+  pub fn show(next: Query) { @query = next }
+
+  task start_from_the_top {
+    restart on plan.counter, plan.kitchen.holding
+
+    @query = Query { ..one_long_page, sort: @query.sort }
+  }
+}
+
 pub view RefillTable() {
-  var query = one_long_page
+  live pages = long_pages()
   live columns = [
     column("minute", "Time", width: 80),
     column("pan", "Pan", cell_class: "wrap"),
@@ -52,15 +74,13 @@ pub view RefillTable() {
   ]
   live due = refills(plan.findings.outlooks)
   live rows = List.filled_by(@due.size, number => refill_row(number, @due[number]))
-  live table =
-    data_table.table(@rows, row => "{row.number}", @columns, @query, on.query: @query = value)
-
-  // Paging that was chosen for one list would leave rows of the next off the paper.
-  task start_from_the_top {
-    restart on plan.counter, plan.kitchen.holding
-
-    @query = Query { ..one_long_page, sort: @query.sort }
-  }
+  live table = data_table.table(
+    @rows,
+    row => "{row.number}",
+    @columns,
+    @pages.query,
+    on.query: @pages.show(value),
+  )
 
   <data_table.Table
     table={@table}
