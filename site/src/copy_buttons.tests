@@ -1,6 +1,8 @@
 import json
 import test_tabs { BrowserTab, css, open_tab, role }
-import ./reading { open_copy, open_kitchen, press }
+import ./reading {
+  fill_to_need, open_copy, open_kitchen, press, rows, set_dish, set_service, totals,
+}
 import ./rules/dish { Dish }
 import ./rules/fixtures { counter_of, rice, satay, well_of }
 import ./rules/saved { SavedKitchen }
@@ -68,6 +70,46 @@ test "a copy brings the menu, the holding times and the counters to another brow
     press(tab, ["Redo"])
     expect saved_copy(tab) == file and tab.is_visible("Setup sheet: Main line")
   }
+}
+
+// The sample kitchen, as the page saved it before it had fills and batches.
+const older_copy: [u8] = embed "older_copy.json"
+
+test "an older copy or save opens with the starting values" {
+  tab = open_tab("/")
+  if each(true, false) {
+    open_copy(tab, older_copy)
+  } else {
+    tab.store(:local, "kitchen", older_copy.utf8_lossy())
+    tab.reload()
+  }
+
+  expect tab.count(css(".alert")) == 0 and totals(tab) == "1,569 | 1,309 | 260"
+  expect tab.texts(css("#batches td:first-child")) == List.filled(27, "Not set")
+  kitchen = json.decode<SavedKitchen>(saved_copy(tab))
+  expect kitchen.counters.map(it => (it.fill_rule.name, it.spare)) == List.filled(4, ("full", 10))
+  expect (kitchen.holding.hot_wait, kitchen.holding.cold_wait) == (30, 240)
+  expect kitchen.dishes.all(dish => dish.minutes_to_make is none and dish.largest_batch is none)
+}
+
+test "a copy brings the fills, the waits and the batches to another browser" {
+  set_time_limit(2m)
+  first = open_tab("/")
+  open_copy(first, older_copy)
+  fill_to_need(first, 25)
+  set_service(first, [("Hot may wait (minutes)", "45")])
+  set_dish(first, "Mac and cheese", [("Largest batch (portions)", "50")])
+
+  tab = open_tab("/", browser: "office")
+  open_copy(tab, saved_copy(first))
+  for list in ["#dishes", "#batches"] { expect rows(tab, list) == rows(first, list) }
+  press(tab, ["Service settings"])
+  expect tab.value("Fill pans") == "to_need" and tab.value("Spare (% of a full pan)") == "25"
+  expect tab.value("Hot may wait (minutes)") == "45"
+  press(tab, ["Cancel", "2A Mac and cheese", "Edit this dish"])
+  expect tab.value("Largest batch (portions)") == "50"
+  press(tab, ["Cancel", "Breakfast"])
+  expect tab.is_visible("There's nothing to make.")
 }
 
 test "a bad file is refused with a notice, and leaves the kitchen, the view and Undo alone" {

@@ -1,5 +1,6 @@
 import ./counter { Counter }
-import ./dish { Dish, Holding }
+import ./dish { Dish, Holding, Percent }
+import ./fills { FillRule }
 import ./fixtures { counter_of, rice, satay, slaw, tofu, well_of }
 import ./service { Service }
 import ./spoon { Plate }
@@ -15,9 +16,19 @@ test "a copy gives back the kitchen that was saved" (
   service: Service,
   plate: Plate,
   holding: Holding,
+  fill_rule: FillRule,
+  spare: Percent,
 ) {
   served = Dish { ..dish, id: 9 }
-  dinner = Counter { name: dish.name, wells: [well_of([(served, :full)])], service, plate }
+  dinner = Counter {
+    name: dish.name,
+    wells: [well_of([(served, :full)])],
+    service,
+    plate,
+    fill_rule,
+    spare,
+  }
+
   kitchen = Kitchen([served] + lunch().dishes, lunch().counters + [dinner], holding)
   expect read_copy(write_copy(kitchen)) == kitchen
 }
@@ -36,6 +47,11 @@ test "a copy that breaks a rule, or has a word that isn't known, is refused" {
     (`[null]`, `[]`),
     (`"cold":180`, `"cold":0`),
     (`"students":300`, `"students":-1`),
+    (`"spare":10`, `"spare":101`),
+    (`"fill_rule":"full"`, `"fill_rule":"half"`),
+    (`"hot_wait":30`, `"hot_wait":1441`),
+    (`"Slaw",`, `"Slaw","minutes_to_make":721,`),
+    (`"Slaw",`, `"Slaw","largest_batch":0,`),
     (`"Slaw"`, `" "`),
     (`"egg"`, `"eggs"`),
     (`"allergens":["egg"]`, `"alergens":["egg"]`),
