@@ -30,7 +30,7 @@ pub fn batches(outlooks: [Outlook], holding: Holding) -> List<Batch> {
   claim every batch in result { batch.is_sound(holding) }
   claim every index in 1..result.size { result[index - 1].order() <= result[index].order() }
 
-  var pans = outlooks.flat_map(pans_out)
+  var pans = pans_out(outlooks)
   pans.sort_by(pan => (pan.dish.id, pan.minute, pan.place.well, pan.place.slot))
   gather(pans, holding).sorted_by(batch => batch.order())
 }
@@ -56,15 +56,59 @@ spec fn Batch.is_sound(self, holding: Holding) -> Bool {
     }
 }
 
-fn pans_out(outlook: Outlook) -> List<PanOut> {
+spec fn PanOut.fits_a_batch(self) -> Bool { @fill <= (@dish.largest_batch else @fill) }
+
+fn pans_out(outlooks: [Outlook]) -> List<PanOut> {
+  claim every pan: PanOut {
+    result.count_of(pan) == outlooks.sum(outlook => count_in_slot(outlook, pan))
+  }
+
+  claim every pan in result { pan.fits_a_batch() }
+
+  var pans = List<PanOut>()
+  for index, outlook in outlooks {
+    invariant every pan: PanOut {
+      pans.count_of(pan) == outlooks[..index].sum(done => count_in_slot(done, pan))
+    }
+
+    pans += pans_of(outlook)
+  }
+
+  pans
+}
+
+fn pans_of(outlook: Outlook) -> List<PanOut> {
+  claim every pan: PanOut { result.count_of(pan) == count_in_slot(outlook, pan) }
+  claim every pan in result { pan.fits_a_batch() }
+
   (dish, place) = (outlook.placed.pan.dish, outlook.placed.place)
   outlook.loads.map(load => PanOut { dish, place, minute: load.from, fill: load.fill })
 }
 
 // Each dish's pans have to come together, in the order that they go out.
 fn gather(pans: [PanOut], holding: Holding) -> List<Batch> {
+  proved require every pan in pans { pan.fits_a_batch() }
+  proved require every index in 1..pans.size {
+    pans[index - 1].dish != pans[index].dish or pans[index - 1].minute <= pans[index].minute
+  }
+
+  claim every pan: PanOut {
+    result.sum(batch => batch.pans.count_of(pan)) == pans.count_of(pan)
+  }
+
+  claim every batch in result { batch.is_sound(holding) }
+
   var found = List<Batch>()
-  for pan in pans {
+  for index, pan in pans {
+    invariant every other: PanOut {
+      found.sum(batch => batch.pans.count_of(other)) == pans[..index].count_of(other)
+    }
+
+    invariant every batch in found { batch.is_sound(holding) }
+    invariant if found.last() is some(latest) {
+      index > 0 and latest.dish == pans[index - 1].dish and latest.ready <= pans[index - 1].minute
+    }
+
     if found.last() is some(latest) and latest.has_room_for(pan, holding) {
       edit batch = found[found.size - 1]
       batch.portions += pan.fill
@@ -88,8 +132,31 @@ pub data DishTotal { dish: Dish, to_make: Int, served: Int }
 
 // The dishes are in order of their first place.
 pub fn dish_totals(outlooks: [Outlook]) -> List<DishTotal> {
+  claim every outlook in outlooks {
+    any total in result { total.dish.id == outlook.placed.pan.dish.id }
+  }
+
+  claim result.sum(total => total.to_make)
+    == outlooks.sum(outlook => outlook.loads.sum(load => load.fill))
+  claim result.sum(total => total.served) == outlooks.sum(outlook => outlook.served())
+
+  claim every total in result { total.to_make == portions_of(total.dish.id, outlooks) }
+
+  // The cooks are never told to make less of a dish than is served.
+  claim every total in result { total.served <= total.to_make }
+
   var totals = Map<Int, DishTotal>()
-  for outlook in outlooks {
+  for index, outlook in outlooks {
+    invariant every done in outlooks[..index] { totals.has(done.placed.pan.dish.id) }
+    invariant totals.values().sum(total => total.to_make)
+      == outlooks[..index].sum(done => done.loads.sum(load => load.fill))
+    invariant totals.values().sum(total => total.served)
+      == outlooks[..index].sum(done => done.served())
+    invariant every id, total in totals { total.dish.id == id and total.served <= total.to_make }
+    invariant every id: Int {
+      (totals.get(id)?.to_make else 0) == portions_of(id, outlooks[..index])
+    }
+
     dish = outlook.placed.pan.dish
     edit total = totals.get_or_insert(dish.id, DishTotal { dish, to_make: 0, served: 0 })
     total.to_make += outlook.loads.sum(load => load.fill)
@@ -97,4 +164,8 @@ pub fn dish_totals(outlooks: [Outlook]) -> List<DishTotal> {
   }
 
   totals.values()
+}
+
+spec fn portions_of(id: Int, outlooks: [Outlook]) -> Int {
+  outlooks.sum(it => if it.placed.pan.dish.id == id { it.loads.sum(load => load.fill) } else { 0 })
 }
