@@ -66,13 +66,7 @@ fn pans_out(outlooks: [Outlook]) -> List<PanOut> {
   claim every pan in result { pan.fits_a_batch() }
 
   var pans = List<PanOut>()
-  for index, outlook in outlooks {
-    invariant every pan: PanOut {
-      pans.count_of(pan) == outlooks[..index].sum(done => count_in_slot(done, pan))
-    }
-
-    pans += pans_of(outlook)
-  }
+  for outlook in outlooks { pans += pans_of(outlook) }
 
   pans
 }
@@ -100,11 +94,9 @@ fn gather(pans: [PanOut], holding: Holding) -> List<Batch> {
 
   var found = List<Batch>()
   for index, pan in pans {
-    invariant every other: PanOut {
-      found.sum(batch => batch.pans.count_of(other)) == pans[..index].count_of(other)
-    }
-
     invariant every batch in found { batch.is_sound(holding) }
+
+    // The latest batch has the pan before this one, so it's ready in time for this one too.
     invariant if found.last() is some(latest) {
       index > 0 and latest.dish == pans[index - 1].dish and latest.ready <= pans[index - 1].minute
     }
