@@ -1,16 +1,16 @@
 # Serving Counter Pan Setup
 
-A page for a dining hall's supervisor. It divides a counter's hot and cold wells into standard pans, draws them from the student's side, and shows the support bars, refills and drip risks that the arrangement brings. It has no server, and saves in the browser.
+A page for a dining hall's supervisor. It divides a counter's hot and cold wells into standard pans, draws them from the student's side, and shows the support bars, refills and drip risks that the arrangement brings, and what the cooks have to make. It has no server, and saves in the browser.
 
 It's written in Stet, whose pages are experimental, and has only been tried in Chromium.
 
 ## Using it
 
-1. Pick a counter. **Service settings** has its hours, its crowd and the kitchen's holding times, and each well's sign has a menu.
+1. Pick a counter. **Service settings** has its hours, its crowd, how its pans are filled, and the kitchen's holding times and waits, and each well's sign has a menu.
 2. Pick a dish and then its place, or drag it there. The well divides to make room, and covers close the rest.
 3. Select a pan to change its dish, size or depth. Drag it, or press **Move**, to swap it with another.
 4. Clear the flags, by hand or with **Rearrange**. **Play the service** shows the pans emptying.
-5. **Print sheet** prints the diagram, any flags that are left, the pans to pull and the refill times.
+5. **Print sheet** prints the diagram, any flags that are left, the pans to pull, the refill times and the cook's list.
 6. **Save a copy** downloads the whole kitchen as it's shown, as kitchen.json, even if the browser refuses to save it. **Open a copy** replaces the kitchen with such a file's, as one step for Undo, and shows its first counter.
 
 Ctrl+Z undoes a change, and Escape puts down what you've picked. The sample allergens and holding times are only examples, so enter your own.
@@ -25,9 +25,13 @@ Ctrl+Z undoes a change, and Escape puts down what you've picked. The sample alle
 
 **Every pan's dish is the menu's.** Each pan has its own copy, and it's proved that in any kitchen that the page works on, each copy matches the menu in every field. It's also proved that saving a dish leaves each pan in its slot at its depth, unless its dish has changed between hot and cold, and changes no counter's service. A saved kitchen whose copies differ is mended as it's read. Which pans that keeps, and the notice about it, are only tested.
 
-**Food that would outstay the holding time is flagged.** It's proved that there's a flag if, at the estimated demand, any pan or refill would still have food a whole holding time after it went out, before closing, and that the refill list has that food discarded, whether or not a refill follows. It's also proved that no food is scheduled to stay out longer than the kitchen's limit for its heat, or its dish's own.
+**Food that would outstay the holding time is flagged.** It's proved that, however pans are filled, there's a flag if, at the estimated demand, any pan or refill would still have food a whole holding time after it went out, before closing, and that the refill list has that food discarded, whether or not a refill follows. It's also proved that no food is scheduled to stay out longer than the kitchen's limit for its heat, or its dish's own.
 
-**The refills meet the estimated demand.** It's proved that no pan serves more than it holds, that a slot's pans together serve its whole demand, and that, to the minute, none is called empty early or refilled late. It's proved that the opening pan always goes out, and a refill only while its slot has portions left to serve. It's also proved that the refill list is in order of time, and has every change of pan and every discard with its portions, and nothing else. A slot's demand is proved to add up to its share of the students, rounded down. Counting the pans that share a dish, spreading the demand over the service, and the portions in a pan are only tested.
+**No pan is overfilled.** It's proved that each pan gets just what its counter's way of filling calls for, which is at least 1 portion, and no more than it holds or than its dish's largest batch. It's also proved that a pan that's filled to need leaves no more than the spare, or one portion if there's none.
+
+**The refills meet the estimated demand.** It's proved that no pan serves more than it was filled with, that a slot's pans together serve its whole demand, and that, to the minute, none is called empty early or refilled late. It's proved that the opening pan always goes out, and a refill only while its slot has portions left to serve. It's also proved that the refill list is in order of time, and has every change of pan and every discard with its portions, and nothing else. A slot's demand is proved to add up to its share of the students, rounded down. Counting the pans that share a dish, spreading the demand over the service, and the portions in a full pan are only tested.
+
+**Every pan that goes out is in exactly one batch.** It's proved that the batches have each pan once and nothing else, and that each batch is of its pans' dish, is ready when its first pan goes out, keeps none waiting longer than allowed, is within the largest batch, and has exactly its pans' portions. Its quarts are proved to be rounded up to the tenth. It's also proved that a dish's portions to make are its pans' fills, and never fewer than it serves. That a pan joins the latest batch whenever it can, the starts, and the order of both tables are only tested.
 
 **A change loses no pan.** It's proved that adding, moving, resizing or removing a pan, and each step of Rearrange, leaves every other pan on the counter with its dish and depth, and adds no other. The first four are proved to leave the other wells alone, and a refusal changes nothing. Rearrange is proved to keep the service, the plate and each well's heat. The sizes and slots of the other pans in a changed well are only tested, as is that a change is accepted whenever there's room for it.
 
@@ -39,17 +43,18 @@ These are checked at run time:
 - A pan that's moved or resized has to be on the counter as it was picked, and a resize is refused unless it gets its size.
 - Rearrange checks each move, and drops one that would raise the number of allergen drips or change a size. It's proved that its own count never rises, and the counting and the check on sizes are only tested. It can trade one drip for another, and can miss an arrangement that takes two moves to reach.
 
-The proofs end at the kitchen, the flags and the refill list, and say nothing about a call that panics. These are only tested:
+The proofs end at the kitchen, the flags, the refill list and the cook's list, and say nothing about a call that panics. These are only tested:
 - that the controls make the right change, by mouse or by touch;
 - that the page and the sheet show the results, and all else that's drawn or counted, including the pans to pull;
-- that there are no false alarms;
+- that there are no false alarms, and the flags' advice;
+- that a save or a copy from before there were fills and batches opens;
 - that every pan hangs by two opposite edges, in all 45 layouts;
 - that a save which the browser refuses leaves the last one whole, with a warning until one works;
 - that a copy is saved and opened when the browser refuses to save, or can't read its own, and that a refused file changes nothing;
 - that a tab doesn't erase another's save, and that an open form keeps its entries;
-- that with the print styles at A4's width, the diagram, the flags, the pans to pull and the refill times all show, and none is cut off.
+- that with the print styles at A4's width, the diagram, the flags, the pans to pull, the refill times and the cook's list all show, and none is cut off.
 
-No test covers the browser's print dialog, or where the sheets of paper break. Chromium's PDFs were checked by eye, with 24 wells and in dark mode. Touch has only been tried in Chromium's emulation.
+No test covers the browser's print dialog, or where the sheets of paper break. Chromium's PDFs were checked by eye, with 24 wells and in dark mode. The cook's list came later, and was only checked by the text of the Main line's PDF, where it starts a new sheet. Touch has only been tried in Chromium's emulation.
 
 ## Fills and batches
 
@@ -77,8 +82,10 @@ The brief leaves these out, and they're settled as follows.
 - Each dish is taken by a set share of the students.
 - Refill times are rounded up to the minute. So a pan that runs out in the last minute, with students still to serve, has its refill listed at closing time.
 - If no layout has the sizes that were asked for, other pans in the well change size, and a notice says which.
-- Two more flags are only advice: a spoon over a dish of a stricter diet, and a pan that empties in under 8 minutes, in a slot that gets a refill. A slot's last pan only counts if it went out full.
-- Notices keep off the Flags panel, and a new one about the arrangement replaces the last.
+- Two more flags are only advice: a spoon over a dish of a stricter diet, and a pan that empties in under 8 minutes, in a slot that gets a refill. A slot's last pan only counts if it went out with all that it holds, so not if the largest batch kept it short. The advice says when it's the batch or the need, and not the size, that limits a pan.
+- A pan's facts give its opening fill if that's short of full. Their "Empties" counts every pan, including a last one that the flag ignores.
+- Only a dish's own holding time limits its wait, and the kitchen's holding times don't. Two dishes that share a name are made apart.
+- Notices are at the bottom left, clear of the Flags panel. In a window under about 1,000 pixels wide, that panel is as wide as the page, and can still scroll under them. A new notice about the arrangement replaces the last, and leaves those about files and other tabs.
 - A change in another tab clears Undo here. An open form keeps its entries, unless what it shows was changed, and then it starts over and says so. The counter in view is followed by its name.
 - If a tab has missed another's save, its next change is refused with a notice, and it catches up. If it also has changes that the browser refused, it keeps those on screen, and saves nothing until it's reloaded.
 
@@ -89,7 +96,7 @@ The brief leaves these out, and they're settled as follows.
     stet prove          # proves the claims
     stet release        # writes the site to site/dist
 
-site/src/rules/ has the rules, with no state or views, and the main claims are in its well.stet, counter.stet, kitchen.stet, copies.stet, refills.stet and review.stet. In site/src/, plan.stet has the saved state, scene/ draws the counter, sheet/ is what prints, and forms/ has the dialogs.
+site/src/rules/ has the rules, with no state or views, and the main claims are in its well.stet, counter.stet, kitchen.stet, copies.stet, fills.stet, refills.stet, batches.stet and review.stet. In site/src/, plan.stet has the saved state, scene/ draws the counter, sheet/ is what prints, and forms/ has the dialogs.
 
 It uses Stet's look, icons, data tables, tabs, dialogs, menus, toasts, tooltips, shortcuts and undo, the file button from uploads, and the dragging from extra/sortable. These parts were left:
 - `Sortable` orders the rows of a list, and pans are fitted in two dimensions.
