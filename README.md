@@ -6,7 +6,7 @@ It's written in Stet, whose pages are experimental, and has only been tried in C
 
 ## Using it
 
-1. Pick a counter. **Service settings** has its hours, its crowd, how its pans are filled, and the kitchen's holding times and waits, and each well's sign has a menu.
+1. Pick a counter. **Service settings** has its hours, its crowd, how early it's set out, how its pans are filled, and the kitchen's holding times and waits, and each well's sign has a menu.
 2. Pick a dish and then its place, or drag it there. The well divides to make room, and covers close the rest.
 3. Select a pan to change its dish, size or depth. Drag it, or press **Move**, to swap it with another.
 4. Clear the flags, by hand or with **Rearrange**. **Play the service** shows the pans emptying.
@@ -64,6 +64,14 @@ No test covers the browser's print dialog, or where the sheets of paper break. C
 - The cook's list has each dish's portions to make, served and left over, and then the batches in order of start, with ties by the first pan's place. A batch with no minutes to make sorts by its ready time.
 - Older saves and copies open as Full, with 10% spare, waits of 30 minutes for hot food and 240 for cold, and no minutes to make or largest batch.
 
+## Setting out early
+
+- A counter's opening pans go out **Set out early** minutes before it opens, 0 to 60. It's 0 in a new counter, and in older saves and copies. Unless it's 0, the setup sheet's heading says when, as in "Pans out at 10:40 am".
+- That's their time out in the cook's list, so their batches are ready then, and a later pan's wait counts from then. In that list, a start, a ready time or a time out before the opening's day is marked "day before". Times elsewhere aren't marked.
+- Students still come from opening to closing. The chart, its blocks' times and Play the service start at opening, and how fast a pan empties counts from opening at the earliest.
+- **An opening pan's holding time runs from when it's set out,** as any pan's does. So it can be flagged and discarded sooner, and its need is only what's taken by then. Set out 20 minutes early, the Main line's Carrots are discarded at 12:40 pm, and not at 1:00 pm.
+- If that time is up by opening, the pan still goes out, serves nobody, and is flagged, discarded and refilled like any other, even before the doors open. The flag's advice is then to set the line out later. "Opens with" and "To open" are still about the pan that was set out first.
+
 ## What's been decided
 
 The brief leaves these out, and they're settled as follows.
@@ -77,6 +85,7 @@ The brief leaves these out, and they're settled as follows.
 - If any of the browser's own copy can't be read, the page shows the samples, and the next change sets the old text aside as "kitchen.unread". A browser that's killed can lose its last minute of saves, and of two tabs that save in the same instant, one can lose.
 - A file is never mended. It's refused, and nothing changes, if it can't be read, has a field that the page doesn't know, has a value out of range or a well that's misfilled or mixes hot and cold, gives two dishes one id, or has pans that disagree with its menu. Two dishes may share a name in it, as they may in the browser's own copy, so that any kitchen that's shown can be saved and opened.
 - The refill list and the cook's list show and print 1,000 rows at a time, and say so if there are more. Each starts on a new sheet, headed with the counter's name and hours.
+- On a phone, the refill times wrap to fit, so that a runner needn't scroll sideways.
 - The sample allergens, volumes and times are only examples.
 - A well is 12 by 20 inches. Pans have typical volumes, a full one is filled to 90% of that, and a refill is a fresh pan.
 - Each dish is taken by a set share of the students.
