@@ -20,7 +20,7 @@ pub type Outlook {
   pub readonly loads: List<Load>,
 }
   claim @filling.largest_batch == @placed.pan.dish.largest_batch
-  claim keeps_time(@loads, @demand, @limit)
+  claim keeps_time(@loads, @demand, @limit, 0)
   claim follows_the_filling(@loads, @demand, @filling, @limit)
   claim never_overfills(@loads, @filling)
   claim meets_demand(@loads, @demand)
@@ -74,7 +74,7 @@ pub spec fn Outlook.has_stale_food(self) -> Bool { leaves_stale_food(@loads, @de
 pub spec fn full_pans_would_outstay(placed: Placed, counter: Counter, holding: Holding) -> Bool {
   dish = placed.pan.dish
   portions = filling_for(placed, counter).most()
-  would_outstay(demand_for(counter, dish), portions, holding.limit_for(dish))
+  would_outstay(demand_for(counter, dish), portions, holding.limit_for(dish), 0)
 }
 
 pub fn Outlook.outstays(self) -> Bool { times_out(@loads) }

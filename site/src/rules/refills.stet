@@ -5,44 +5,52 @@ import ./service { Demand }
 pub type Ending = emptied | timed_out | closed
 
 // One pan's time on the counter, in minutes after opening, the portions that it goes out with, and
-// how many of them it serves.
+// how many of them it serves. A time before opening is negative.
 pub data Load { from: Int, until: Int, fill: Int, served: Int, ending: Ending }
 
-pub fn Load.minutes(self) -> Int { @until - @from }
+// A pan that's set out early only starts to serve at opening.
+pub fn Load.serves_from(self) -> Int { max(@from, 0) }
+
+// Returns how long it's out while the counter is open.
+pub fn Load.minutes(self) -> Int { max(@until, 0) - @serves_from() }
 
 // A pan is done when it's empty, or else when it reaches the holding time. A fresh one replaces it
-// if there are portions left to serve, and otherwise it stays in the well, empty.
-pub fn schedule(demand: Demand, filling: Filling, limit: Int) -> List<Load> {
+// if there are portions left to serve, and otherwise it stays in the well, empty. The first goes
+// out `early` minutes before opening, and its holding time runs from then.
+pub fn schedule(demand: Demand, filling: Filling, limit: Int, early: Size = 0) -> List<Load> {
   require limit >= 1
   spec portions = filling.most()
   spec is_full = filling.rule == :full
 
-  claim keeps_time(result, demand, limit)
+  claim keeps_time(result, demand, limit, early)
   claim follows_the_filling(result, demand, filling, limit)
   claim never_overfills(result, filling)
   claim meets_demand(result, demand)
+  claim serves_nobody_before_opening(result)
   claim is_refilled_on_time(result, demand)
   claim wastes_no_refill(result, demand)
   claim leaves_stale_food(result, demand, limit) == times_out(result)
-  claim if is_full { would_outstay(demand, portions, limit) == times_out(result) }
+  claim if is_full {
+    would_outstay(demand, portions, limit, early) == times_out(result)
+  }
 
   // Filled to need, no pan leaves more than the spare, or the one portion that it has to have.
   claim if filling.rule == :to_need {
     every load in result { load.fill - load.served <= max(filling.spare_portions(), 1) }
   }
 
-  var loads = List<Load>(), from = 0, served_before = 0
+  var loads = List<Load>(), from = -Int(early), served_before = 0
 
   // Times are rounded up, so a pan that empties at closing may still leave students to serve.
   while loads.is_empty() or served_before < demand.total() {
     invariant served_before == loads.sum(load => load.served)
-    invariant served_before <= demand.taken[from]
+    invariant served_before <= demand.taken_by(from)
 
     // So far, each pan was changed on time, and none has timed out without cause.
-    invariant from == (loads.last()?.until else 0)
-    invariant loads.is_empty() or keeps_time(loads, demand, limit)
+    invariant from == (loads.last()?.until else -early)
+    invariant loads.is_empty() or keeps_time(loads, demand, limit, early)
     invariant is_refilled_on_time(loads, demand)
-    invariant if is_full and times_out(loads) { would_outstay(demand, portions, limit) }
+    invariant if is_full and times_out(loads) { would_outstay(demand, portions, limit, early) }
 
     // Until a pan times out, every full pan has been eaten to the bottom, and none has outstayed.
     invariant not is_full
@@ -51,7 +59,7 @@ pub fn schedule(demand: Demand, filling: Filling, limit: Int) -> List<Load> {
       or served_before == loads.size * portions
     invariant not is_full
       or times_out(loads)
-      or every minute in 0..from { not outstays(demand, portions, limit, minute) }
+      or every minute in -early..from { not outstays(demand, portions, limit, minute) }
 
     load = next_load(demand, filling, limit, from, served_before)
 
@@ -65,23 +73,23 @@ pub fn schedule(demand: Demand, filling: Filling, limit: Int) -> List<Load> {
 
 fn next_load(demand: Demand, filling: Filling, limit: Int, from: Int, served_before: Int) -> Load {
   deadline = min(from + limit, demand.closing())
-  fill = filling.fill_for(demand.taken[deadline] - served_before)
+  fill = filling.fill_for(demand.taken_by(deadline) - served_before)
   for minute in from..=deadline {
-    if demand.taken[minute] >= served_before + fill {
+    if demand.taken_by(minute) >= served_before + fill {
       return Load { from, until: minute, fill, served: fill, ending: :emptied }
     }
   }
 
   ending = if deadline == demand.closing() { Ending.closed } else { Ending.timed_out }
-  Load { from, until: deadline, fill, served: demand.taken[deadline] - served_before, ending }
+  Load { from, until: deadline, fill, served: demand.taken_by(deadline) - served_before, ending }
 }
 
 pub fn times_out(loads: [Load]) -> Bool { loads.any(load => load.ending == :timed_out) }
 
-// The pans follow one another from opening, and none has food past the holding time. One that isn't
-// eaten keeps its food until just then, or until closing.
-pub spec fn keeps_time(loads: [Load], demand: Demand, limit: Int) -> Bool {
-  loads.first()?.from == 0
+// The pans follow one another from when the line is set, and none has food past the holding time.
+// One that isn't eaten keeps its food until just then, or until closing.
+pub spec fn keeps_time(loads: [Load], demand: Demand, limit: Int, early: Int) -> Bool {
+  loads.first()?.from == -early
     and (every index in 1..loads.size { loads[index].from == loads[index - 1].until })
     and every load in loads {
       0 <= load.until - load.from <= limit and match load.ending {
@@ -100,8 +108,8 @@ pub spec fn follows_the_filling(
   limit: Int,
 ) -> Bool {
   every index, load in loads {
-    need =
-      demand.taken[min(load.from + limit, demand.closing())] - loads[..index].sum(it => it.served)
+    need = demand.taken_by(min(load.from + limit, demand.closing()))
+      - loads[..index].sum(it => it.served)
     load.fill == min(filling.most(), match filling.rule {
       :full => filling.capacity
       :to_need => max(need + filling.spare_portions(), 1)
@@ -124,6 +132,11 @@ pub spec fn meets_demand(loads: [Load], demand: Demand) -> Bool {
   }
 }
 
+// A pan that's gone by opening has served nothing.
+pub spec fn serves_nobody_before_opening(loads: [Load]) -> Bool {
+  every load in loads { load.until > 0 or load.served == 0 }
+}
+
 // No pan is changed before students have taken what it serves, and no refill is late.
 pub spec fn is_refilled_on_time(loads: [Load], demand: Demand) -> Bool {
   every index, load in loads {
@@ -132,9 +145,11 @@ pub spec fn is_refilled_on_time(loads: [Load], demand: Demand) -> Bool {
 }
 
 spec fn is_on_time(load: Load, served_before: Int, demand: Demand) -> Bool {
-  0 <= load.from <= load.until <= demand.closing()
-    and served_before + load.served <= demand.taken[load.until]
-    and every minute in load.from..load.until { demand.taken[minute] < served_before + load.fill }
+  load.from <= load.until <= demand.closing()
+    and served_before + load.served <= demand.taken_by(load.until)
+    and every minute in load.from..load.until {
+      demand.taken_by(minute) < served_before + load.fill
+    }
 }
 
 // A refill only goes out if the pans before it have left somebody unserved.
@@ -142,27 +157,26 @@ pub spec fn wastes_no_refill(loads: [Load], demand: Demand) -> Bool {
   every index in 1..loads.size { loads[..index].sum(load => load.served) < demand.total() }
 }
 
-// Whether a whole holding time after some pan went out, with the counter still open, students won't
-// have taken all that it was given.
+// Whether a whole holding time after some pan went out, and before closing, students won't have
+// taken all that it was given.
 pub spec fn leaves_stale_food(loads: [Load], demand: Demand, limit: Int) -> Bool {
   any index, load in loads {
     load.from + limit < demand.closing()
-      and demand.taken[load.from + limit] < loads[..index].sum(it => it.served) + load.fill
+      and demand.taken_by(load.from + limit) < loads[..index].sum(it => it.served) + load.fill
   }
 }
 
 // Says when food would outstay in pans that all get the same, without using the schedule. If pans
 // were only changed when empty, the one that's out at any minute would be number
-// `taken / portions`. Food outstays if that's still the same pan a whole holding time later, while
-// the counter is open. After the first, a pan only goes out if those before it don't meet the
-// demand.
-pub spec fn would_outstay(demand: Demand, portions: Int, limit: Int) -> Bool {
-  any minute in 0..demand.closing() { outstays(demand, portions, limit, minute) }
+// `taken / portions`. Food outstays if that's still the same pan a whole holding time later, before
+// closing. After the first, a pan only goes out if those before it don't meet the demand.
+pub spec fn would_outstay(demand: Demand, portions: Int, limit: Int, early: Int) -> Bool {
+  any minute in -early..demand.closing() { outstays(demand, portions, limit, minute) }
 }
 
 spec fn outstays(demand: Demand, portions: Int, limit: Int, minute: Int) -> Bool {
-  number = demand.taken[minute] / portions
+  number = demand.taken_by(minute) / portions
   minute + limit < demand.closing()
-    and number == demand.taken[minute + limit] / portions
+    and number == demand.taken_by(minute + limit) / portions
     and (number == 0 or number * portions < demand.total())
 }

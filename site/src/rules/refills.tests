@@ -55,15 +55,38 @@ test "a refill that comes after the rush can outstay, though the first pan didn'
     == [(20, 160, :emptied), (50, 120, :timed_out), (80, 40, :closed)]
 }
 
+test "a pan that's set out early empties no sooner, and its holding time is up sooner" {
+  loads = schedule(steady(), full(40), 60, early: 20)
+  expect loads.map(load => (load.from, load.minutes())) == [(-20, 40), (40, 40), (80, 20)]
+  expect not times_out(loads)
+  expect outline(schedule(steady(), full(40), 60, early: 21))
+    == [(39, 39, :timed_out), (79, 40, :emptied), (100, 21, :closed)]
+}
+
+test "a pan whose holding time is up by opening serves nobody, and is refilled" {
+  loads = schedule(steady(), full(40), 30, early: 60)
+  expect outline(loads)[..3] == [(-30, 0, :timed_out), (0, 0, :timed_out), (30, 30, :timed_out)]
+  expect loads[..3].map(load => load.minutes()) == [0, 0, 30]
+  nobody = Service { opens: 0, closes: 100 }.demand(0, 1)
+  expect outline(schedule(nobody, full(9), 45, early: 60)) == [(-15, 0, :timed_out)]
+}
+
+test "a pan that's set out early needs only what's taken by its own holding time" {
+  filling = Filling { capacity: 95, rule: :to_need }
+  expect schedule(steady(), filling, 60, early: 20).map(load => load.fill) == [40, 60]
+  expect schedule(steady(), filling, 60, early: 60).map(load => load.fill) == [1, 60, 40]
+}
+
 test "a pan times out just when watching the counter would find stale food" (
   rush: Rush,
   students: u8,
   size: u8,
   minutes: u8,
+  lead: u8,
 ) {
-  (portions, limit) = (Int(size) + 1, Int(minutes) + 1)
+  (portions, limit, early) = (Int(size) + 1, Int(minutes) + 1, lead % 61)
   demand = Service { students, rush }.demand(70, 1)
-  var age = 0, is_stale = false
+  var age = Int(early), is_stale = early >= limit
   for minute in 1..demand.closing() {
     is_new_pan = demand.taken[minute] / portions != demand.taken[minute - 1] / portions
     if is_new_pan and demand.taken[minute] / portions * portions == demand.total() { break }
@@ -71,7 +94,7 @@ test "a pan times out just when watching the counter would find stale food" (
     if age >= limit { is_stale = true }
   }
 
-  expect times_out(schedule(demand, full(portions), limit)) == is_stale
+  expect times_out(schedule(demand, full(portions), limit, early: early)) == is_stale
 }
 
 test "whatever the crowd, the last refill serves somebody" (
@@ -102,11 +125,13 @@ test "the pans go out as they would for a queue of students" (
   rule: FillRule,
   spare: Percent,
   batch: u8?,
+  lead: u8,
 ) {
   (capacity, limit, largest_batch) =
     (Int(size % 60) + 1, Int(minutes) + 1, batch.map(it => Int(it) + 1))
   demand = Service { students, rush }.demand(100, 1)
-  var queue = List<Int>(), expected = List<(Int, Int, Int)>(), now = 0
+  early = lead % 61
+  var queue = List<Int>(), expected = List<(Int, Int, Int)>(), now = -Int(early)
   for minute in 1..=180 { queue.grow_by(demand.taken[minute] - queue.size, minute) }
 
   while expected.is_empty() or not queue.is_empty() {
@@ -122,6 +147,6 @@ test "the pans go out as they would for a queue of students" (
     expected.push((from, fill, fill - left))
   }
 
-  loads = schedule(demand, Filling { capacity, largest_batch, rule, spare }, limit)
+  loads = schedule(demand, Filling { capacity, largest_batch, rule, spare }, limit, early: early)
   expect loads.map(load => (load.from, load.fill, load.served)) == expected
 }

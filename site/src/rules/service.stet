@@ -43,6 +43,13 @@ pub type Demand { pub readonly taken: List<Int> }
 pub fn Demand.closing(self) -> Int { @taken.size - 1 }
 pub fn Demand.total(self) -> Int { @taken[@closing()] }
 
+// A minute before opening is negative, and nobody has come by then.
+pub fn Demand.taken_by(self, minute: Int) -> Int {
+  claim result == if minute <= 0 { 0 } else { @taken[minute] }
+
+  @taken[max(minute, 0)]
+}
+
 // The pans of one dish share its students equally.
 pub fn Service.demand(self, percent: Size, pan_count: Size) -> Demand {
   require pan_count >= 1
