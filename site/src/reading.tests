@@ -1,6 +1,6 @@
 // Works the page and reads it back, for the page tests to share.
 import json
-import test_tabs { BrowserTab, css, open_blank_tab, role }
+import test_tabs { BrowserTab, css, open_blank_tab, open_tab, role }
 import ./rules/counter { Counter }
 import ./rules/dish { Dish }
 import ./rules/saved { SavedKitchen }
@@ -35,6 +35,18 @@ pub fn set_students(tab: BrowserTab, students: Int) {
 
 pub fn fill_to_need(tab: BrowserTab, spare: Int) {
   set_service(tab, [("Fill pans", "To need"), ("Spare (% of a full pan)", "{spare}")])
+}
+
+pub fn set_out_early(tab: BrowserTab, minutes: Int) {
+  set_service(tab, [("Set out early (minutes)", "{minutes}")])
+}
+
+// The Main line, with its Carrots in a shallow pan, set out 20 minutes early.
+pub fn open_early_line() -> BrowserTab {
+  tab = open_tab("/")
+  press(tab, ["3B Carrots", "2½ in deep"])
+  set_out_early(tab, 20)
+  tab
 }
 
 pub fn set_dish(tab: BrowserTab, name: Str, entries: [(Text, Text)]) {

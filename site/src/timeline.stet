@@ -50,12 +50,12 @@ view PanRow(outlook: Outlook) {
     aria-label={outlook.loads.size.with_noun("pan", "pans")}
     style.color={placed.pan.dish.color.paint}
   >
-    // A pan that's gone within the minute has no width to draw.
-    for load in outlook.loads.filter(it => it.until > it.from) key load.from {
+    // A pan that's gone within the minute, or by opening, has no width to draw.
+    for load in outlook.loads.filter(it => it.minutes() > 0) key load.from {
       <i
         class="load {load.ending.name}"
-        style.left="{percent(load.from)}%"
-        style.width="{percent(load.until - load.from)}%"
+        style.left="{percent(load.serves_from())}%"
+        style.width="{percent(load.minutes())}%"
         data-tip={describe(load)}
       ></i>
     }
@@ -63,7 +63,7 @@ view PanRow(outlook: Outlook) {
 }
 
 fn describe(load: Load) -> Text {
-  (from, until) = (words.clock(@service, load.from), words.clock(@service, load.until))
+  (from, until) = (words.clock(@service, load.serves_from()), words.clock(@service, load.until))
   "{from} to {until}: {load.served.with_noun("portion", "portions")}"
 }
 

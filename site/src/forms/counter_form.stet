@@ -107,12 +107,18 @@ view ServiceFields(edit counter: Counter) {
       "This closes the next day, after {words.duration(@counter.service.length())}."
     </p>
   }
-  <label>
-    "Students hold the plate"
-    <select value={edit @counter.plate}>
-      for plate in Plate.all { <option value={plate.name}>{plate.label}</option> }
-    </select>
-  </label>
+  <div class="fields">
+    <label>
+      "Set out early (minutes)"
+      <input inputmode="numeric" required value={edit @counter.service.set_out_early}/>
+    </label>
+    <label>
+      "Students hold the plate"
+      <select value={edit @counter.plate}>
+        for plate in Plate.all { <option value={plate.name}>{plate.label}</option> }
+      </select>
+    </label>
+  </div>
 }
 
 view FillFields(edit counter: Counter) {

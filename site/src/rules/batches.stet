@@ -1,10 +1,10 @@
-// What the cooks have to make, and when. Times are in minutes after opening.
+// What the cooks have to make, and when. Times are in minutes after opening, or negative before it.
 import ./counter { Place }
 import ./dish { Dish, Holding }
 import ./outlook { Outlook }
 import ./sizes { ounces_per_quart }
 
-// One pan that goes out, at opening or as a refill.
+// One pan that goes out, as the line is set or as a refill.
 pub data PanOut { dish: Dish, place: Place, minute: Int, fill: Int }
 
 pub data Batch { dish: Dish, ready: Int, portions: Int, pans: List<PanOut> }

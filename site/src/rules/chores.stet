@@ -59,8 +59,7 @@ pub fn refills(outlooks: [Outlook]) -> List<Refill> {
   outlooks.flat_map(refills_of).sorted_by(refill => refill.minute)
 }
 
-// Whether another load follows this one, or its time is up with food left while the counter is
-// open.
+// Whether another load follows this one, or its time is up with food left before closing.
 pub spec fn needs_a_visit(outlook: Outlook, index: Int) -> Bool {
   load = outlook.loads[index]
   index + 1 < outlook.loads.size

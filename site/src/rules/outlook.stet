@@ -4,9 +4,10 @@ import ./dish { Dish, Holding }
 import ./fills { Filling }
 import ./refills {
   Load, follows_the_filling, is_refilled_on_time, keeps_time, leaves_stale_food, meets_demand,
-  never_overfills, schedule, times_out, wastes_no_refill, would_outstay,
+  never_overfills, schedule, serves_nobody_before_opening, times_out, wastes_no_refill,
+  would_outstay,
 }
-import ./service { Demand }
+import ./service { Demand, HeadStart }
 import ./sizes { Depth, PanSize, portions_in }
 
 // A runner can't keep up with a pan that empties in fewer minutes than this.
@@ -16,14 +17,16 @@ pub type Outlook {
   pub readonly placed: Placed,
   pub readonly filling: Filling,
   pub readonly limit: Int,
+  pub readonly early: HeadStart,
   pub readonly demand: Demand,
   pub readonly loads: List<Load>,
 }
   claim @filling.largest_batch == @placed.pan.dish.largest_batch
-  claim keeps_time(@loads, @demand, @limit, 0)
+  claim keeps_time(@loads, @demand, @limit, @early)
   claim follows_the_filling(@loads, @demand, @filling, @limit)
   claim never_overfills(@loads, @filling)
   claim meets_demand(@loads, @demand)
+  claim serves_nobody_before_opening(@loads)
   claim is_refilled_on_time(@loads, @demand)
   claim wastes_no_refill(@loads, @demand)
 
@@ -55,17 +58,20 @@ pub fn outlook_for(placed: Placed, counter: Counter, holding: Holding) -> Outloo
   dish = placed.pan.dish
   filling = filling_for(placed, counter)
   (demand, limit) = (demand_for(counter, dish), holding.limit_for(dish))
-  Outlook { placed, filling, limit, demand, loads: schedule(demand, filling, limit) }
+  early = counter.service.set_out_early
+  loads = schedule(demand, filling, limit, early: early)
+  Outlook { placed, filling, limit, early, demand, loads }
 }
 
 // Whether this goes by the pan's own size and depth, its dish's limit and demand, and its counter's
-// way of filling.
+// way of filling and time of setting out.
 pub spec fn Outlook.is_for(self, placed: Placed, counter: Counter, holding: Holding) -> Bool {
   dish = placed.pan.dish
   @placed == placed
     and @filling.capacity == portions_in(placed.slot.size, placed.pan.depth, dish.portion)
     and (@filling.rule, @filling.spare) == (counter.fill_rule, counter.spare)
     and @limit == holding.limit_for(dish)
+    and @early == counter.service.set_out_early
     and @demand == demand_for(counter, dish)
 }
 
@@ -74,7 +80,8 @@ pub spec fn Outlook.has_stale_food(self) -> Bool { leaves_stale_food(@loads, @de
 pub spec fn full_pans_would_outstay(placed: Placed, counter: Counter, holding: Holding) -> Bool {
   dish = placed.pan.dish
   portions = filling_for(placed, counter).most()
-  would_outstay(demand_for(counter, dish), portions, holding.limit_for(dish), 0)
+  early = counter.service.set_out_early
+  would_outstay(demand_for(counter, dish), portions, holding.limit_for(dish), early)
 }
 
 pub fn Outlook.outstays(self) -> Bool { times_out(@loads) }
@@ -111,7 +118,7 @@ pub fn Outlook.suits_a_smaller_size(self) -> Bool {
 
 fn Outlook.would_suit(self, size: PanSize, depth: Depth) -> Bool {
   filling = Filling { ..@filling, capacity: portions_in(size, depth, @placed.pan.dish.portion) }
-  trial = Outlook { ..self, filling, loads: schedule(@demand, filling, @limit) }
+  trial = Outlook { ..self, filling, loads: schedule(@demand, filling, @limit, early: @early) }
   not trial.outstays() and not trial.is_rushed()
 }
 

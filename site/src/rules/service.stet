@@ -5,6 +5,7 @@ pub const minutes_a_day = 1440
 
 pub type MinuteOfDay = Int where 0 <= it < minutes_a_day
 pub type Students = Int where 0 <= it <= 20_000, "Give a whole number from 0 to 20,000."
+pub type HeadStart = Int where 0 <= it <= 60, "Give a whole number from 0 to 60."
 
 // `crowds` says how busy each eighth of the service is, compared with the others.
 pub table Rush | label: Str           | crowds: [u8; 8] {
@@ -20,6 +21,7 @@ pub data Service {
   closes: MinuteOfDay = 14 * 60,
   students: Students = 300,
   rush: Rush = :steady,
+  set_out_early: HeadStart = 0,  // The opening pans go out this many minutes before it opens.
 }
 
 pub Service is Json

@@ -11,7 +11,12 @@ pub view Sheet() {
   <section id="sheet" class="panel">
     <header>
       <h2>"Setup sheet: {plan.counter.name}"</h2>
-      <p>"{words.hours(service)} · {service.students.with_noun("student", "students")}"</p>
+      <p>
+        "{words.hours(service)} · {service.students.with_noun("student", "students")}"
+        if service.set_out_early > 0 {
+          " · Pans out at {words.clock(service, -service.set_out_early)}"
+        }
+      </p>
     </header>
     <Diagram/>
     if not plan.findings.flags.is_empty() {
