@@ -1,7 +1,8 @@
 import json
 import test_tabs { BrowserTab, css, open_tab, role }
 import ./reading {
-  fill_to_need, open_copy, open_kitchen, press, rows, set_dish, set_service, totals,
+  fill_to_need, open_copy, open_early_line, open_kitchen, press, rows, set_dish, set_service,
+  totals,
 }
 import ./rules/dish { Dish }
 import ./rules/fixtures { counter_of, rice, satay, well_of }
@@ -90,6 +91,7 @@ test "an older copy or save opens with the starting values" {
   expect kitchen.counters.map(it => (it.fill_rule.name, it.spare)) == List.filled(4, ("full", 10))
   expect (kitchen.holding.hot_wait, kitchen.holding.cold_wait) == (30, 240)
   expect kitchen.dishes.all(dish => dish.minutes_to_make is none and dish.largest_batch is none)
+  expect kitchen.counters.all(counter => counter.service.set_out_early == 0)
 }
 
 test "a copy brings the fills, the waits and the batches to another browser" {
@@ -112,6 +114,23 @@ test "a copy brings the fills, the waits and the batches to another browser" {
   expect tab.is_visible("There's nothing to make.")
 }
 
+test "a copy from before a line could be set out early opens with 0 on every counter" {
+  tab = open_early_line()
+  file = json.encode(sample_kitchen()).replace(`,"set_out_early":0`, "")
+  expect not file.contains("set_out_early")
+  open_copy(tab, file)
+  expect tab.is_visible(opened) and json.decode<SavedKitchen>(saved_copy(tab)) == sample_kitchen()
+}
+
+test "a copy brings the early line's minutes and its cook's list to another browser" {
+  first = open_early_line()
+  tab = open_tab("/", browser: "office")
+  open_copy(tab, saved_copy(first))
+  for list in ["#dishes", "#batches"] { expect rows(tab, list) == rows(first, list) }
+  press(tab, ["Service settings"])
+  expect tab.value("Set out early (minutes)") == "20"
+}
+
 test "a bad file is refused with a notice, and leaves the kitchen, the view and Undo alone" {
   set_time_limit(2m)
   tab = open_tab("/")
@@ -124,6 +143,7 @@ test "a bad file is refused with a notice, and leaves the kitchen, the view and 
     ([0xff, 0xd8], unreadable),
     (sound.bytes[..sound.size / 2], unreadable),
     (sound.replace(`{"heat":"hot","layout"`, `{"heat":"cold","layout"`).bytes, unreadable),
+    (sound.replace(`"set_out_early":0`, `"set_out_early":61`).bytes, unreadable),
     (json.encode(no_peanut).bytes, "Its menu and pans disagree about Peanut tofu."),
   )
   press(tab, ["Salad bar", "2A Feta", "Remove", "2B Olives", "Remove", "Undo"])

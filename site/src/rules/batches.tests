@@ -3,12 +3,13 @@ import ./dish { Percent }
 import ./fills { FillRule }
 import ./fixtures { counter_of, rice, slaw, tofu, well_of }
 import ./review { review }
-import ./service { Rush, Service }
+import ./service { HeadStart, Rush, Service }
 
 // By default, a portion is taken every two minutes for three hours. A sixth pan holds 12, so one
 // goes out every 24 minutes.
-fn outline(dish: Dish, holding: Holding) -> List<(Int, Int)> {
+fn outline(dish: Dish, holding: Holding, early: HeadStart = 0) -> List<(Int, Int)> {
   var counter = counter_of([well_of([(dish, :full)])])
+  counter.service.set_out_early = early
   _ = counter.resize(counter.pans()[0], :sixth)
   batches(review(counter, holding).outlooks, holding).map(batch => (batch.ready, batch.portions))
 }
@@ -29,12 +30,17 @@ test "a dish's own holding time limits its wait, and the kitchen's doesn't" {
   expect outline(Dish { ..slaw, own_limit: 72 }, Holding {}) == [(0, 48), (96, 48)]
 }
 
+test "a refill's wait counts from when the opening pan is set out" {
+  expect outline(rice, Holding { hot_wait: 72 }, early: 1) == [(-1, 36), (72, 48), (168, 12)]
+  expect outline(rice, Holding { hot_wait: 73 }, early: 1) == [(-1, 48), (96, 48)]
+}
+
 type Pans = List<(Text, Int, Int)>
 
 // The model walks the clock and the counter, with a pot for each dish.
 fn model(outlooks: [Outlook], holding: Holding) -> List<(Int, Int?, Pans)> {
   var pots = List<(Dish, Pans)>()
-  for minute in 0..=180 {
+  for minute in -60..=180 {
     for outlook in outlooks {
       dish = outlook.placed.pan.dish
       wait = min(
@@ -67,6 +73,7 @@ test "the batches are those of a cook who follows the clock" (
   fill_rule: FillRule,
   spare: Percent,
   waits: (u8, u8),
+  set_out_early: HeadStart,
 ) {
   menu = List.filled_by(3, index => Dish {
     ..[tofu, rice, slaw][index],
@@ -81,7 +88,7 @@ test "the batches are those of a cook who follows the clock" (
     well_of([(menu[0], :full)]),
   ]
 
-  service = Service { students: students % 2000, rush }
+  service = Service { students: students % 2000, rush, set_out_early }
   holding = Holding { hot_wait: waits.0, cold_wait: waits.1 }
   outlooks = review(Counter { ..counter_of(wells), service, fill_rule, spare }, holding).outlooks
   found = batches(outlooks, holding)

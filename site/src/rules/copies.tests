@@ -47,6 +47,9 @@ test "a copy that breaks a rule, or has a word that isn't known, is refused" {
     (`[null]`, `[]`),
     (`"cold":180`, `"cold":0`),
     (`"students":300`, `"students":-1`),
+    (`"set_out_early":0`, `"set_out_early":61`),
+    (`"set_out_early":0`, `"set_out_early":-1`),
+    (`"set_out_early":0`, `"set_out_early":2.5`),
     (`"spare":10`, `"spare":101`),
     (`"fill_rule":"full"`, `"fill_rule":"half"`),
     (`"hot_wait":30`, `"hot_wait":1441`),

@@ -2,7 +2,7 @@ import ./chores { pull_list, refills }
 import ./dish { Dish, Percent }
 import ./fills { FillRule }
 import ./fixtures { counter_of, rice, satay, tofu, well_of }
-import ./service { Rush, Service }
+import ./service { HeadStart, Rush, Service }
 
 // By default, 300 students come steadily for three hours, and take a portion every two minutes.
 // A half pan that is 4 inches deep holds 6.7 quarts, and 90% of that is 48 portions of 4 ounces.
@@ -70,6 +70,22 @@ test "a shallower pan is suggested only if it would be in time" {
   expect review(halves(tofu, rice), Holding { hot: 59 }).outlooks[0].best_depth() is none
 }
 
+test "the minutes before opening count toward a flag, and against a suggested depth" {
+  counter = Counter { ..halves(tofu, rice), service: Service { set_out_early: 20 } }
+  expect flags_of(counter, hot: 116) == []
+  expect flags_of(counter, hot: 115) == ["1A outstays", "1B outstays"]
+  expect review(counter, Holding { hot: 80 }).outlooks[0].best_depth() == :shallow
+  expect review(counter, Holding { hot: 79 }).outlooks[0].best_depth() is none
+}
+
+// The opening pan of 48 is gone in 6 minutes, and the refill lasts.
+test "an opening pan empties too fast however early it's set out" (set_out_early: HeadStart) {
+  service = Service { opens: 0, closes: 24, students: 96, rush: :early, set_out_early }
+  counter = Counter { ..halves(Dish { ..rice, popularity: 100 }, tofu), service }
+  outlook = review(counter, Holding {}).outlooks[0]
+  expect outlook.rushed_load()?.minutes() == 6 and outlook.fastest() == 6
+}
+
 test "a pan's level falls, and is full again at the refill" {
   outlook = review(halves(tofu, rice), Holding {}).outlooks[0]
   expect [0, 20, 95, 96, 180].map(minute => outlook.left_at(minute)) == [48, 38, 1, 48, 6]
@@ -94,24 +110,27 @@ test "a runner who follows the list serves everyone in time, and sees what the p
   batch: u8?,
   fill_rule: FillRule,
   spare: Percent,
+  set_out_early: HeadStart,
 ) {
   dish = Dish { ..rice, portion: ounces % 16 + 1, largest_batch: batch.map(it => Int(it) + 1) }
-  counter = Counter { ..halves(dish, tofu), service: Service { students, rush }, fill_rule, spare }
+  service = Service { students, rush, set_out_early }
+  counter = Counter { ..halves(dish, tofu), service, fill_rule, spare }
   limit = Int(minutes) + 5
   outlook = review(counter, Holding { hot: limit }).outlooks[0]
   (list, taken) = (refills([outlook]), outlook.demand.taken)
-  var left = outlook.loads[0].fill, put_out = 0, pans = 1
-  for minute in 1..taken.size {
-    left -= taken[minute] - taken[minute - 1]
+  var left = outlook.loads[0].fill, put_out = -Int(set_out_early), pans = 1
+  for minute in -set_out_early..taken.size {
+    if minute > 0 { left -= taken[minute] - taken[minute - 1] }
+    is_anyone_to_come = taken[max(minute, 0)] < outlook.served()
     for refill in list.filter(it => it.minute == minute) {
       expect refill.discarded == max(left, 0)
       left -= refill.discarded
-      expect (refill.needed is not none) == (left < 0 or taken[minute] < outlook.served())
+      expect (refill.needed is not none) == (left < 0 or is_anyone_to_come)
       expect (refill.fill is none) == (refill.needed is none)
       if refill.fill is some(fill) { (left, put_out, pans) = (left + fill, minute, pans + 1) }
     }
 
-    expect left == outlook.left_at(minute)
+    if minute >= 0 { expect left == outlook.left_at(minute) }
     expect left == 0 or minute - put_out < limit or minute == taken.size - 1
   }
 
