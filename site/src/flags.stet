@@ -64,6 +64,8 @@ view Remedy(outlook: Outlook, kind: FlagKind) {
     <span class="muted remedy">
       if kind == :rushed {
         "No other depth suits. {rush_advice(outlook)}"
+      } else if outlook.limit <= outlook.early {
+        "Its time is up before anyone is served. Set the line out later."
       } else if outlook.suits_a_smaller_size() {
         "No other depth suits. Try a smaller size."
       } else {

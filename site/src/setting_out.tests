@@ -144,3 +144,24 @@ test "the chart still starts at opening" {
   expect tab.attribute(block, "data-tip") == "11:00 am to 12:03 pm: 67 portions"
   expect tab.texts(css(".hours span")) == ["11:00 am", "11:45 am", "12:30 pm", "1:15 pm", "2:00 pm"]
 }
+
+// The pan holds 67. By 11:30 am, 74/720 of 189 portions have been taken, which is 19.
+test "a pan whose time is up by opening is discarded and refilled, and isn't charted" {
+  tab = open_tab("/")
+  advice = "Its time is up before anyone is served. Set the line out later."
+  set_dish(tab, "Mac and cheese", [("Shorter holding time (minutes)", "30")])
+  set_out_early(tab, 29)
+  expect not tab.is_visible(advice)
+  set_out_early(tab, 30)
+  expect tab.is_visible(advice)
+  set_out_early(tab, 60)
+  expect flags(tab).any(flag => flag.contains("30 min limit. Discard it at 10:30 am, 11:00 am, "))
+  expect rows(tab, "#refills")[..2] == [
+    "10:30 am | 2A Mac and cheese | Discard about 67 | 67 portions | 0 portions",
+    "11:00 am | 2A Mac and cheese | Discard about 67 | 67 portions | 19 portions",
+  ]
+  expect rows_of(tab, "#batches", "Mac")[0].ends_with("67 for 2A at 10:00 am 67 for 2A at 10:30 am")
+  expect totals(tab).contains(" | 1,309 | ")
+  expect tab.attribute(css("[data-place='2A'] .load:first-child"), "data-tip")
+    == "11:00 am to 11:30 am: 19 portions"
+}
