@@ -73,6 +73,20 @@ test "the early line is filled to need, and a batch with no start sorts by its e
   expect batches[10].starts_with("Not set | 10:40 am | Jasmine rice")
 }
 
+test "the cook's list marks each time that's before the opening's day" {
+  tab = open_early_line()
+  set_service(tab, [("Opens", "00:10"), ("Closes", "03:10")])
+  expect heading(tab) == "12:10 am to 3:10 am · 420 students · Pans out at 11:50 pm"
+  batches = rows(tab, "#batches")
+  expect batches[0]
+    == "11:20 pm, day before | 11:50 pm, day before | Jasmine rice | 48 | 6.0 | 48 for 1A at 11:50 pm, day before"
+  expect batches[9].ends_with("at 11:50 pm, day before 51 for 5B at 1:25 am 51 for 5B at 2:50 am")
+  expect batches[11].starts_with("12:29 am | 12:59 am") and not batches[11].contains("day before")
+  set_out_early(tab, 10)
+  expect rows(tab, "#batches")[0]
+    == "11:30 pm, day before | 12:00 am | Jasmine rice | 48 | 6.0 | 48 for 1A at 12:00 am"
+}
+
 test "setting one counter out early moves neither its service nor another counter's batches" {
   tab = open_tab("/")
   press(tab, ["Taco night"])

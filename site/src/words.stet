@@ -13,8 +13,10 @@ pub fn clock(service: Service, minute: Int) -> Text {
   "{(hour + 11) % 12 + 1}:{(of_day % 60).zero_pad(2)} {if hour < 12 { "am" } else { "pm" }}"
 }
 
-pub fn start(service: Service, minute: Int) -> Text {
-  clock(service, minute) + if service.opens + minute < 0 { ", day before" } else { "" }
+pub fn is_day_before(service: Service, minute: Int) -> Bool { service.opens + minute < 0 }
+
+pub fn cooks_time(service: Service, minute: Int) -> Text {
+  clock(service, minute) + if is_day_before(service, minute) { ", day before" } else { "" }
 }
 
 pub fn hours(service: Service) -> Text {
@@ -78,7 +80,7 @@ pub fn flag_text(flag: Flag, service: Service) -> Text {
 expect [0, 59, 720, 1440].map(minute => clock(Service { opens: 0 }, minute))
   == ["12:00 am", "12:59 am", "12:00 pm", "12:00 am"]
 
-expect [-61, -60, 1440].map(minute => start(Service { opens: 60 }, minute))
+expect [-61, -60, 1440].map(minute => cooks_time(Service { opens: 60 }, minute))
   == ["11:59 pm, day before", "12:00 am", "1:00 am"]
 
 expect [0, 45, 120, 135].map(duration) == ["under a minute", "45 min", "2 h", "2 h 15 min"]

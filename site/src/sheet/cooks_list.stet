@@ -89,13 +89,16 @@ pub view BatchTable() {
 
   <data_table.Table table={@table} label="Batches" cards={false}>
     view cell(row, field) {
+      service = plan.counter.service
+      is_crowded = words.is_day_before(service, row.ready)
+
       match field {
         "start" => if row.has_start {
-          "{words.start(plan.counter.service, row.start)}"
+          <span class.stacked={is_crowded}>{words.cooks_time(service, row.start)}</span>
         } else {
           "Not set"
         }
-        "ready" => "{words.clock(plan.counter.service, row.ready)}"
+        "ready" => <span class.stacked={is_crowded}>{words.cooks_time(service, row.ready)}</span>
         "portions" => "{row.portions.with_commas()}"
         "tenths" => "{(row.tenths / 10).with_commas()}.{row.tenths % 10}"
         "pans" => <span class="pans">{row.pans}</span>
@@ -109,7 +112,7 @@ pub view BatchTable() {
 fn batch_row(number: Int, batch: Batch) -> BatchRow {
   service = plan.counter.service
   pans = batch.pans.map(
-    pan => "{pan.fill} for {pan.place.label()} at {words.clock(service, pan.minute)}"
+    pan => "{pan.fill} for {pan.place.label()} at {words.cooks_time(service, pan.minute)}"
   )
   BatchRow {
     number,

@@ -1,6 +1,6 @@
 // The page as it prints. Chromium applies the print styles here, but doesn't split it into sheets.
 import test_tabs { BoundingBox, BrowserTab, css, open_tab }
-import ../reading { open_kitchen, press, rows, set_students }
+import ../reading { open_early_line, open_kitchen, press, rows, set_service, set_students }
 import ../rules/counter { Counter }
 import ../rules/dish { Allergen, Dish }
 import ../rules/fixtures { counter_of, rice, well_of }
@@ -71,6 +71,16 @@ test "the diagram, the flags, the pans to pull, the refills and the cook's list 
   expect tab.is_visible("Setup sheet: Main line")
   expect tab.has_text(css("#refills"), "Discard hot food after 2 h and cold food after 3 h")
   expect tab.texts(css("body")) == tab.texts(css("#sheet"))
+  expect_nothing_cut_off(tab)
+}
+
+test "a line that's set out the day before prints that time, and its marks fit the paper" {
+  set_time_limit(2m)
+  tab = open_early_line()
+  set_service(tab, [("Opens", "00:10"), ("Closes", "03:10")])
+  print(tab)
+  expect tab.has_text(css("#sheet > header"), "Pans out at 11:50 pm")
+  expect items(tab)[5][0].ends_with("48 for 1A at 11:50 pm, day before")
   expect_nothing_cut_off(tab)
 }
 
