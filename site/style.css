@@ -41,6 +41,11 @@
   gap: 0.75rem;
 }
 
+/* This keeps more labels to one line, and so Save in view. */
+@media (width < 40rem) {
+  .fields { column-gap: 0.4rem; }
+}
+
 .ticks {
   display: grid;
   grid-template-columns: repeat(auto-fill, minmax(7rem, 1fr));

@@ -41,6 +41,14 @@ h3 { margin: 0; font-size: 0.95rem; }
   h3 { margin-top: 0.5rem; }
 }
 
+/* A runner has to see all of a refill on a phone, so its cells wrap. */
+@media screen and (width < 40rem) {
+  #refills :global(:is(td, th)) { width: auto; min-width: 0; padding-inline: 0.25rem; }
+  #refills :global(:is(td + td, th button)) { height: auto; white-space: normal; }
+  #refills :global(th button) { text-align: inherit; }
+  #refills :global(td:nth-child(2)) { width: 30%; min-width: 4rem; overflow-wrap: anywhere; }
+}
+
 @media print {
   #sheet { display: block; padding: 0; border: 0; background: none; font-size: 0.8rem; }
   #sheet > * + *, .lists section + section { margin-top: 0.8rem; }

@@ -1,4 +1,4 @@
-import test_tabs { css, open_tab }
+import test_tabs { BrowserTab, css, open_tab }
 import ../reading { facts, flags, press, rows, set_dish, set_students }
 
 with test_tabs
@@ -133,4 +133,27 @@ test "the diagram has the front pans at the bottom, and the bar on their seam" {
   bar = tab.bounding_box(css(".well:last-child .short-bar"))
   expect left.x < right.x and left.y == right.y and back.y < left.y
   expect (bar.y - left.y).abs() <= 3.0
+}
+
+fn expect_refills_in_sight(tab: BrowserTab) {
+  tab.resize(390, 800)
+  boxes = tab.bounding_boxes(css("#refills :is(th, th *, td)"))
+  expect boxes.all(box => box.x >= 0.0 and box.x + box.width <= 390.0)
+  expect not tab.overflows_horizontally(css("html, #refills div:has(table), #refills td"))
+}
+
+test "on a phone, every column of the refill times shows without scrolling sideways" {
+  set_time_limit(2m)
+  tab = open_tab("/")
+  expect_refills_in_sight(tab)
+  expect rows(tab, "#refills")[0]
+    == "11:49 am | 4A Roast chicken | Empty | 32 portions | 32 portions"
+  expect tab.texts(css("#refills th")) == ["Time", "Pan", "Old pan", "Fill with", "New pan serves"]
+  heading = tab.bounding_box(css("#refills thead"))
+  expect tab.bounding_boxes(css("#refills th *"))
+    .all(box => box.y >= heading.y and box.y + box.height <= heading.y + heading.height)
+
+  set_dish(tab, "Mac and cheese", [("Name", "M".repeat(120)), ("Portion (fl oz)", "1")])
+  expect rows(tab, "#refills").any(row => row.contains("MMM | Discard about 2"))
+  expect_refills_in_sight(tab)
 }
