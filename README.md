@@ -25,11 +25,13 @@ Ctrl+Z undoes a change, and Escape puts down what you've picked. The sample alle
 
 **Every pan's dish is the menu's.** Each pan has its own copy, and it's proved that in any kitchen that the page works on, each copy matches the menu in every field. It's also proved that saving a dish leaves each pan in its slot at its depth, unless its dish has changed between hot and cold, and changes no counter's service. A saved kitchen whose copies differ is mended as it's read. Which pans that keeps, and the notice about it, are only tested.
 
-**Food that would outstay the holding time is flagged.** It's proved that, however pans are filled, there's a flag if, at the estimated demand, any pan or refill would still have food a whole holding time after it went out, before closing, and that the refill list has that food discarded, whether or not a refill follows. It's also proved that no food is scheduled to stay out longer than the kitchen's limit for its heat, or its dish's own.
+**Food that would outstay the holding time is flagged.** It's proved that, however pans are filled, there's a flag if, at the estimated demand, any pan or refill would still have food before closing, a whole holding time after it went out, counting any minutes before opening, and that the refill list has that food discarded, whether or not a refill follows. It's also proved that no food is scheduled to stay out longer than the kitchen's limit for its heat, or its dish's own.
 
 **No pan is overfilled.** It's proved that each pan gets just what its counter's way of filling calls for, which is at least 1 portion, and no more than it holds or than its dish's largest batch. It's also proved that a pan that's filled to need leaves no more than the spare, or one portion if there's none.
 
 **The refills meet the estimated demand.** It's proved that no pan serves more than it was filled with, that a slot's pans together serve its whole demand, and that, to the minute, none is called empty early or refilled late. It's proved that the opening pan always goes out, and a refill only while its slot has portions left to serve. It's also proved that the refill list is in order of time, and has every change of pan and every discard with its portions, and nothing else. A slot's demand is proved to add up to its share of the students, rounded down. Counting the pans that share a dish, spreading the demand over the service, and the portions in a full pan are only tested.
+
+**However early the line is set, nobody is served before opening, and every estimated portion is served.** Both are proved, as is that each opening pan goes out just as early as its counter says. That a counter at 0 minutes has the sheet that it had before is only tested, against the sample counters' old sheets. So is that emptying counts from opening.
 
 **Every pan that goes out is in exactly one batch.** It's proved that the batches have each pan once and nothing else, and that each batch is of its pans' dish, is ready when its first pan goes out, keeps none waiting longer than allowed, is within the largest batch, and has exactly its pans' portions. Its quarts are proved to be rounded up to the tenth. It's also proved that a dish's portions to make are its pans' fills, and never fewer than it serves. That a pan joins the latest batch whenever it can, the starts, and the order of both tables are only tested.
 
@@ -47,7 +49,8 @@ The proofs end at the kitchen, the flags, the refill list and the cook's list, a
 - that the controls make the right change, by mouse or by touch;
 - that the page and the sheet show the results, and all else that's drawn or counted, including the pans to pull;
 - that there are no false alarms, and the flags' advice;
-- that a save or a copy from before there were fills and batches opens;
+- that a save or a copy from before there were fills and batches, or setting out early, opens;
+- that the refill times fit a phone that's 390 pixels wide;
 - that every pan hangs by two opposite edges, in all 45 layouts;
 - that a save which the browser refuses leaves the last one whole, with a warning until one works;
 - that a copy is saved and opened when the browser refuses to save, or can't read its own, and that a refused file changes nothing;
@@ -109,5 +112,6 @@ site/src/rules/ has the rules, with no state or views, and the main claims are i
 
 It uses Stet's look, icons, data tables, tabs, dialogs, menus, toasts, tooltips, shortcuts and undo, the file button from uploads, and the dragging from extra/sortable. These parts were left:
 - `Sortable` orders the rows of a list, and pans are fitted in two dimensions.
+- A data table can turn its rows into cards on a phone. The refill times stay a table, so that a runner can read down the times.
 - `MultiSelect` hides what isn't chosen. The 14 allergens are checkboxes, so that each is read against the recipe.
 - extra/zoomable pans by dragging, which here moves a pan. A narrow screen scrolls the counter instead.
