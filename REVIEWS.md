@@ -1,0 +1,53 @@
+# Reviews
+
+## 2027-01-08, at 5a4bf5a
+
+Three small bugs were found. None is in the proved rules, or in setting out early.
+
+### What was tried
+
+All of it was on the built page, in Chromium.
+
+- 400 random kitchens, against a separate model of README.md's rules. They had services of 1 minute to 24 hours, some across midnight, both ways of filling, and lines set out up to 60 minutes early. The refill times, the batches, the dishes' totals, the number of pans to pull, and the allergen and holding flags all matched.
+- 350 random additions, drags, moves, resizes and removals by mouse, and then Undo back to the start. No pan was lost.
+- Odd numbers and names in the forms, double clicks, changes during playback, two tabs, and refused and unreadable saves.
+- Copies that were empty, cut short, doubled, nested or out of range, and opening two copies and undoing both.
+- The refill times on phones, which fit from 360 pixels up, and PDFs with long names, "day before" marks and batches longer than a sheet.
+- 20,000 students over 24 hours, where a change takes about a second. Rearrange took 4 s on 54 pans, and 25 s on 108.
+
+Not tried: touch, a real phone or printer, or another browser.
+
+### Bugs, worst first
+
+Each starts from the sample kitchen.
+
+**1. Service settings can save to, or delete, the wrong counter when two have one name.**
+- Input: open two tabs. In the first, add two counters, and leave both as they come, named "New counter". In the second, pick the first of those, put Queso in 1A, open Service settings and type 77 students. In the first tab, delete the Main line. Press Save in the second.
+- Right answer: the counter with the Queso has 77 students, or else the form says that it has started over. It was opened for that counter, which the other tab didn't touch.
+- What it did: the form kept the 77 and gave no notice. The empty counter got 77 students, and the one with the Queso kept 300. Pressing Delete counter in place of Save deleted the empty one.
+- With no form open, twins needn't have the same settings. A tab that showed a "Grill" of 100 students went to the next "Grill", of 200, with no notice.
+
+**2. A doubled space gets round the refusal of a dish's name that's taken.**
+- Input: press New dish, and save it as `Peanut  tofu`, with two spaces.
+- Right answer: "There's already a dish called Peanut tofu", as `peanut tofu ` is refused too. The page draws both names alike, so nobody can tell which dish has which allergens.
+- What it did: the menu shows "Peanut tofu" twice. With the new one in 1B, the sheet reads "1B Peanut tofu" with no allergens, and the peanut drip over the rice is no longer flagged.
+
+**3. The largest pan is told to be larger.**
+- Input: make the Main line's Mac and cheese 6 in deep, and set 3,000 students.
+- Right answer: its "Empties fast" flag advises only a second pan, since there's no size above Full.
+- What it did: "No other depth suits. Try a larger size, or a second pan."
+
+### For the owner to decide
+
+These follow README.md, or it's silent on them, but each could hurt somebody.
+
+- **A dish's own holding time can be spent twice.** Give Roast chicken 30 minutes. Its second pan is ready at 11:00 am, goes out at 11:30 am and is eaten until 11:59 am, and the flag doesn't mention it. Should the wait count toward the limit?
+- **Two pans of one dish are taken to empty together.** With Broccoli in 2½ in pans at 3A and 3B, neither is flagged for its holding time. If students keep to the front one, the back one stays out past its 2 hours. The rounding also plans 104 portions, where one pan would get 105.
+- **Pans are cooked only to be thrown out before opening.** Give Roast chicken a 20 minute limit, and set the line out 60 minutes early. Three full pans, 96 portions, are made and discarded by 11:00 am. It's flagged. Should such a dish go out at opening?
+- **A refill can be due at closing.** With 412 students and a late rush, the Main line gets 51 portions of Feta at 2:00 pm, to serve one.
+- **Open a copy can cost the kitchen that was there.** It doesn't ask first, and after a reload Undo can't bring that kitchen back.
+- **An unreadable save can't be got back from the page.** One bad value shows the samples. The next change sets the old text aside, and the warning goes without saying where it is.
+- **A save or a file that's been edited by hand can drop allergens.** If the saved menu lists none for Peanut tofu, its pan loses them and its flag, and the notice goes at the next change. A file with every "allergens" field left out opens with no warning.
+- **A file with an odd id opens, and then New dish fails.** With Melon's id edited to -1, a new hot dish is refused as being "on Salad bar". With 9223372036854775807, saving one panics. The page never writes such ids.
+- **When a save is refused, the warning only says to print the sheet.** It's Save a copy that would keep the changes.
+- **Only a list's first sheet names its counter.** The Main line's cook's list already runs to two, so the second can be mixed up with another counter's.
