@@ -17,47 +17,60 @@ Ctrl+Z undoes a change, and Escape puts down what you've picked. The sample alle
 
 ## The rules that it keeps
 
-**Pans and covers fill each well exactly.** It's proved that every cell of a well is under exactly one pan or cover, and that none sticks out. The 45 layouts are found by a search that checks this when the page is built, and a saved well that breaks it isn't read. The table of pan shapes is only tested.
+Each rule here is proved, except for any part that's called tested or checked. A *slot* is one pan's place in a well, which its refills take in turn. [What the proofs leave out](#what-the-proofs-leave-out) applies to them all, and REVIEWS.md has the known bugs.
 
-**Hot and cold dishes never share a well.** It's proved that a well holds only dishes of its own kind.
+### Wells and allergens
 
-**A spoon that carries a listed allergen over a dish without it is flagged.** This is proved for every straight path from any point of a pan to any point of a 20 cm line across its plate, including paths over the next well. The measurements that place the pans and the plate's middle are only tested.
+**Pans and covers fill each well exactly.** There's no gap or overlap, and nothing sticks out.
 
-**Every pan's dish is the menu's.** Each pan has its own copy, and it's proved that in any kitchen that the page works on, each copy matches the menu in every field. It's also proved that saving a dish leaves each pan in its slot at its depth, unless its dish has changed between hot and cold, and changes no counter's service. A saved kitchen whose copies differ is mended as it's read. Which pans that keeps, and the notice about it, are only tested.
+**Hot and cold dishes never share a well.**
 
-**Food that would outstay the holding time is flagged.** It's proved that, however pans are filled, there's a flag if, at the estimated demand, any pan or refill would still have food before closing, a whole holding time after it went out, counting any minutes before opening, and that the refill list has that food discarded, whether or not a refill follows. It's also proved that no food is scheduled to stay out longer than the kitchen's limit for its heat, or its dish's own.
+**A spoon that carries a listed allergen over a dish without it is flagged.** That covers every straight path from anywhere in a pan to a 20 cm line across the plate, even over the next well.
 
-**No pan is overfilled.** It's proved that each pan gets just what its counter's way of filling calls for, which is at least 1 portion, and no more than it holds or than its dish's largest batch. It's also proved that a pan that's filled to need leaves no more than the spare, or one portion if there's none.
+**Every pan has its dish just as the menu does,** allergens included. Editing a dish changes no counter's settings, and leaves every pan in its slot at its depth, unless the dish has changed between hot and cold.
 
-**The refills meet the estimated demand.** It's proved that no pan serves more than it was filled with, that a slot's pans together serve its whole demand, and that, to the minute, none is called empty early or refilled late. It's proved that the opening pan always goes out, and a refill only while its slot has portions left to serve. It's also proved that the refill list is in order of time, and has every change of pan and every discard with its portions, and nothing else. A slot's demand is proved to add up to its share of the students, rounded down. Counting the pans that share a dish, spreading the demand over the service, and the portions in a full pan are only tested.
+### Holding times, refills and batches
 
-**However early the line is set, nobody is served before opening, and every estimated portion is served.** Both are proved, as is that each opening pan goes out just as early as its counter says. That a counter at 0 minutes has the sheet that it had before is only tested, against the sample counters' old sheets. So is that emptying counts from opening.
+These hold if students come as estimated, and take equally from the pans that share a dish.
 
-**Every pan that goes out is in exactly one batch.** It's proved that the batches have each pan once and nothing else, and that each batch is of its pans' dish, is ready when its first pan goes out, keeps none waiting longer than allowed, is within the largest batch, and has exactly its pans' portions. Its quarts are proved to be rounded up to the tenth. It's also proved that a dish's portions to make are its pans' fills, and never fewer than it serves. That a pan joins the latest batch whenever it can, the starts, and the order of both tables are only tested.
+**Food that would outstay its holding time before closing is flagged,** and the refill times have it discarded on time. The limit is the kitchen's, or the dish's own if that's shorter. It runs from when the pan goes out, even before opening. Time that the food waits before that isn't counted.
 
-**A change loses no pan.** It's proved that adding, moving, resizing or removing a pan, and each step of Rearrange, leaves every other pan on the counter with its dish and depth, and adds no other. The first four are proved to leave the other wells alone, and a refusal changes nothing. Rearrange is proved to keep the service, the plate and each well's heat. The sizes and slots of the other pans in a changed well are only tested, as is that a change is accepted whenever there's room for it.
+**No pan is overfilled.** Each gets just what its counter's [way of filling](#fills-and-batches) calls for: at least 1 portion, and no more than it holds or than its dish's largest batch. A pan that's filled to need has no more left over than the spare, or one portion if there's no spare.
 
-**Nor does it lose another counter.** It's proved that adding, changing or deleting a counter leaves the others and the menu as they were, that deleting a dish changes no counter, and that the mending of a save leaves a sound kitchen as it is. Writing that to the browser and reading it back are only tested.
+**Every estimated portion is served.** A slot's estimate is its share of the students who take its dish, rounded down. No pan serves more than it was given, and to the minute, none is called empty early or refilled late. A refill goes out only if its slot has portions left to serve.
 
-**A copy opens as exactly the kitchen that was saved.** It's proved that any kitchen's file is accepted and gives that kitchen back. That a file needs no mending is checked each time that one is opened. The download and the choice of a file are only tested.
+**However early the line is set, nobody is served before opening.** Every opening pan goes out just as early as its counter says.
 
-These are checked at run time:
-- A pan that's moved or resized has to be on the counter as it was picked, and a resize is refused unless it gets its size.
-- Rearrange checks each move, and drops one that would raise the number of allergen drips or change a size. It's proved that its own count never rises, and the counting and the check on sizes are only tested. It can trade one drip for another, and can miss an arrangement that takes two moves to reach.
+**The refill times list every change of pan and every discard,** in order of time, with their portions, and nothing else.
 
-The proofs end at the kitchen, the flags, the refill list and the cook's list, and say nothing about a call that panics. These are only tested:
-- that the controls make the right change, by mouse or by touch;
-- that the page and the sheet show the results, and all else that's drawn or counted, including the pans to pull;
-- that there are no false alarms, and the flags' advice;
-- that a save or a copy from before there were fills and batches, or setting out early, opens;
-- that the refill times fit a phone that's 390 pixels wide;
-- that every pan hangs by two opposite edges, in all 45 layouts;
-- that a save which the browser refuses leaves the last one whole, with a warning until one works;
-- that a copy is saved and opened when the browser refuses to save, or can't read its own, and that a refused file changes nothing;
-- that a tab doesn't erase another's save, and that an open form keeps its entries;
-- that with the print styles at A4's width, the diagram, the flags, the pans to pull, the refill times and the cook's list all show, and none is cut off.
+**Every pan that goes out is in exactly one batch of its dish.** A batch has just its pans' portions, is ready when the first of them goes out, keeps none waiting longer than allowed, and is within the largest batch. Its quarts are rounded up to the tenth. That a pan joins the latest batch whenever it can, and when each batch starts, are only tested.
 
-No test covers the browser's print dialog, or where the sheets of paper break. Chromium's PDFs were checked by eye, with 24 wells and in dark mode. The cook's list came later, and was only checked by the text of the Main line's PDF, where it starts a new sheet. Touch has only been tried in Chromium's emulation.
+**A dish's portions to make are just what its pans are filled with,** and never fewer than it serves. The figures for each dish under Served and Left over are only tested.
+
+### Changes and copies
+
+**Adding, moving, resizing or removing a pan loses no other.** The others keep their dishes and depths, no extra pan appears, and wells that aren't involved stay as they were. A change that's refused does nothing. These are only tested: the sizes and slots that the well's other pans end up with, that a change is accepted whenever there's room, and the changes in a well's own menu.
+
+**Rearrange keeps every pan's dish and depth,** the counter's settings and each well's heat. It checks each move as it runs, and drops one that would change a size or raise the number of allergen drips. The counting and the check on sizes are only tested. It can trade one drip for another, and can miss an arrangement that takes two moves to reach.
+
+**Adding, changing or deleting a counter leaves the others and the menu as they were.** Deleting a dish changes no counter. That the page picks the counter that you meant is only tested, and it can pick wrongly if two have one name and another tab is in use.
+
+**A copy opens as exactly the kitchen that was saved.** That a file's pans agree with its menu is checked each time that one is opened.
+
+### What the proofs leave out
+
+The proofs are about what the page works out. They don't cover the controls, the drawing or the browser, or a calculation that stops with an error. These are only tested:
+
+- **The figures that the rules start from:** the pans' shapes, the portions in a full pan, where the pans and the plate are, how many pans share a dish, and how the students are spread over the service.
+- **The controls:** that each makes the right change, by mouse or by touch.
+- **What's shown:** that the page and the sheet show the results, the order of the cook's list, the pans to pull, and the support bars, which hold every pan by two opposite edges in all 45 layouts.
+- **The rest of the flags:** that there are no false alarms, the diet and "Empties fast" flags, and all the advice.
+- **Setting out early:** that how fast a pan empties counts from opening, and that at 0 minutes the sample counters have the sheets that they had before.
+- **Saving in the browser:** that a kitchen is written and read back, that a refused save leaves the last one whole and shows a warning, that a tab doesn't erase another's save, and that an open form keeps its entries. A save whose pans disagree with its menu is mended as it's read. It's proved that this leaves a sound kitchen alone, but not which pans it keeps in any other.
+- **Files:** that a copy is downloaded and opened, even when the browser can't save or read its own, that older saves and copies open, and that a refused file changes nothing.
+- **Phones and paper:** that the refill times fit a phone that's 390 pixels wide, and that the whole sheet fits A4's width.
+
+No test covers the browser's print dialog, or where the sheets of paper break. Chromium's PDFs were only checked by eye. Touch has only been tried in Chromium's emulation.
 
 ## Fills and batches
 
