@@ -51,3 +51,62 @@ These follow README.md, or it's silent on them, but each could hurt somebody.
 - **A file with an odd id opens, and then New dish fails.** With Melon's id edited to -1, a new hot dish is refused as being "on Salad bar". With 9223372036854775807, saving one panics. The page never writes such ids.
 - **When a save is refused, the warning only says to print the sheet.** It's Save a copy that would keep the changes.
 - **Only a list's first sheet names its counter.** The Main line's cook's list already runs to two, so the second can be mixed up with another counter's.
+
+## 2027-01-08, second review, at 4e86157
+
+Four more bugs were found, all in the controls. None breaks a proved rule or gives a wrong figure. The three above still stand, since the code hasn't changed.
+
+### What was tried
+
+This looked where the first review didn't. All of it was on the built page, in Chromium.
+
+- Where pans end up, in all 45 layouts: 1,595 moves within a well, 394 between wells, 712 resizes, and a dish added to each pan. No move or resize changed a size needlessly.
+- Rearrange on 107 random counters, which kept every pan and reported the right counts, and 141 suggested depths, each of which cleared its flag.
+- Emulated touch, with slow taps and two fingers, and the keyboard alone. Drags that leave the window, and Ctrl+Z in forms and menus.
+- Times typed key by key, the optional numbers, and names with control characters or half an emoji.
+- A tab that's frozen or brought back with Back, and another tab's Undo under an open form.
+- Sorting the tables. Printing in dark mode, with a form open, and with eight wells.
+- 16 counters and 179 dishes, and phones from 320 pixels wide.
+- Batches of 1 portion for 20,000 students, where a change takes about a second.
+
+Not tried: a real phone, touch screen or printer, or another browser.
+
+### Bugs, worst first
+
+Each starts from the sample kitchen.
+
+**1. A dish that's put on one pan goes to another, and shrinks that one.**
+- Input: on the Main line, pick Queso, and then 1A Jasmine rice, at the front.
+- Right answer: the Queso and the rice share the front half as quarter pans, and the Peanut tofu stays a half. README.md says "Pick a dish and then its place", and that layout exists.
+- What it did: just what picking 1B does. The Queso went to the back, the tofu became a quarter, and the rice was untouched. So the Queso's spoon now carries milk over the rice, which is flagged.
+- Likewise, Queso on 3A Broccoli goes two rows back and halves the Garlic shrimp, and on 4A Roast chicken it halves the Meatballs.
+- With 1A made Two-thirds, Queso on 1B halves the rice, and a cover appears in a well that was full.
+- Across the layouts, there are 46 pans that can be split in two where they stand. For 11, the dish landed wholly outside the pan that was picked.
+
+**2. An open form can lose its entries with no notice.**
+- Input: open two tabs. In the second, edit Peanut tofu and tick sesame. In the first, change its portion to 6, save, and press Undo. Go back to the second, and press Save.
+- Right answer: sesame is saved, or else the form says that it has started over, as README.md promises.
+- What it did: sesame was unticked, and there was no notice. Save closed the form, and the dish still lists only soy and peanut.
+- Service settings does the same. A typed 77 students went back to 420 when the other tab changed a holding time and undid it.
+
+**3. A drop outside the window changes a well that's out of sight.**
+- Input: in a window 640 pixels wide, drag 1A Jasmine rice to the right, and let go 90 pixels past the window's edge.
+- Right answer: nothing changes, as with any other drop off the counter. Well 4 was never on screen.
+- What it did: it swapped the rice with 4B Meatballs, and changed both sizes.
+- At 1,400 by 650, scrolled down 260 pixels, Queso that was let go 65 pixels above the page halved the Mac and cheese.
+
+**4. A slow tap on a pan puts the dish back, where it should place it.**
+- Input: by touch, tap Queso, and then rest a finger on 1B Peanut tofu for 0.3 s without moving it.
+- Right answer: the Queso goes there, as the prompt asks, and as it does for the same tap on a cover.
+- What it did: the prompt went, the pan was selected, and nothing was added or said. Move is dropped in the same way. With a mouse, a click that slips 5 pixels does it.
+
+### For the owner to decide
+
+- **Rearrange can put an allergen over a dish that was clear.** On Taco night it takes the Queso's milk off the Salsa and Guacamole, and puts it over the Black beans. That's flagged, but the notice only says "from 2 to 1". It made a new allergen drip on 36 of the 107 counters.
+- **A new flag on another counter goes unseen.** List sesame for Jasmine rice while on the Main line. Taco night gains two allergen drips, and nothing says so until it's picked.
+- **A new dish starts as Vegan.** Beef stew that's saved with just its name gets no diet flag when its spoon passes over the Broccoli.
+- **A sort carries over to other counters, and onto paper.** Sort the Main line's refills by "Fill with", and print Taco night. Its times run 5:22, 5:44, 6:19, 7:28, 5:22, and the paper doesn't say why.
+- **On a phone, the batches' Quarts and Pans are out of sight,** and nothing shows that they're there. The ticket asked for that to be mended only in the refill times.
+- **On a phone, the counter's tab can be out of sight.** Add a fifth counter at 390 pixels. The tabs still show the first four, and nothing on the first screen names the one that's being changed.
+- **A drag doesn't scroll.** On a phone, a dish can't be dragged to a well that's off screen. Two taps work.
+- **Printing with a form open gives the form and blank pages,** in place of the sheet.
