@@ -1,7 +1,7 @@
 // What's been entered in an open form, while the kitchen changes behind it.
 import json
 import test_tabs { BrowserTab, css, open_tab, role, wait }
-import ../reading { open_kitchen, press }
+import ../reading { open_kitchen, press, set_dish, set_service }
 import ../rules/counter { Counter }
 import ../rules/fixtures { counter_of, rice, satay, tofu, well_of }
 import ../rules/saved { SavedKitchen }
@@ -31,6 +31,30 @@ test "a counter's settings stay open when another tab deletes the counter before
   press(first, ["Salad bar", "Service settings"])
   press(second, ["Service settings", "Delete counter"])
   expect first.value("Name") == "Salad bar"
+}
+
+test "a ticked allergen isn't lost in silence when another tab changes the dish and undoes that" {
+  (first, second) = (open_tab("/"), open_tab("/"))
+  press(first, ["Edit a dish", role(:menuitem, "Peanut tofu")])
+  first.click("sesame")
+  press(second, ["2A Mac and cheese", "6 in deep"])
+  expect first.is_checked("sesame") and not first.has_text(css("dialog"), "started over")
+  set_dish(second, "Peanut tofu", [("Portion (fl oz)", "6")])
+  press(second, ["Undo"])
+  expect not first.is_checked("sesame") and first.value("Portion (fl oz)") == "5"
+  expect first.has_text(css("dialog"), "started over")
+}
+
+test "typed students aren't lost in silence when another tab changes a limit and undoes that" {
+  (first, second) = (open_tab("/"), open_tab("/"))
+  press(first, ["Service settings"])
+  first.type("Students", "77")
+  press(second, ["2A Mac and cheese", "6 in deep"])
+  expect first.value("Students") == "77" and not first.has_text(css("dialog"), "started over")
+  set_service(second, [("Hot food (minutes)", "90")])
+  press(second, ["Undo"])
+  expect first.value("Students") == "420" and first.value("Hot food (minutes)") == "120"
+  expect first.has_text(css("dialog"), "started over")
 }
 
 // The first is this tab's own Rearrange, and the rest are changes in another tab.
