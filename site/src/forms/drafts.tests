@@ -115,6 +115,46 @@ test "a form keeps its entries unless what it shows has changed, and never undoe
   expect json.encode(after).replace("Entered", name) == json.encode(changed)
 }
 
+// Whatever the form shows, each loss needs a notice that wasn't there when the entry was made.
+test "through any run of changes and their undoing, a form keeps an entry or newly says it hasn't" {
+  set_time_limit(2m)
+  controls: List<Text> = each(
+    ["New dish"],
+    ["Edit a dish", role(:menuitem, "Rice")],
+    ["New counter"],
+    ["Service settings"],
+  )
+  wells = [Well.covered(:hot)]
+  tab = open_kitchen([rice], [Counter { name: "Earlier", wells }, counter_of(wells)])
+  press(tab, ["Test"])
+  changes = [Change.pans, :rice, :service, :holding]
+  for first in changes {
+    for second in changes {
+      press(tab, controls)
+      var versions: List<SavedKitchen> = [stored(tab)]
+      for change in [first, second] {
+        enter_through(tab, () => make(tab, change))
+        versions.push(stored(tab))
+      }
+
+      for version in reverse versions[..2] {
+        enter_through(tab, () => tab.store(:local, "kitchen", json.encode(version)))
+      }
+
+      press(tab, ["Cancel"])
+    }
+  }
+}
+
+fn enter_through(tab: BrowserTab, change: fn()) {
+  tab.type("Name", "E")
+  earlier = tab.texts(css("dialog .alert"))
+  change()
+  notices = tab.texts(css("dialog .alert"))
+  expect (tab.value("Name") == "E") == (notices == earlier)
+  expect notices == earlier or notices.any(text => text.contains("started over"))
+}
+
 test "a dish can't be made cold once another tab has put it in a hot well" {
   (first, second) = (open_tab("/"), open_tab("/"))
   press(first, ["Edit a dish", role(:menuitem, "Sausage")])
