@@ -66,7 +66,7 @@ The proofs are about what the page works out. They don't cover the controls, the
 - **What's shown:** that the page and the sheet show the results, the order of the cook's list, the pans to pull, and the support bars, which hold every pan by two opposite edges in all 45 layouts.
 - **The rest of the flags:** that there are no false alarms, the diet and "Empties fast" flags, and all the advice.
 - **Setting out early:** that how fast a pan empties counts from opening, and that at 0 minutes the sample counters have the sheets that they had before.
-- **Saving in the browser:** that a kitchen is written and read back, that a refused save leaves the last one whole and shows a warning, that a tab doesn't erase another's save, and that an open form keeps its entries. A save whose pans disagree with its menu is mended as it's read. It's proved that this leaves a sound kitchen alone, but not which pans it keeps in any other.
+- **Saving in the browser:** that a kitchen is written and read back, that a refused save leaves the last one whole and shows a warning, that a tab doesn't erase another's save, and that an open form keeps its entries or says that it has started over. A save whose pans disagree with its menu is mended as it's read. It's proved that this leaves a sound kitchen alone, but not which pans it keeps in any other.
 - **Files:** that a copy is downloaded and opened, even when the browser can't save or read its own, that older saves and copies open, and that a refused file changes nothing.
 - **Phones and paper:** that the refill times fit a phone that's 390 pixels wide, and that the whole sheet fits A4's width.
 
@@ -111,7 +111,7 @@ The brief leaves these out, and they're settled as follows.
 - A pan's facts give its opening fill if that's short of full. Their "Empties" counts every pan, including a last one that the flag ignores.
 - Only a dish's own holding time limits its wait, and the kitchen's holding times don't. Two dishes that share a name are made apart.
 - Notices are at the bottom left, clear of the Flags panel. In a window under about 1,000 pixels wide, that panel is as wide as the page, and can still scroll under them. A new notice about the arrangement replaces the last, and leaves those about files and other tabs.
-- A change in another tab clears Undo here. An open form keeps its entries, unless what it shows was changed, and then it starts over and says so. The counter in view is followed by its name.
+- A change in another tab clears Undo here. An open form keeps its entries, unless what it shows was changed, and then it starts over and says so. The notice stays even if that change is undone, and counts the times if there's more than one. The counter in view is followed by its name.
 - If a tab has missed another's save, its next change is refused with a notice, and it catches up. If it also has changes that the browser refused, it keeps those on screen, and saves nothing until it's reloaded.
 
 ## The code

@@ -10,7 +10,7 @@ import ../rules/service { MinuteOfDay, Rush }
 import ../rules/spoon { Plate }
 import ../rules/well { Well }
 import ../words
-import ./restart { RestartNotice }
+import ./restart { RestartNotice, restarts }
 
 fn blank_counter() -> Counter {
   Counter {
@@ -27,18 +27,17 @@ pub view CounterForm(is_new: Bool, on.close) {
     Counter { ..plan.counter, wells: blank_counter().wells }
   }
 
-  live shown = (@settings, plan.kitchen.holding)
-  var at_opening = @shown
+  live restarted = restarts((@settings, plan.kitchen.holding))
 
   <CounterDialog
-    key={@shown}
+    key={@restarted.count}
     is_new={is_new}
-    has_restarted={@shown != @at_opening}
+    restart_count={@restarted.count}
     on.close={on.close()}
   />
 }
 
-view CounterDialog(is_new: Bool, has_restarted: Bool, on.close) {
+view CounterDialog(is_new: Bool, restart_count: Int, on.close) {
   var draft = if is_new { blank_counter() } else { plan.counter }
   var name: Text = @draft.name
   var holding = plan.kitchen.holding
@@ -69,7 +68,7 @@ view CounterDialog(is_new: Bool, has_restarted: Bool, on.close) {
       <h2 id="counter-title">
         if is_new { "Add a counter" } else { "Counter and service" }
       </h2>
-      if has_restarted { <RestartNotice/> }
+      <RestartNotice count={restart_count}/>
       <label>"Name" <input autofocus value={edit @name}/></label>
       if @trimmed.is_blank() {
         <p class="alert danger" role="alert">"Give the counter a name."</p>

@@ -4,22 +4,22 @@ import widgets/dialog
 import ../plan
 import ../rules/dish { Allergen, Color, Diet, Dish, Heat, Texture }
 import ../words
-import ./restart { RestartNotice }
+import ./restart { RestartNotice, restarts }
 
 // `id` is none for a new dish.
 pub view DishForm(id: Int?, on.close) {
   live original: Dish? = copy plan.kitchen.dishes.first_where(dish => dish.id == id)
-  var at_opening = @original
+  live restarted = restarts(@original)
 
   <DishDialog
-    key={@original}
+    key={@restarted.count}
     original={@original}
-    has_restarted={@original != @at_opening}
+    restart_count={@restarted.count}
     on.close={on.close()}
   />
 }
 
-view DishDialog(original: Dish?, has_restarted: Bool, on.close) {
+view DishDialog(original: Dish?, restart_count: Int, on.close) {
   var draft = original else Dish { id: -1, name: "New dish", heat: :hot }
   var name: Text = original?.name else ""
   var problem: Text? = none
@@ -50,7 +50,7 @@ view DishDialog(original: Dish?, has_restarted: Bool, on.close) {
       <h2 id="dish-title">
         if original is some(dish) { "Edit {dish.name}" } else { "Add a dish" }
       </h2>
-      if has_restarted { <RestartNotice/> }
+      <RestartNotice count={restart_count}/>
       <label>"Name" <input autofocus value={edit @name}/></label>
       <Allergens allergens={edit @draft.allergens}/>
       <Details dish={edit @draft} is_heat_fixed={@keeps_heat and not @served_on.is_empty()}/>
