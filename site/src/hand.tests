@@ -16,6 +16,64 @@ test "a dish is picked and then placed, and a second one divides the well" {
   expect tab.count(css(".prompt")) == 0 and tab.count(css("#scene .bar")) == 1
 }
 
+test "a dish that's put on the front pan shares its place, by two clicks or by a drag" {
+  set_time_limit(2m)
+  tab = open_tab("/")
+  tab.resize(1440, 1000)
+  if each(true, false) {
+    tab.drag("Add Queso", "1A Jasmine rice")
+  } else {
+    for name in ["Add Queso", "1A Jasmine rice"] { tab.click(name) }
+  }
+
+  expect well(tab, 1)
+    == "Queso | 1A · 1/4 × 4 in | Jasmine rice | 1B · 1/4 × 4 in | Peanut tofu | 1C · 1/2 × 4 in"
+  expect tab.is_visible("To fit the well, Jasmine rice (1B) is now a 1/4 pan.")
+  expect flags(tab).size == 8
+  expect flags(tab).filter(flag => flag.contains("(1")) == [
+    "The spoon from Queso (1A) carries milk over Jasmine rice (1B).",
+    "The spoon from Peanut tofu (1C) carries soy and peanut over Queso (1A).",
+    "The spoon from Peanut tofu (1C) carries soy and peanut over Jasmine rice (1B).",
+  ]
+
+  tab.click("Undo")
+  expect well(tab, 1) == "Jasmine rice | 1A · 1/2 × 4 in | Peanut tofu | 1B · 1/2 × 4 in"
+  expect tab.is_disabled("Undo")
+}
+
+test "a dish divides the very pan that it's put on, even if the well has a cover" {
+  (controls, number, expected): (List<Text>, Int, Text) = each(
+    (
+      ["Add Queso", "3B Carrots"],
+      3,
+      "Broccoli | 3A · 1/3 × 4 in | Queso | 3B · 1/6 × 4 in | Carrots | 3C · 1/6 × 6 in | Garlic shrimp | 3D · 1/3 × 4 in",
+    ),
+    (
+      ["Add Queso", "4A Roast chicken"],
+      4,
+      "Queso | 4A · 1/4 × 4 in | Meatballs | 4B · 1/2L × 4 in | Roast chicken | 4C · 1/4 × 4 in",
+    ),
+    (
+      ["1A Jasmine rice", "Two-thirds pan", "Add Queso", "1B Peanut tofu"],
+      1,
+      "Jasmine rice | 1A · 2/3 × 4 in | Queso | 1B · 1/6 × 4 in | Peanut tofu | 1C · 1/6 × 4 in",
+    ),
+    (
+      ["1B Peanut tofu", "Remove", "Add Queso", "1A Jasmine rice"],
+      1,
+      "Queso | 1A · 1/4 × 4 in | Jasmine rice | 1B · 1/4 × 4 in | 1/2 cover",
+    ),
+    (
+      ["1B Peanut tofu", "Remove", "Add Queso", "1B Cover"],
+      1,
+      "Jasmine rice | 1A · 1/2 × 4 in | Queso | 1B · 1/2 × 4 in",
+    ),
+  )
+  tab = open_tab("/")
+  reading.press(tab, controls)
+  expect well(tab, number) == expected
+}
+
 test "a selected cover takes the next dish, unless one is hot and the other cold" {
   tab = open_tab("/")
   tab.click("Breakfast")
