@@ -7,7 +7,7 @@ import ./fitting { Priority, Wish }
 import ./layout { Slot }
 import ./measures { Area, slot_area }
 import ./service { Service }
-import ./sizes { PanSize }
+import ./sizes { PanSize, cells }
 import ./spoon { Plate }
 import ./well { Pan, Refit, Refusal, Request, Well, count_in_one, count_in_two }
 
@@ -124,6 +124,14 @@ pub fn Counter.add_dish(edit self, target: Place, dish: Dish) -> Outcome {
   claim if succeeds {
     @pan_at(result.landed)?.pan == added
       and every pan: Pan { @count_of(pan) == old @count_of(pan) + Int(pan == added) }
+  }
+
+  // A pan of a third or more gives up half of its place, and nothing else moves.
+  claim if (old self).pan_at(target) is some(host)
+      and 3 * host.slot.size.columns * host.slot.size.rows >= cells * cells {
+    succeeds == (dish.heat == host.pan.dish.heat)
+      and (fails
+        or @wells[target.well].is_divided_from(old @wells[target.well], target.slot, added))
   }
 
   near = @slot_at(target) else panic("there's no such place")

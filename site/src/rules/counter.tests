@@ -110,6 +110,27 @@ test "in every layout, a change is refused only if no layout has room for it" {
   }
 }
 
+// The claim doesn't say that a full pan is cut across, or how the slots are lettered.
+test "in every layout, a divided pan gets the next size down, in a layout that's listed" {
+  slots = layouts[each(0..layouts.size)].slots
+  before = counter_of([well_of(slots.map(slot => (rice, slot.size)))])
+  for (whole, half) in [
+    (PanSize.full, PanSize.half),
+    (:two_thirds, :third),
+    (:half, :quarter),
+    (:half_long, :quarter),
+    (:third, :sixth),
+  ] {
+    for placed in before.pans().filter(it => it.slot.size == whole) {
+      var counter = copy before
+      outcome = counter.add_dish(placed.place, tofu)
+      expect counter.slot_at(outcome.landed) == Slot { ..placed.slot, size: half }
+      expect outcome.resized.map(place => counter.slot_at(place)?.size) == [half]
+      expect layouts.has(counter.wells[0].layout)
+    }
+  }
+}
+
 fn is_accepted(change: fn() -> Outcome fails Refusal) -> Bool {
   _ = change() catch _ { return false }
   true

@@ -14,6 +14,15 @@ pub fn Slot.covers(self, column: Int, row: Int) -> Bool {
   @column <= column < @end_column() and @row <= row < @end_row()
 }
 
+// Whether two slots of one size take up just this one's place, with the first at its front left.
+pub spec fn Slot.is_halved_into(self, first: Slot, second: Slot) -> Bool {
+  first.size == second.size and first.covers(@column, @row) and every row in 0..cells {
+    every column in 0..cells {
+      Int(first.covers(column, row)) + Int(second.covers(column, row)) == Int(@covers(column, row))
+    }
+  }
+}
+
 fn Slot.is_inside_well(self) -> Bool { @end_column() <= cells and @end_row() <= cells }
 
 // Slots that fill a well exactly: none sticks out, and every cell is under just one.

@@ -2,7 +2,7 @@
 import json { Json }
 import ./dish { Dish, Heat, has_unique_ids }
 import ./fitting { Wish, fit }
-import ./layout { Layout, layouts }
+import ./layout { Layout, Slot, layouts }
 import ./sizes { Depth, PanSize }
 
 pub data Pan { dish: Dish, depth: Depth }
@@ -29,6 +29,24 @@ pub fn Well.is_empty(self) -> Bool { @pans.all(pan => pan is none) }
 
 // Counts the pans that have this one's dish and depth.
 pub spec fn Well.count_of(self, pan: Pan) -> Int { @pans.count(entry => entry == pan) }
+
+// Whether this pan, or a cover if it's none, has just this size and position.
+pub spec fn Well.has_at(self, slot: Slot, entry: Pan?) -> Bool {
+  any index in 0..@pans.size { @layout.slots[index] == slot and @pans[index] == entry }
+}
+
+// Whether `added` and the pan that was at `index` have half of its place each, and nothing else has
+// moved.
+pub spec fn Well.is_divided_from(self, before: Well, index: Size, added: Pan) -> Bool {
+  (every other, slot in before.layout.slots { other == index or @has_at(slot, before.pans[other]) })
+    and any first in 0..@pans.size {
+      any second in 0..@pans.size {
+        before.layout.slots[index].is_halved_into(@layout.slots[first], @layout.slots[second])
+          and @pans[first] == added
+          and @pans[second] == before.pans[index]
+      }
+    }
+}
 
 // `seats` has the slot that each pan got, and `resized` has those that aren't the size it asked
 // for.
