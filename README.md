@@ -7,7 +7,7 @@ It's written in Stet, whose pages are experimental, and has only been tried in C
 ## Using it
 
 1. Pick a counter. **Service settings** has its hours, its crowd, how early it's set out, how its pans are filled, and the kitchen's holding times and waits, and each well's sign has a menu.
-2. Pick a dish and then its place, or drag it there. The well divides to make room, and covers close the rest.
+2. Pick a dish and then its place, or drag it there. A pan of a third or more divides where it stands, even if the well has a cover. For a smaller one, the well is fitted again, and covers close the rest.
 3. Select a pan to change its dish, size or depth. Drag it, or press **Move**, to swap it with another.
 4. Clear the flags, by hand or with **Rearrange**. **Play the service** shows the pans emptying.
 5. **Print sheet** prints the diagram, any flags that are left, the pans to pull, the refill times and the cook's list.
@@ -49,7 +49,9 @@ These hold if students come as estimated, and take equally from the pans that sh
 
 ### Changes and copies
 
-**Adding, moving, resizing or removing a pan loses no other.** The others keep their dishes and depths, no extra pan appears, and wells that aren't involved stay as they were. A change that's refused does nothing. These are only tested: the sizes and slots that the well's other pans end up with, that a change is accepted whenever there's room, and the changes in a well's own menu.
+**A dish that's put on a pan of a third or more takes half of that pan's place, and nothing else moves.** It gets the front or left half, the pan's own dish keeps the other, and it's only refused if it's of the other heat. That a full pan becomes two halves, and not two half-longs, and how the slots are then lettered, are only tested.
+
+**Adding, moving, resizing or removing a pan loses no other.** The others keep their dishes and depths, no extra pan appears, and wells that aren't involved stay as they were. A change that's refused does nothing. Apart from dividing such a pan, these are only tested: the sizes and slots that the well's other pans end up with, that a change is accepted whenever there's room, and the changes in a well's own menu.
 
 **Rearrange keeps every pan's dish and depth,** the counter's settings and each well's heat. It checks each move as it runs, and drops one that would change a size or raise the number of allergen drips. The counting and the check on sizes are only tested. It can trade one drip for another, and can miss an arrangement that takes two moves to reach.
 

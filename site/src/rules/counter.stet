@@ -7,7 +7,7 @@ import ./fitting { Priority, Wish }
 import ./layout { Slot }
 import ./measures { Area, slot_area }
 import ./service { Service }
-import ./sizes { PanSize, cells }
+import ./sizes { PanSize, cells, halved }
 import ./spoon { Plate }
 import ./well { Pan, Refit, Refusal, Request, Well, count_in_one, count_in_two }
 
@@ -135,22 +135,20 @@ pub fn Counter.add_dish(edit self, target: Place, dish: Dish) -> Outcome {
   }
 
   near = @slot_at(target) else panic("there's no such place")
-  size = if @pan_at(target) is none { near.size } else { halved(near.size) }
+  (pan, is_on_pan) = (Pan { dish, depth: :medium }, @pan_at(target) is not none)
+  if is_on_pan and near.size.can_be_halved() {
+    slot = @wells[target.well].divide(target.slot, pan)
+    return Outcome { landed: target, resized: [Place { ..target, slot }] }
+  }
+
+  size = if is_on_pan { halved(near.size) } else { near.size }
   wish = Wish { size, near, priority: :newcomer }
-  refit = @wells[target.well].refitted([], [Request { pan: Pan { dish, depth: :medium }, wish }])
+  refit = @wells[target.well].refitted([], [Request { pan, wish }])
   @wells[target.well] = refit.well
 
   // The new pan had no size to change from.
   Outcome { landed, resized } = Outcome(target.well, refit)
   Outcome { landed, resized: resized.filter(place => place != landed) }
-}
-
-table halved(size: PanSize) -> PanSize {
-  :full               => :half
-  :two_thirds         => :third
-  :half or :half_long => :quarter
-  :third or :quarter  => :sixth
-  :sixth or :ninth    => :ninth
 }
 
 // The well's other pans change size too, if they have to.

@@ -1,6 +1,6 @@
 // The ways to divide a well into standard sizes.
 import json { Json }
-import ./sizes { PanSize, cells }
+import ./sizes { PanSize, cells, halved }
 
 pub type Cell = Int where 0 <= it < cells
 
@@ -35,6 +35,34 @@ pub type Layout { pub readonly slots: List<Slot> }
 pub Layout is Json
 
 pub fn Layout.undivided() -> Layout { Layout { slots: [Slot { size: :full, column: 0, row: 0 }] } }
+
+// Cuts a slot in two. The front or left half keeps its index, and the other's is returned.
+pub fn Layout.divide(edit self, index: Size) -> Size {
+  require index < @slots.size and @slots[index].size.can_be_halved()
+  claim index < result < @slots.size and @slots.size == old @slots.size + 1
+  claim (old @slots[index]).is_halved_into(@slots[index], @slots[result])
+  claim every other, slot in old @slots {
+    other == index or @slots[other + Int(other >= result)] == slot
+  }
+
+  (first, second) = @slots[index].halves()
+  ahead = @slots[index + 1..].count(it => (it.row, it.column) < (second.row, second.column))
+  @slots[index] = first
+  @slots.insert(index + 1 + ahead, second)
+  index + 1 + ahead
+}
+
+fn Slot.halves(self) -> (Slot, Slot) {
+  require @size.can_be_halved() and @is_inside_well()
+  claim @is_halved_into(result.0, result.1) and result.0.is_inside_well() and result.1.is_inside_well()
+
+  first = Slot { ..self, size: halved(@size) }
+  if first.size.rows == @size.rows {
+    (first, Slot { ..first, column: first.end_column() })
+  } else {
+    (first, Slot { ..first, row: first.end_row() })
+  }
+}
 
 // There are few enough layouts to find them all when the page is built. Each lists its slots from
 // front to back, and then from left to right.

@@ -17,6 +17,17 @@ pub table PanSize | label: Str   | mark: Str | columns: Int | rows: Int | volume
   ninth           | "Ninth"      | "1/9"     | 2            | 2         | [6, 11, 15]
 }
 
+// The size for a dish that shares this one's room. It's just half of a third or more.
+pub table halved(size: PanSize) -> PanSize {
+  :full               => :half
+  :two_thirds         => :third
+  :half or :half_long => :quarter
+  :third or :quarter  => :sixth
+  :sixth or :ninth    => :ninth
+}
+
+pub fn PanSize.can_be_halved(self) -> Bool { self is not (:quarter | :sixth | :ninth) }
+
 pub table Depth | label: Str | millimeters: Int {
   shallow       | "2½ in"    | 65
   medium        | "4 in"     | 100

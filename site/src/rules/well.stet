@@ -168,6 +168,22 @@ pub fn Well.fill(edit self, index: Size, take pan: Pan) {
   @pans[index] = pan
 }
 
+// Puts a pan in the front or left half of a slot. Returns the slot that has what was there.
+pub fn Well.divide(edit self, index: Size, pan: Pan) -> Size {
+  require index < @pans.size and @layout.slots[index].size.can_be_halved()
+  claim fails == (pan.dish.heat != @heat) and @heat == old @heat
+  claim if fails { identical(self, old self) }
+  claim if succeeds { @pans.get(index) == some(some(pan)) and @is_divided_from(old self, index, pan) }
+  claim if succeeds {
+    every other: Pan { @count_of(other) == old @count_of(other) + Int(other == pan) }
+  }
+
+  if pan.dish.heat != @heat { fail Refusal.wrong_heat(pan.dish) }
+  second = @layout.divide(index)
+  @pans.insert(second, replace(edit @pans[index], pan))
+  second
+}
+
 // Gives each pan the menu's version of its dish. If none suits this well, a cover replaces it.
 pub fn Well.follow_menu(edit self, menu: [Dish]) {
   claim @follows(menu)
