@@ -1,5 +1,7 @@
+import json
 import test_tabs { BrowserTab, css, open_tab, role }
-import ../reading { facts, flags, well }
+import ../reading { facts, flags, open_copy, press, well }
+import ../samples { sample_kitchen }
 
 with test_tabs
 
@@ -50,6 +52,42 @@ test "a blank name, a name that's taken and a bad portion aren't saved" {
   tab.click("Save")
   tab.click("Cancel")
   expect tab.is_disabled("Undo")
+}
+
+test "a name that only differs in what can't be seen is taken, for a new dish or a renamed one" {
+  controls: List<Text> = each(["New dish"], ["Edit a dish", role(:menuitem, "Queso")])
+  tab = open_tab("/")
+  press(tab, controls)
+  tab.type("Name", each("Peanut  tofu", "Peanut\u{a0}tofu", "Peanut \u{200b}tofu"))
+  press(tab, ["Save"])
+  expect tab.is_visible("There's already a dish called Peanut tofu.") and tab.is_disabled("Undo")
+}
+
+test "a name that can be told from the others is accepted" {
+  tab = open_tab("/")
+  name = each("Peanut tofu 2", "Peanuttofu")
+  press(tab, ["New dish"])
+  tab.type("Name", name)
+  press(tab, ["Save"])
+  expect tab.is_visible("Add {name}")
+}
+
+test "a save or a copy with two dishes that look alike opens, and one of them can be renamed" {
+  var kitchen = sample_kitchen()
+  kitchen.dishes.push(Dish { id: 99, name: "Peanut  tofu", heat: :hot })
+  tab = open_tab("/")
+  if each(true, false) {
+    open_copy(tab, json.encode(kitchen))
+  } else {
+    tab.store(:local, "kitchen", json.encode(kitchen))
+    tab.reload()
+  }
+
+  expect tab.count(css("#menu .dish", text: "Peanut tofu")) == 2 and tab.count(css(".alert")) == 0
+  press(tab, ["1B Peanut tofu", "Edit this dish"])
+  tab.type("Name", "Satay")
+  press(tab, ["Save"])
+  expect tab.is_visible("1B Satay")
 }
 
 test "a canceled edit changes nothing, and a saved one renames the pan" {
