@@ -3,6 +3,7 @@ import unicode
 import widgets/dialog
 import ../plan
 import ../rules/dish { Allergen, Color, Diet, Dish, Heat, Texture }
+import ../rules/names { name_key }
 import ../words
 import ./restart { RestartNotice, restarts }
 
@@ -81,9 +82,9 @@ view DishDialog(original: Dish?, restart_count: Int, on.close) {
 // Two dishes with one name could have different allergens, and nobody could tell which was which.
 fn problem_with(name: Str, id: Int) -> Text? {
   if name.is_blank() { return "Give the dish a name." }
-  key = unicode.name_key(name)
+  key = name_key(name)
   twin = try plan.kitchen.dishes.first_where(
-    dish => dish.id != id and unicode.name_key(dish.name) == key
+    dish => dish.id != id and name_key(dish.name) == key
   )
   "There's already a dish called {twin.name}."
 }
