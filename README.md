@@ -65,6 +65,7 @@ The proofs are about what the page works out. They don't cover the controls, the
 
 - **The figures that the rules start from:** the pans' shapes, the portions in a full pan, where the pans and the plate are, how many pans share a dish, and how the students are spread over the service.
 - **The controls:** that each makes the right change, by mouse or by touch.
+- **Names:** that a dish can't be given one that's taken.
 - **What's shown:** that the page and the sheet show the results, the order of the cook's list, the pans to pull, and the support bars, which hold every pan by two opposite edges in all 45 layouts.
 - **The rest of the flags:** that there are no false alarms, the diet and "Empties fast" flags, and all the advice.
 - **Setting out early:** that how fast a pan empties counts from opening, and that at 0 minutes the sample counters have the sheets that they had before.
@@ -102,6 +103,7 @@ The brief leaves these out, and they're settled as follows.
 - If the menu and the pans disagree in the browser's own copy, the menu wins, even if it lists fewer allergens, and a notice names the dishes until the next save. The page never saves such a kitchen itself. A dish that's only in a pan goes back on the menu, one that the menu gives the other heat leaves its well, and of two with one id, the first stays.
 - If any of the browser's own copy can't be read, the page shows the samples, and the next change sets the old text aside as "kitchen.unread". A browser that's killed can lose its last minute of saves, and of two tabs that save in the same instant, one can lose.
 - A file is never mended. It's refused, and nothing changes, if it can't be read, has a field that the page doesn't know, has a value out of range or a well that's misfilled or mixes hot and cold, gives two dishes one id, or has pans that disagree with its menu. Two dishes may share a name in it, as they may in the browser's own copy, so that any kitchen that's shown can be saved and opened.
+- The dish form refuses a name that another dish has. It ignores case, how an accent was typed, white space at either end and characters that show nothing, and counts any run of white space as one space. So a name that shows nothing is blank. **Letters that only look alike aren't caught,** such as a Latin and a Cyrillic "a", or "l" and "I". Saves and copies that already have two such names still open, and the form then asks for another name before it saves either dish.
 - The refill list and the cook's list show and print 1,000 rows at a time, and say so if there are more. Each starts on a new sheet, headed with the counter's name and hours.
 - On a phone, the refill times wrap to fit, so that a runner needn't scroll sideways.
 - The sample allergens, volumes and times are only examples.

@@ -81,11 +81,9 @@ view DishDialog(original: Dish?, restart_count: Int, on.close) {
 
 // Two dishes with one name could have different allergens, and nobody could tell which was which.
 fn problem_with(name: Str, id: Int) -> Text? {
-  if name.is_blank() { return "Give the dish a name." }
   key = name_key(name)
-  twin = try plan.kitchen.dishes.first_where(
-    dish => dish.id != id and name_key(dish.name) == key
-  )
+  if key.is_empty() { return "Give the dish a name." }
+  twin = try plan.kitchen.dishes.first_where(dish => dish.id != id and name_key(dish.name) == key)
   "There's already a dish called {twin.name}."
 }
 

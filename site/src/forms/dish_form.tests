@@ -44,6 +44,9 @@ test "a blank name, a name that's taken and a bad portion aren't saved" {
   tab.click("New dish")
   tab.click("Save")
   expect tab.is_visible("Give the dish a name.")
+  tab.type("Name", "\u{200b}")
+  tab.click("Save")
+  expect tab.is_visible("Give the dish a name.")
   tab.type("Name", "queso")
   tab.click("Save")
   expect tab.is_visible("There's already a dish called Queso.")
