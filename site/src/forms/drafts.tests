@@ -29,8 +29,10 @@ test "a new dish outlasts another tab's change to a pan" {
 test "a counter's settings stay open when another tab deletes the counter before it" {
   (first, second) = (open_tab("/"), open_tab("/"))
   press(first, ["Salad bar", "Service settings"])
+  first.type("Students", "77")
   press(second, ["Service settings", "Delete counter"])
-  expect first.value("Name") == "Salad bar"
+  expect first.value("Name") == "Salad bar" and first.value("Students") == "77"
+  expect first.count(css(".toast, .alert")) == 0
 }
 
 test "a ticked allergen isn't lost in silence when another tab changes the dish and undoes that" {
