@@ -1,8 +1,11 @@
 // Which counter a tab and its form are on, while another tab changes the counters.
 import json
-import test_tabs { BrowserTab, css, open_tab, wait }
-import ./reading { press, set_students }
+import test_tabs { BrowserTab, css, open_blank_tab, open_tab, wait }
+import ./reading { open_copy, open_kitchen, press, set_service, set_students }
+import ./rules/counter { Counter }
+import ./rules/dish { Heat }
 import ./rules/saved { SavedKitchen }
+import ./rules/well { Well }
 import ./samples { sample_kitchen }
 
 with test_tabs
@@ -69,4 +72,78 @@ test "when its counter is deleted, a form closes, and the tab says so until that
     "Service settings was closed and nothing was saved, since Salad bar was deleted or replaced."
   ) == has_form
   expect stored(first).counters == sample_kitchen().counters.filter(it => it.name != "Salad bar")
+}
+
+type Step = add | delete_first | delete_second | delete_last | rename | open_another | undo
+
+// These are alike in every way, and are just what New counter makes.
+fn triplets() -> List<Counter> {
+  wells = [Heat.hot, :hot, :cold].map(Well.covered)
+  List.filled(3, Counter { name: "New counter", wells })
+}
+
+// The model tells the counters apart by numbers, and keeps a list of those for each version.
+fn take_step(tab: BrowserTab, step: Step, unused: Int, edit versions: List<List<Int>>) {
+  var numbers = versions[versions.size - 1]
+  match step {
+    :add => {
+      press(tab, [css(".new-counter"), "Save"])
+      numbers.push(unused)
+    }
+    :delete_first | :delete_second | :delete_last => {
+      index = if step == :delete_last { numbers.size - 1 } else { Int(step == :delete_second) }
+      delete(tab, counter_tab(index))
+      _ = numbers.remove(index)
+    }
+    :rename => {
+      press(tab, [counter_tab(1)])
+      set_service(tab, [("Name", "{unused}")])
+    }
+    :open_another => {
+      counters = triplets().map(it => Counter { ..it, spare: unused })
+      open_copy(tab, json.encode(SavedKitchen { dishes: [], counters }))
+      numbers = [unused, unused + 1, unused + 2]
+    }
+    :undo => {
+      if versions.size > 1 {
+        press(tab, ["Undo"])
+        _ = versions.pop()
+      }
+
+      return
+    }
+  }
+
+  versions.push(numbers)
+}
+
+// The watching tab is frozen, so it only hears how things ended up.
+test "whatever another tab does, a form changes just its own counter, or closes and says so" {
+  set_time_limit(2m)
+  steps = [Step.all[each(0..Step.all.size)], Step.all[each(0..Step.all.size)]]
+  changer = open_kitchen([], triplets())
+  watchers = [1, 2].map(number => {
+    tab = open_blank_tab(browser: "watcher {number}")
+    tab.store(:local, "kitchen", changer.stored(:local, "kitchen"))
+    tab.visit("/")
+    press(tab, [counter_tab(number), "Service settings"])
+    (number, tab)
+  })
+
+  var versions: List<List<Int>> = [[0, 1, 2]]
+  for index, step in steps { take_step(changer, step, 20 + 10 * index, edit versions) }
+  for (number, tab) in watchers {
+    tab.store(:local, "kitchen", changer.stored(:local, "kitchen"))
+    var expected = stored(changer).kitchen().counters
+    if versions[versions.size - 1].find(number) is some(index) {
+      expect is_on(tab, index) and notices(tab) == ""
+      tab.type("Students", "77")
+      press(tab, ["Save"])
+      expected[index].service.students = 77
+    } else {
+      expect notices(tab).contains("was closed") and notices(tab).contains("this tab went to")
+    }
+
+    expect tab.count(css("dialog")) == 0 and stored(tab).kitchen().counters == expected
+  }
 }
