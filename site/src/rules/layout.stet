@@ -54,7 +54,9 @@ pub fn Layout.divide(edit self, index: Size) -> Size {
 
 fn Slot.halves(self) -> (Slot, Slot) {
   require @size.can_be_halved() and @is_inside_well()
-  claim @is_halved_into(result.0, result.1) and result.0.is_inside_well() and result.1.is_inside_well()
+  claim @is_halved_into(result.0, result.1)
+    and result.0.is_inside_well()
+    and result.1.is_inside_well()
 
   first = Slot { ..self, size: halved(@size) }
   if first.size.rows == @size.rows {

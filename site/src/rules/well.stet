@@ -173,7 +173,10 @@ pub fn Well.divide(edit self, index: Size, pan: Pan) -> Size {
   require index < @pans.size and @layout.slots[index].size.can_be_halved()
   claim fails == (pan.dish.heat != @heat) and @heat == old @heat
   claim if fails { identical(self, old self) }
-  claim if succeeds { @pans.get(index) == some(some(pan)) and @is_divided_from(old self, index, pan) }
+  claim if succeeds {
+    @pans.get(index) == some(some(pan)) and @is_divided_from(old self, index, pan)
+  }
+
   claim if succeeds {
     every other: Pan { @count_of(other) == old @count_of(other) + Int(other == pan) }
   }
