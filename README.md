@@ -55,9 +55,9 @@ These hold if students come as estimated, and take equally from the pans that sh
 
 **Rearrange keeps every pan's dish and depth,** the counter's settings and each well's heat. It checks each move as it runs, and drops one that would change a size or raise the number of allergen drips. The counting and the check on sizes are only tested. It can trade one drip for another, and can miss an arrangement that takes two moves to reach.
 
-**Adding, changing or deleting a counter leaves the others and the menu as they were.** Deleting a dish changes no counter. That the page picks the counter that you meant is only tested, and it can pick wrongly if two have one name and another tab is in use.
+**Adding, changing or deleting a counter leaves the others and the menu as they were.** Deleting a dish changes no counter. No two counters in a kitchen have one id, and a change or a deletion goes to the one with the id that it's given. That a form gives its own counter's id, and that a tab [stays on its counter](#counters-and-other-tabs), are only tested.
 
-**A copy opens as exactly the kitchen that was saved.** That a file's pans agree with its menu is checked each time that one is opened.
+**A copy opens as exactly the kitchen that was saved.** A counter in a file that has no id of its own gets one, and is otherwise as the file has it. That a file's pans agree with its menu is checked each time that one is opened.
 
 ### What the proofs leave out
 
@@ -91,6 +91,14 @@ No test covers the browser's print dialog, or where the sheets of paper break. C
 - **An opening pan's holding time runs from when it's set out,** as any pan's does. So it can be flagged and discarded sooner, and its need is only what's taken by then. Set out 20 minutes early, the Main line's Carrots are discarded at 12:40 pm, and not at 1:00 pm.
 - If that time is up by opening, the pan still goes out, serves nobody, and is flagged, discarded and refilled like any other, even before the doors open. The flag's advice is then to set the line out later. "Opens with" and "To open" are still about the pan that was set out first.
 
+## Counters and other tabs
+
+- Counters may share a name. Each has a hidden id, which stays with it through renaming, Undo and copies. A tab stays on its counter by that id, and Service settings acts only on the counter that it was opened for.
+- If that counter is gone, the form closes and changes nothing, and the tab goes to the counter that's now in its place, or else the last. A notice says each of those, and stays until it's dismissed. That's also what happens if another tab opens a copy that hasn't got the counter.
+- **Older saves and copies have no ids,** so theirs are worked out as they're read, and kept from the next save on. A counter is known there by its name, as the samples are, so an older copy's "Salad bar" counts as the sample one, even if that's since been renamed. Older counters that share a name are only recognized while none of them differs, and otherwise count as gone.
+- If an edited save or file gives two counters one id, the first keeps it.
+- An earlier version of the page refuses a copy that has ids.
+
 ## What's been decided
 
 The brief leaves these out, and they're settled as follows.
@@ -102,7 +110,7 @@ The brief leaves these out, and they're settled as follows.
 - Once a slot has no portions left to serve, its pan isn't replaced, and stays in the well, empty. If it reached its holding time, its row says "No refill". While students are still to come, a refill goes out even if it will serve "0 portions" before its own holding time.
 - If the menu and the pans disagree in the browser's own copy, the menu wins, even if it lists fewer allergens, and a notice names the dishes until the next save. The page never saves such a kitchen itself. A dish that's only in a pan goes back on the menu, one that the menu gives the other heat leaves its well, and of two with one id, the first stays.
 - If any of the browser's own copy can't be read, the page shows the samples, and the next change sets the old text aside as "kitchen.unread". A browser that's killed can lose its last minute of saves, and of two tabs that save in the same instant, one can lose.
-- A file is never mended. It's refused, and nothing changes, if it can't be read, has a field that the page doesn't know, has a value out of range or a well that's misfilled or mixes hot and cold, gives two dishes one id, or has pans that disagree with its menu. Two dishes may share a name in it, as they may in the browser's own copy, so that any kitchen that's shown can be saved and opened.
+- Apart from its counters' ids, a file is never mended. It's refused, and nothing changes, if it can't be read, has a field that the page doesn't know, has a value out of range or a well that's misfilled or mixes hot and cold, gives two dishes one id, or has pans that disagree with its menu. Two dishes may share a name in it, as they may in the browser's own copy, so that any kitchen that's shown can be saved and opened.
 - The dish form refuses a name that another dish has. It ignores case, how an accent was typed, white space at either end and characters that show nothing, and counts any run of white space as one space. So a name that shows nothing is blank. **Letters that only look alike aren't caught,** such as a Latin and a Cyrillic "a", or "l" and "I". Saves and copies that already have two such names still open, and the form then asks for another name before it saves either dish.
 - The refill list and the cook's list show and print 1,000 rows at a time, and say so if there are more. Each starts on a new sheet, headed with the counter's name and hours.
 - On a phone, the refill times wrap to fit, so that a runner needn't scroll sideways.
@@ -115,7 +123,7 @@ The brief leaves these out, and they're settled as follows.
 - A pan's facts give its opening fill if that's short of full. Their "Empties" counts every pan, including a last one that the flag ignores.
 - Only a dish's own holding time limits its wait, and the kitchen's holding times don't. Two dishes that share a name are made apart.
 - Notices are at the bottom left, clear of the Flags panel. In a window under about 1,000 pixels wide, that panel is as wide as the page, and can still scroll under them. A new notice about the arrangement replaces the last, and leaves those about files and other tabs.
-- A change in another tab clears Undo here. An open form keeps its entries, unless what it shows was changed, and then it starts over and says so. The notice stays even if that change is undone, and counts the times if there's more than one. The counter in view is followed by its name.
+- A change in another tab clears Undo here. An open form keeps its entries, unless what it shows was changed, and then it starts over and says so. The notice stays even if that change is undone, and counts the times if there's more than one.
 - If a tab has missed another's save, its next change is refused with a notice, and it catches up. If it also has changes that the browser refused, it keeps those on screen, and saves nothing until it's reloaded.
 
 ## The code

@@ -109,7 +109,7 @@ view TopBar() {
       <Icon name={icons.plus}/>
     </button>
     if @is_adding {
-      <CounterForm is_new={true} on.close={@is_adding = false}/>
+      <CounterForm id={none} on.close={@is_adding = false}/>
     }
     <div class="tools">
       <button

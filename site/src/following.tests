@@ -67,11 +67,39 @@ test "when its counter is deleted, a form closes, and the tab says so until that
   delete(second, "Salad bar")
   wait(10m)
   expect first.count(css("dialog")) == 0 and first.is_visible("Setup sheet: Taco night")
-  expect first.is_visible("Salad bar was deleted or replaced, so this tab went to Taco night.")
   expect first.is_visible(
-    "Service settings was closed and nothing was saved, since Salad bar was deleted or replaced."
+    "Salad bar was deleted or replaced, so this tab went to another counter, Taco night."
+  )
+  expect first.is_visible(
+    "Service settings was closed and nothing was saved, since its counter was deleted or replaced."
   ) == has_form
   expect stored(first).counters == sample_kitchen().counters.filter(it => it.name != "Salad bar")
+}
+
+test "a form whose tab missed a deletion changes no other counter when it's sent" {
+  tab = open_tab("/")
+  press(tab, ["Salad bar", "Service settings"])
+  tab.type("Students", "77")
+  var newer = sample_kitchen()
+  _ = newer.counters.remove(1)
+  tab.store(:local, "kitchen", json.encode(newer), is_heard: false)
+  press(tab, [each("Save", "Delete counter")])
+  expect stored(tab) == newer and tab.count(css("dialog")) == 0
+  expect notices(tab).contains("was closed")
+    and notices(tab).contains("went to another counter, Taco night")
+}
+
+test "a tab keeps to its counter when another opens a copy that has no ids" {
+  (first, second) = (open_tab("/"), open_tab("/"))
+  press(first, ["Taco night", "Service settings"])
+  first.type("Students", "77")
+  older = SavedKitchen {
+    ..sample_kitchen(),
+    counters: sample_kitchen().counters.reversed().map(it => Counter { ..it, id: "" }),
+  }
+
+  open_copy(second, json.encode(older).replace(`"id":"",`, ""))
+  expect is_on(first, 1) and first.value("Students") == "77" and notices(first) == ""
 }
 
 type Step = add | delete_first | delete_second | delete_last | rename | open_another | undo

@@ -39,12 +39,13 @@ pub live mended_dishes = @stored.mismatches()
 pub live can_undo = @history.can_undo()
 pub live can_redo = @history.can_redo()
 
-// Counters have no ids, so this finds the chosen one again after another tab's change.
+// These find the chosen counter again after another tab's change, or say which one has gone.
+var chosen_id: Text = @counter.id
 var chosen_name: Text = @counter.name
 
 pub fn choose_counter(index: Size) {
   (@chosen_counter, @selection) = (index, none)
-  @chosen_name = @counter.name
+  (@chosen_id, @chosen_name) = (@counter.id, @counter.name)
 }
 
 pub fn select(place: Place?) { @selection = place }
@@ -73,7 +74,7 @@ pub fn replace_kitchen(changed: Kitchen, then_show: Size?) -> Bool {
 pub fn change_counter(change: fn(edit Counter)) -> Bool {
   var changed = copy @counter
   change(edit changed)
-  change_kitchen(it => it.set_counter(@counter_index, changed))
+  change_kitchen(it => it.set_counter(changed))
 }
 
 pub fn accept_mending() { _ = save(@kitchen) }
@@ -113,7 +114,15 @@ fn save(changed: Kitchen) -> Bool {
 // After a change in another tab, Undo would erase that, and the selection may be another pan.
 fn start_afresh() {
   @history.clear()
-  has_moved = @counter.name != @chosen_name
-  found = @kitchen.counters.find_where(it => has_moved and it.name == @chosen_name)
+  found = @kitchen.find_counter(@chosen_id)
+  if found is none { report_move(@chosen_name, @counter.name) }
   choose_counter(found else @counter_index)
+}
+
+// The notice stays until it's dismissed or replaced, since the supervisor is in the other tab.
+action report_move(from: Text, to: Text) {
+  restart if running
+
+  text = "{from} was deleted or replaced, so this tab went to another counter, {to}."
+  _ = await toasts.show_with_button(text, "OK", kind: :warning, duration: 0s)
 }

@@ -1,6 +1,7 @@
 // The kitchen that a first visit starts with. Its main line has a few mistakes, to show the flags.
 import ./rules/counter { Counter }
 import ./rules/dish { Allergen, Color, Diet, Dish, Heat, Percent, Texture }
+import ./rules/identity { identified }
 import ./rules/saved { SavedKitchen }
 import ./rules/service { Service }
 import ./rules/sizes { Depth, Ounces, PanSize }
@@ -107,6 +108,6 @@ fn breakfast() -> Counter {
 pub fn sample_kitchen() -> SavedKitchen {
   SavedKitchen {
     dishes: Sample.all.map(sample => sample.dish()),
-    counters: [main_line(), salad_bar(), taco_night(), breakfast()],
+    counters: identified([main_line(), salad_bar(), taco_night(), breakfast()]),
   }
 }

@@ -9,7 +9,7 @@ import ./words
 
 pub view Stage() {
   var shows_all_paths = false
-  var is_editing = false
+  var editing: Text? = none
 
   <section id="stage" class="dark" aria-label="The counter">
     <Scene shows_all_paths={@shows_all_paths}/>
@@ -19,14 +19,14 @@ pub view Stage() {
         <input type="checkbox" role="switch" checked={edit @shows_all_paths}/>
         "All spoon paths"
       </label>
-      <button class="small" on.click={@is_editing = true}>
+      <button class="small" on.click={@editing = plan.counter.id}>
         <Icon name={icons.settings_2}/>"Service settings"
       </button>
     </div>
     if hand.held is some(thing) { <Prompt thing={thing}/> }
   </section>
-  if @is_editing {
-    <CounterForm is_new={false} on.close={@is_editing = false}/>
+  if @editing is not none {
+    <CounterForm id={@editing} on.close={@editing = none}/>
   }
 }
 

@@ -1,7 +1,9 @@
 // The dialog for a counter's name, service and fills, and the kitchen's holding times.
+import page
 import time { TimeOfDay }
 import unicode
 import widgets/dialog
+import widgets/toasts
 import ../plan
 import ../rules/counter { Counter }
 import ../rules/dish { Holding }
@@ -19,39 +21,59 @@ fn blank_counter() -> Counter {
   }
 }
 
-pub view CounterForm(is_new: Bool, on.close) {
-  // The form doesn't show the wells, so a change to them is no reason to start over.
-  live settings = if is_new {
+// `id` is none for a new counter.
+pub view CounterForm(id: Text?, on.close) {
+  live original: Counter? = if id is none {
     blank_counter()
   } else {
-    Counter { ..plan.counter, wells: blank_counter().wells }
+    copy plan.kitchen.counters.first_where(it => it.id == id)
   }
 
+  // The form doesn't show the wells, so a change to them is no reason to start over.
+  live settings = @original.map(counter => Counter { ..counter, wells: blank_counter().wells })
   live restarted = restarts((@settings, plan.kitchen.holding))
 
-  <CounterDialog
-    key={@restarted.count}
-    is_new={is_new}
-    restart_count={@restarted.count}
-    on.close={on.close()}
-  />
+  task close_if_gone {
+    run while @original is none
+
+    toasts.show(
+      "Service settings was closed and nothing was saved, since its counter was deleted or replaced.",
+      kind: :warning,
+      duration: 0s,
+    )
+
+    on.close()
+  }
+
+  if @original is some(original) {
+    <CounterDialog
+      key={@restarted.count}
+      original={original}
+      is_new={id is none}
+      restart_count={@restarted.count}
+      on.close={on.close()}
+    />
+  }
 }
 
-view CounterDialog(is_new: Bool, restart_count: Int, on.close) {
-  var draft = if is_new { blank_counter() } else { plan.counter }
+view CounterDialog(original: Counter, is_new: Bool, restart_count: Int, on.close) {
+  var draft = original
   var name: Text = @draft.name
   var holding = plan.kitchen.holding
   live trimmed: Text = unicode.trim(@name)
 
   fn save() {
     if @trimmed.is_blank() { return }
-    index = if is_new { plan.kitchen.counters.size } else { plan.counter_index }
+
+    // A new id is random, so that it's never one that a deleted counter had.
+    id = if is_new { page.uuid() } else { copy original.id }
+    index = plan.kitchen.find_counter(id) else plan.kitchen.counters.size
 
     // Rearrange or another tab may have moved the pans since the draft was made.
-    wells = if is_new { @draft.wells } else { plan.counter.wells }
-    counter = Counter { ..@draft, name: @trimmed, wells }
+    wells = if is_new { @draft.wells } else { plan.kitchen.counters[index].wells }
+    counter = Counter { ..@draft, id, name: @trimmed, wells }
     is_changed = plan.change_kitchen(kitchen => {
-      if is_new { kitchen.add_counter(counter) } else { kitchen.set_counter(index, counter) }
+      if is_new { kitchen.add_counter(counter) } else { kitchen.set_counter(counter) }
       kitchen.holding = @holding
     }, then_show: index)
 
@@ -59,8 +81,9 @@ view CounterDialog(is_new: Bool, restart_count: Int, on.close) {
   }
 
   fn delete() {
-    index = plan.counter_index
-    if plan.change_kitchen(kitchen => kitchen.remove_counter(index), then_show: 0) { on.close() }
+    if plan.change_kitchen(kitchen => kitchen.remove_counter(original.id), then_show: 0) {
+      on.close()
+    }
   }
 
   <dialog.AlertDialog aria-labelledby="counter-title" on.close={on.close()}>

@@ -50,7 +50,8 @@ test "a form that's open when another tab saves can't overwrite that" {
   first.click("Service settings")
   second.click("Service settings")
   second.click("Delete counter")
-  expect first.value("Name") == "Salad bar"
+  expect first.count(css("dialog")) == 0 and first.has_text(css(".toasts"), "nothing was saved")
+  expect first.texts(css("[role=tab]")) == ["Salad bar", "Taco night", "Breakfast"]
 }
 
 test "saving the settings keeps a rearrangement that ended while they were open" {

@@ -10,15 +10,16 @@ pub type CopyRefusal = unreadable | mismatched(List<Text>)
 pub fn write_copy(kitchen: Kitchen) -> Text { json.encode(SavedKitchen(kitchen)) }
 
 pub fn read_copy(file: [u8]) -> Kitchen {
-  // What's opened is just what the file says.
+  // What's opened is just what the file says, with an id for any counter that needs one.
   claim if succeeds {
-    json.decode_strict<SavedKitchen>(file) returns saved and saved == SavedKitchen(result)
+    json.decode_strict<SavedKitchen>(file) returns saved
+      and saved.with_ids() == SavedKitchen(result)
   }
 
   // A lenient reader would skip a misspelled "allergens", and so list none.
   saved = json.decode_strict<SavedKitchen>(file) catch _ { fail CopyRefusal.unreadable }
   kitchen = saved.kitchen()
-  if SavedKitchen(kitchen) == saved { return kitchen }
+  if SavedKitchen(kitchen) == saved.with_ids() { return kitchen }
   names = saved.mismatches()
   fail if names.is_empty() { CopyRefusal.unreadable } else { CopyRefusal.mismatched(names) }
 }

@@ -21,6 +21,7 @@ test "a copy gives back the kitchen that was saved" (
 ) {
   served = Dish { ..dish, id: 9 }
   dinner = Counter {
+    id: "dinner",
     name: dish.name,
     wells: [well_of([(served, :full)])],
     service,

@@ -12,6 +12,7 @@ import ./spoon { Plate }
 import ./well { Pan, Refit, Refusal, Request, Well, count_in_one, count_in_two }
 
 pub data Counter {
+  id: Text = "",  // This is only empty outside a Kitchen, as in an older save.
   name: Name,
   wells: List<Well>,
   service: Service = Service {},

@@ -13,7 +13,7 @@ pub fn well_of(pans: [(Dish, PanSize)]) -> Well {
   Well.holding(pans[0].0.heat, pans.map(((dish, size)) => (dish, size, Depth.medium)))
 }
 
-pub fn counter_of(wells: [Well]) -> Counter { Counter { name: "Test", wells } }
+pub fn counter_of(wells: [Well]) -> Counter { Counter { id: "test", name: "Test", wells } }
 
 // Reads a label such as "2B".
 pub fn at(label: Str) -> Place { Place { well: label[0] - '1', slot: label[1] - 'A' } }

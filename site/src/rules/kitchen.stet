@@ -1,6 +1,7 @@
 // The menu, the counters and the holding times.
 import ./counter { Counter }
 import ./dish { Dish, Heat, Holding, has_unique_ids }
+import ./identity { has_own_ids }
 
 pub type Kitchen {
   pub readonly dishes: List<Dish>,
@@ -10,10 +11,11 @@ pub type Kitchen {
   // Each pan has its own copy of its dish, which the flags go by. It never differs from the menu's.
   claim has_unique_ids(@dishes)
   claim every counter in @counters { counter.follows(@dishes) }
+  claim has_own_ids(@counters)
 
 pub fn Kitchen.new(dishes: [Dish], take counters: List<Counter>, holding: Holding) -> Kitchen {
   require not counters.is_empty()
-  proved require has_unique_ids(dishes)
+  proved require has_unique_ids(dishes) and has_own_ids(counters)
   claim result.dishes == dishes and result.holding == holding
   claim if (every counter in old counters { counter.follows(dishes) }) {
     result.counters == old counters
@@ -71,7 +73,18 @@ pub fn Kitchen.delete_dish(edit self, id: Int) {
   if not @counters.any(counter => counter.serves(id)) { @dishes.retain(dish => dish.id != id) }
 }
 
+pub fn Kitchen.find_counter(self, id: Str) -> Size? {
+  claim if result is some(index) {
+    index < @counters.size and @counters[index].id == id
+  } else {
+    every counter in @counters { counter.id != id }
+  }
+
+  @counters.find_where(counter => counter.id == id)
+}
+
 pub fn Kitchen.add_counter(edit self, take counter: Counter) {
+  require not counter.id.is_empty() and @find_counter(counter.id) is none
   claim if (old counter).follows(@dishes) { @counters == old @counters + [old counter] }
   claim @dishes == old @dishes and @holding == old @holding
 
@@ -79,19 +92,32 @@ pub fn Kitchen.add_counter(edit self, take counter: Counter) {
   @counters.push(counter)
 }
 
-pub fn Kitchen.set_counter(edit self, index: Size, take counter: Counter) {
-  claim if (old counter).follows(@dishes) { @counters[index] == old counter }
-  claim @counters == (old @counters).with_item_at(index, @counters[index])
+// Replaces the counter that has this one's id.
+pub fn Kitchen.set_counter(edit self, take counter: Counter) {
+  claim @counters.size == old @counters.size
+  claim every index, before in old @counters {
+    if before.id != old counter.id {
+      @counters[index] == before
+    } else if (old counter).follows(@dishes) {
+      @counters[index] == old counter
+    }
+  }
+
   claim @dishes == old @dishes and @holding == old @holding
 
+  index = @find_counter(counter.id) else panic("there's no such counter")
   counter.follow_menu(@dishes)
   @counters[index] = counter
 }
 
-pub fn Kitchen.remove_counter(edit self, index: Size) {
+pub fn Kitchen.remove_counter(edit self, id: Str) {
   require @counters.size > 1
-  claim @counters == (old @counters)[..index] + (old @counters)[index + 1..]
+  claim any index in 0..old @counters.size {
+    (old @counters)[index].id == id
+      and @counters == (old @counters)[..index] + (old @counters)[index + 1..]
+  }
+
   claim @dishes == old @dishes and @holding == old @holding
 
-  _ = @counters.remove(index)
+  _ = @counters.remove(@find_counter(id) else panic("there's no such counter"))
 }

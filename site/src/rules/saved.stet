@@ -3,6 +3,7 @@
 import json { Json }
 import ./counter { Counter }
 import ./dish { Dish, Holding, has_unique_ids }
+import ./identity { identified }
 import ./kitchen { Kitchen }
 
 pub data SavedKitchen { dishes: List<Dish>, counters: List<Counter>, holding: Holding = Holding {} }
@@ -14,6 +15,10 @@ pub fn SavedKitchen.new(kitchen: Kitchen) -> SavedKitchen {
   SavedKitchen { dishes: kitchen.dishes, counters: kitchen.counters, holding: kitchen.holding }
 }
 
+pub fn SavedKitchen.with_ids(self) -> SavedKitchen {
+  SavedKitchen { ..self, counters: identified(@counters) }
+}
+
 // The menu overrules the pans, and a dish that's only in a pan goes back on the menu.
 pub fn SavedKitchen.kitchen(self) -> Kitchen {
   claim if has_unique_ids(@dishes) {
@@ -22,7 +27,7 @@ pub fn SavedKitchen.kitchen(self) -> Kitchen {
 
   claim result.holding == @holding
 
-  Kitchen(first_of_each_id(@copies()), @counters, @holding)
+  Kitchen(first_of_each_id(@copies()), identified(@counters), @holding)
 }
 
 // The page works on what it reads back, so every change passes through this.
