@@ -1,6 +1,6 @@
 // Drags that end where the counter can't be seen.
 import test_tabs { BrowserTab, css, open_tab, wait }
-import ./reading { well }
+import ./reading { open_copy, press, well }
 
 with test_tabs
 
@@ -51,4 +51,45 @@ test "a pan that's let go past the window's edge changes nothing" {
     tab.pointer_up()
     expect well(tab, 4) == "Roast chicken | 4A · 1/2L × 4 in | Jasmine rice | 4B · 1/2L × 4 in"
   }
+}
+
+test "a place is a target for just as long as the pointer is inside the window" {
+  set_time_limit(2m)
+  tab = open_window(760, 900)
+  grab(tab, "1A Jasmine rice")
+  for place in ["3A Broccoli", "3C Garlic shrimp", "4A Roast chicken", "4B Meatballs"] {
+    tab.resize(760, 900)
+    (x, y) = middle(tab, place)
+    drag_to(tab, x, y)
+    (across, down) = (x.to_int_clamped(0, 760), y.to_int_clamped(0, 900))
+    for margin in [2, -2] {
+      for (width, height) in [(across + margin, 900), (760, down + margin)] {
+        tab.resize(width, height)
+        wait(100ms)
+        expect has_target(tab) == (margin > 0)
+      }
+    }
+  }
+
+  drop_for_nothing(tab)
+}
+
+test "a place that's hidden under a warning or a notice isn't a target" {
+  set_time_limit(2m)
+  tab = open_window(1400, 400)
+  tab.set_storage_full(true)
+  press(tab, ["2A Mac and cheese", "6 in deep"])
+  (cover, place, scroll) =
+    each((".unsaved", "3C Garlic shrimp", 200.0), (".toast", "1A Jasmine rice", 0.0))
+  tab.scroll_by(css("#scene"), 0.0, -1000.0)
+  tab.scroll_by(css("#scene"), 0.0, scroll)
+  open_copy(tab, "")
+  grab(tab, "4B Meatballs")
+  (over, under) = (tab.bounding_box(css(cover)), tab.bounding_box(place))
+  (top, bottom) = (max(over.y, under.y), min(over.y + over.height, under.y + under.height))
+  expect bottom - top > 4.0
+  drag_to(tab, middle(tab, place).0, (top + bottom) / 2.0)
+  expect not has_target(tab)
+  tab.pointer_up()
+  expect tab.is_visible("4B Meatballs")
 }
