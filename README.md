@@ -64,7 +64,7 @@ These hold if students come as estimated, and take equally from the pans that sh
 The proofs are about what the page works out. They don't cover the controls, the drawing or the browser, or a calculation that stops with an error. These are only tested:
 
 - **The figures that the rules start from:** the pans' shapes, the portions in a full pan, where the pans and the plate are, how many pans share a dish, and how the students are spread over the service.
-- **The controls:** that each makes the right change, by mouse or by touch.
+- **The controls:** that each makes the right change, by mouse or by touch, and that a drop out of sight makes none. The page tests can't take the pointer above the window or to its left, so for those sides they only test the geometry.
 - **Names:** that a dish can't be given one that's taken.
 - **What's shown:** that the page and the sheet show the results, the order of the cook's list, the pans to pull, and the support bars, which hold every pan by two opposite edges in all 45 layouts.
 - **The rest of the flags:** that there are no false alarms, the diet and "Empties fast" flags, and all the advice.
@@ -123,6 +123,7 @@ The brief leaves these out, and they're settled as follows.
 - A pan's facts give its opening fill if that's short of full. Their "Empties" counts every pan, including a last one that the flag ignores.
 - Only a dish's own holding time limits its wait, and the kitchen's holding times don't. Two dishes that share a name are made apart.
 - Notices are at the bottom left, clear of the Flags panel. In a window under about 1,000 pixels wide, that panel is as wide as the page, and can still scroll under them. A new notice about the arrangement replaces the last, and leaves those about files and other tabs.
+- A drag only has a target where the counter can be seen: inside the window, and not under a notice or the warning about a refused save. A drop anywhere else changes nothing.
 - A change in another tab clears Undo here. An open form keeps its entries, unless what it shows was changed, and then it starts over and says so. The notice stays even if that change is undone, and counts the times if there's more than one.
 - If a tab has missed another's save, its next change is refused with a notice, and it catches up. If it also has changes that the browser refused, it keeps those on screen, and saves nothing until it's reloaded.
 

@@ -7,6 +7,7 @@ import ./rules/counter { Place, Placed }
 import ./rules/dish { Dish }
 import ./rules/measures { slot_area }
 import ./scene/camera { Camera }
+import ./scene/sight { Sight }
 
 pub type Thing = dish(Dish) | pan(Placed)
 
@@ -40,6 +41,16 @@ task let_go_at_a_change {
   let_go()
 }
 
+// The window, the counter or a notice can move while the pointer is still.
+task keep_aim {
+  run while @is_dragging
+
+  loop {
+    _ = await Window.next_frame()
+    @aim = place_under_pointer()
+  }
+}
+
 pub fn pick_up(take thing: Thing) {
   heat = thing.food().heat
   @held = thing
@@ -71,6 +82,7 @@ fn end_drag() {
 }
 
 fn place_under_pointer() -> Place? {
+  if not Sight.measure().shows(@pointer) { return none }
   box = try page.rect("#scene")
   camera = Camera(plan.counter.wells.size, plan.counter.plate)
   point = try camera.point_at((@pointer.x - box.x) / box.width, (@pointer.y - box.y) / box.height)
