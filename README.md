@@ -134,7 +134,7 @@ The brief leaves these out, and they're settled as follows.
     stet prove          # proves the claims
     stet release        # writes the site to site/dist
 
-site/src/rules/ has the rules, with no state or views, and the main claims are in its well.stet, counter.stet, kitchen.stet, copies.stet, fills.stet, refills.stet, batches.stet and review.stet. In site/src/, plan.stet has the saved state, scene/ draws the counter, sheet/ is what prints, and forms/ has the dialogs.
+site/src/rules/ has the rules, with no state or views, and the main claims are in its well.stet, counter.stet, kitchen.stet, identity.stet, copies.stet, fills.stet, refills.stet, batches.stet and review.stet. In site/src/, plan.stet has the saved state, scene/ draws the counter, sheet/ is what prints, and forms/ has the dialogs.
 
 It uses Stet's look, icons, data tables, tabs, dialogs, menus, toasts, tooltips, shortcuts and undo, the file button from uploads, and the dragging from extra/sortable. These parts were left:
 - `Sortable` orders the rows of a list, and pans are fitted in two dimensions.

@@ -1,5 +1,7 @@
 # Reviews
 
+Of the bugs below, two are still open: the first review's 3, on the largest pan's advice, and the second's 4, on a slow tap. The other five have been fixed.
+
 ## 2027-01-08, at 5a4bf5a
 
 Three small bugs were found. None is in the proved rules, or in setting out early.
