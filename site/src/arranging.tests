@@ -1,5 +1,6 @@
 import test_tabs { css, open_tab, wait }
-import ./reading { open_copy, open_kitchen, press }
+import ./driving { open_copy, open_kitchen, press }
+import ./reading { notices }
 import ./rules/fixtures { counter_of, rice, well_of }
 import ./rules/layout { layouts }
 
@@ -98,7 +99,7 @@ test "the notice names just the pans that got a size that nobody asked for" (
 
   expected =
     model.pans().filter(it => (asked.get(it.pan.dish.id) else it.slot.size) != it.slot.size)
-  notice = tab.texts(css(".toast")).join("")
+  notice = notices(tab)
   expect notice.split_text(" is now ").list().size == expected.size + 1
   expect expected.all(
     it => notice.contains("({it.place.label()}) is now a {it.slot.size.mark} pan")

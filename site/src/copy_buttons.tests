@@ -1,9 +1,10 @@
 import json
 import test_tabs { BrowserTab, css, open_tab, role }
-import ./reading {
-  fill_to_need, open_copy, open_early_line, open_kitchen, press, rows, set_dish, set_service,
-  totals,
+import ./driving {
+  delete_counter, fill_to_need, open_copy, open_early_line, open_kitchen, press, set_dish,
+  set_service,
 }
+import ./reading { counter_names, rows, totals }
 import ./rules/dish { Dish }
 import ./rules/fixtures { counter_of, rice, satay, well_of }
 import ./rules/saved { SavedKitchen }
@@ -27,7 +28,7 @@ test "a copy is one file with the whole kitchen, and saving it changes nothing" 
 test "a copy has the changes that the browser refused to save" {
   tab = open_tab("/")
   tab.set_storage_full(true)
-  press(tab, ["Breakfast", "Service settings", "Delete counter"])
+  delete_counter(tab, "Breakfast")
   expect tab.stored(:local, "kitchen") is none
   expect json.decode<SavedKitchen>(saved_copy(tab)).counters == sample_kitchen().counters[..3]
 }
@@ -42,8 +43,6 @@ test "a copy of a kitchen that was mended has the pans as they're shown" {
 
 const opened = "Opened the copy in lunch.json. Undo brings back the kitchen that was here."
 
-fn counter_names(tab: BrowserTab) -> List<Text> { tab.texts(role(:tab)) }
-
 test "a copy brings the menu, the holding times and the counters to another browser" {
   set_time_limit(2m)
   first = open_tab("/")
@@ -51,7 +50,8 @@ test "a copy brings the menu, the holding times and the counters to another brow
   first.click("sesame")
   press(first, ["Save", "Service settings"])
   first.type("Cold food (minutes)", "200")
-  press(first, ["Save", "Breakfast", "Service settings", "Delete counter"])
+  press(first, ["Save"])
+  delete_counter(first, "Breakfast")
   file = saved_copy(first)
 
   tab = open_tab("/", browser: "office")

@@ -1,19 +1,16 @@
 // What the page shows when pans are filled to need.
-import test_tabs { BrowserTab, css, open_tab }
-import ./reading { facts, fill_to_need, flags, press, rows, set_dish, set_students }
+import test_tabs { css, open_tab }
+import ./driving { fill_to_need, press, set_dish, set_students }
+import ./reading { facts, flags, rows, rows_of }
 
 with test_tabs
-
-fn refills_of(tab: BrowserTab, name: Str) -> List<Text> {
-  rows(tab, "#refills").filter(row => row.contains(name))
-}
 
 test "with a spare, the carrots open short of full, and less of them is discarded" {
   tab = open_tab("/")
   as_it_comes = flags(tab)
   fill_to_need(tab, 10)
   expect flags(tab) == as_it_comes
-  expect refills_of(tab, "Carrots")
+  expect rows_of(tab, "#refills", "Carrots")
     == ["1:00 pm | 3B Carrots | Discard about 6 | 14 portions | 8 portions"]
   press(tab, ["3B Carrots"])
   expect facts(tab)[3] == "48 of the 58 portions that it holds"
@@ -39,7 +36,8 @@ test "with no spare, the carrots empty in time" {
   tab = open_tab("/")
   fill_to_need(tab, 0)
   expect flags(tab).size == 5 and tab.count(css(".load.timed_out")) == 0
-  expect refills_of(tab, "Carrots") == ["12:58 pm | 3B Carrots | Empty | 8 portions | 8 portions"]
+  expect rows_of(tab, "#refills", "Carrots")
+    == ["12:58 pm | 3B Carrots | Empty | 8 portions | 8 portions"]
   press(tab, ["3B Carrots"])
   expect facts(tab)[3] == "42 of the 58 portions that it holds"
 }
@@ -48,7 +46,7 @@ test "a last pan of one portion isn't flagged for emptying fast" {
   tab = open_tab("/")
   fill_to_need(tab, 0)
   set_students(tab, 450)
-  expect refills_of(tab, "Mac").last()
+  expect rows_of(tab, "#refills", "Mac").last()
     == "1:55 pm | 2A Mac and cheese | Empty | 1 portion | 1 portion"
   expect tab.attribute(css("[data-place='2A'] .load:last-child"), "data-tip")
     == "1:55 pm to 1:59 pm: 1 portion"

@@ -1,5 +1,6 @@
 import test_tabs { css, open_tab, wait }
-import ./reading { facts, flags, open_kitchen, press, well }
+import ./driving { open_kitchen, press }
+import ./reading { facts, flags, well }
 import ./rules/counter { Counter }
 import ./rules/dish { Dish, Holding }
 import ./rules/fixtures { counter_of, rice, well_of }
@@ -11,7 +12,7 @@ with test_tabs
 
 test "the main line's mistakes are listed, and marked on the pans that they harm" {
   tab = open_tab("/")
-  expect tab.texts(css("#flags .about span")) == [
+  expect flags(tab) == [
     "The spoon from Peanut tofu (1B) carries soy and peanut over Jasmine rice (1A).",
     "The spoon from Garlic shrimp (3C) carries milk and crustacean over Broccoli (3A).",
     "The spoon from Garlic shrimp (3C) carries milk and crustacean over Carrots (3B).",

@@ -1,7 +1,10 @@
 // Which counter a tab and its form are on, while another tab changes the counters.
 import json
 import test_tabs { BrowserTab, css, open_blank_tab, open_tab, wait }
-import ./reading { open_copy, open_kitchen, press, set_service, set_students }
+import ./driving {
+  counter_tab, delete_counter, open_copy, open_kitchen, press, set_service, set_students,
+}
+import ./reading { notices, stored }
 import ./rules/counter { Counter }
 import ./rules/dish { Heat }
 import ./rules/saved { SavedKitchen }
@@ -10,20 +13,8 @@ import ./samples { sample_kitchen }
 
 with test_tabs
 
-fn stored(tab: BrowserTab) -> SavedKitchen {
-  json.decode<SavedKitchen>(tab.stored(:local, "kitchen") else panic("nothing is saved"))
-}
-
-fn counter_tab(index: Int) -> Text { css("[role=tab]:nth-child({index + 1})") }
-
 fn is_on(tab: BrowserTab, index: Int) -> Bool {
   tab.attribute(counter_tab(index), "aria-selected") == "true"
-}
-
-fn notices(tab: BrowserTab) -> Text { tab.texts(css(".toast")).join(" ") }
-
-fn delete(tab: BrowserTab, counter: Text) {
-  press(tab, [counter, "Service settings", "Delete counter"])
 }
 
 test "the settings save to, or delete, their own counter when two have one name" {
@@ -32,7 +23,7 @@ test "the settings save to, or delete, their own counter when two have one name"
   for _ in 0..2 { press(first, [css(".new-counter"), "Save"]) }
   press(second, [counter_tab(4), "Add Queso", "1A Cover", "Service settings"])
   second.type("Students", "77")
-  delete(first, "Main line")
+  delete_counter(first, "Main line")
   expect second.value("Students") == "77" and notices(second) == ""
   (button, expected): (Text, List<(Int, Int)>) =
     each(("Save", [(1, 77), (0, 300)]), ("Delete counter", [(0, 300)]))
@@ -50,7 +41,7 @@ test "a tab with no form open stays on its counter when two have one name" {
   }
 
   press(second, [counter_tab(4)])
-  delete(first, "Main line")
+  delete_counter(first, "Main line")
   expect second.has_text(css("#sheet > header"), "100 students") and notices(second) == ""
 }
 
@@ -64,7 +55,7 @@ test "when its counter is deleted, a form closes, and the tab says so until that
     first.type("Students", "77")
   }
 
-  delete(second, "Salad bar")
+  delete_counter(second, "Salad bar")
   wait(10m)
   expect first.count(css("dialog")) == 0 and first.is_visible("Setup sheet: Taco night")
   expect first.is_visible(
@@ -120,7 +111,7 @@ fn take_step(tab: BrowserTab, step: Step, unused: Int, edit versions: List<List<
     }
     :delete_first | :delete_second | :delete_last => {
       index = if step == :delete_last { numbers.size - 1 } else { Int(step == :delete_second) }
-      delete(tab, counter_tab(index))
+      delete_counter(tab, counter_tab(index))
       _ = numbers.remove(index)
     }
     :rename => {

@@ -1,4 +1,5 @@
 import test_tabs { css, open_tab }
+import ./driving
 import ./reading { flags, well }
 
 with test_tabs
@@ -70,7 +71,7 @@ test "a dish divides the very pan that it's put on, even if the well has a cover
     ),
   )
   tab = open_tab("/")
-  reading.press(tab, controls)
+  driving.press(tab, controls)
   expect well(tab, number) == expected
 }
 

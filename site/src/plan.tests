@@ -1,6 +1,7 @@
 import json
 import test_tabs { BrowserTab, css, open_tab, role, wait }
-import ./reading { flags, open_kitchen, press, well }
+import ./driving { counter_tab, open_kitchen, press }
+import ./reading { counter_names, flags, well }
 import ./rules/dish { Dish }
 import ./rules/fixtures { counter_of, rice, satay, well_of }
 import ./rules/well as wells { Well }
@@ -113,7 +114,7 @@ test "wherever they're pressed, Undo and Redo show the page as it was before and
   tab = open_kitchen([], counters)
   var before = List<List<Text>>(), after = List<List<Text>>()
   for index, change in changes {
-    visit(tab, stride * (index + 1))
+    press(tab, [counter_tab(stride * (index + 1) % counter_names(tab).size)])
     before.push(in_view(tab))
     controls: List<Text> = match change {
       :add_well => [css("[aria-label^='Well 1,']"), "Add a well to its right"]
@@ -126,7 +127,7 @@ test "wherever they're pressed, Undo and Redo show the page as it was before and
   }
 
   for index, _ in reverse changes {
-    visit(tab, stride + 1)
+    press(tab, [counter_tab((stride + 1) % counter_names(tab).size)])
     for (name, seen) in [("Undo", before), ("Redo", after), ("Undo", before)] {
       press(tab, [name])
       expect in_view(tab) == seen[index]
@@ -134,14 +135,10 @@ test "wherever they're pressed, Undo and Redo show the page as it was before and
   }
 
   for index, _ in changes {
-    visit(tab, stride + 2)
+    press(tab, [counter_tab((stride + 2) % counter_names(tab).size)])
     press(tab, ["Redo"])
     expect in_view(tab) == after[index]
   }
-}
-
-fn visit(tab: BrowserTab, choice: Int) {
-  press(tab, [css("[role=tab]:nth-child({choice % tab.count(role(:tab)) + 1})")])
 }
 
 fn in_view(tab: BrowserTab) -> List<Text> { tab.texts(css("[role=tab], #sheet h2, #diagram h4")) }

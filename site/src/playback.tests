@@ -1,5 +1,6 @@
 import test_tabs { css, open_tab, wait }
-import ./reading { set_students, well }
+import ./driving { set_students }
+import ./reading { well }
 
 with test_tabs
 

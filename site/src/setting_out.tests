@@ -1,9 +1,7 @@
 // What the page shows when a line is set before it opens.
 import test_tabs { BrowserTab, css, open_tab }
-import ./reading {
-  facts, fill_to_need, flags, open_early_line, press, rows, set_dish, set_out_early, set_service,
-  totals,
-}
+import ./driving { fill_to_need, open_early_line, press, set_dish, set_out_early, set_service }
+import ./reading { facts, flags, rows, rows_of, totals }
 
 with test_tabs
 
@@ -27,10 +25,6 @@ test "a counter that isn't set out early has the sheet that it had before" {
 const setting = "Set out early (minutes)"
 
 fn heading(tab: BrowserTab) -> Text { tab.texts(css("#sheet > header p")).join("") }
-
-fn rows_of(tab: BrowserTab, section: Str, name: Str) -> List<Text> {
-  rows(tab, section).filter(row => row.contains(name))
-}
 
 test "every sample counter, and a new one, is set out 0 minutes early" {
   tab = open_tab("/")

@@ -1,5 +1,5 @@
 import test_tabs { css, open_tab, wait }
-import ../reading { flags, well }
+import ../reading { counter_names, flags, well }
 
 with test_tabs
 
@@ -42,7 +42,7 @@ test "a new counter can run past midnight, and be deleted again" {
     == ["Setup sheet: Late night", "10:30 pm to 1:00 am · 90 students"]
   tab.click("Service settings")
   tab.click("Delete counter")
-  expect tab.texts(css("[role=tab]")) == ["Main line", "Salad bar", "Taco night", "Breakfast"]
+  expect counter_names(tab) == ["Main line", "Salad bar", "Taco night", "Breakfast"]
 }
 
 test "a form that's open when another tab saves can't overwrite that" {
@@ -51,7 +51,7 @@ test "a form that's open when another tab saves can't overwrite that" {
   second.click("Service settings")
   second.click("Delete counter")
   expect first.count(css("dialog")) == 0 and first.has_text(css(".toasts"), "nothing was saved")
-  expect first.texts(css("[role=tab]")) == ["Salad bar", "Taco night", "Breakfast"]
+  expect counter_names(first) == ["Salad bar", "Taco night", "Breakfast"]
 }
 
 test "saving the settings keeps a rearrangement that ended while they were open" {

@@ -1,14 +1,10 @@
 import json
-import test_tabs { BrowserTab, css, open_tab, role }
-import ../reading { facts, flags, open_copy, press, well }
+import test_tabs { css, open_tab, role }
+import ../driving { edit_dish, open_copy, press }
+import ../reading { facts, flags, well }
 import ../samples { sample_kitchen }
 
 with test_tabs
-
-fn edit_dish(tab: BrowserTab, name: Str) {
-  tab.click("Edit a dish")
-  tab.click(role(:menuitem, name))
-}
 
 test "a newly listed allergen is flagged on a counter that wasn't in view" {
   tab = open_tab("/")
@@ -95,7 +91,9 @@ test "a save or a copy with two dishes that look alike opens, and one of them ca
 
 test "a canceled edit changes nothing, and a saved one renames the pan" {
   tab = open_tab("/")
-  edit_dish(tab, "Mac and cheese")
+
+  // The menu is worked by the mouse here, and by the keyboard in `edit_dish`.
+  for target in ["Edit a dish", role(:menuitem, "Mac and cheese")] { tab.click(target) }
   tab.click("milk")
   tab.click("Cancel")
   edit_dish(tab, "Mac and cheese")

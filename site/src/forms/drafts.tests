@@ -1,7 +1,8 @@
 // What's been entered in an open form, while the kitchen changes behind it.
 import json
 import test_tabs { BrowserTab, css, open_tab, role, wait }
-import ../reading { open_kitchen, press, set_dish, set_service }
+import ../driving { edit_dish, open_kitchen, press, set_dish, set_service }
+import ../reading { stored }
 import ../rules/counter { Counter }
 import ../rules/fixtures { counter_of, rice, satay, tofu, well_of }
 import ../rules/saved { SavedKitchen }
@@ -37,7 +38,7 @@ test "a counter's settings stay open when another tab deletes the counter before
 
 test "a ticked allergen isn't lost in silence when another tab changes the dish and undoes that" {
   (first, second) = (open_tab("/"), open_tab("/"))
-  press(first, ["Edit a dish", role(:menuitem, "Peanut tofu")])
+  edit_dish(first, "Peanut tofu")
   first.click("sesame")
   press(second, ["2A Mac and cheese", "6 in deep"])
   expect first.is_checked("sesame") and not first.has_text(css("dialog"), "started over")
@@ -61,10 +62,6 @@ test "typed students aren't lost in silence when another tab changes a limit and
 
 // The first is this tab's own Rearrange, and the rest are changes in another tab.
 type Change = rearranged | pans | rice | tofu | service | holding | earlier_counter
-
-fn stored(tab: BrowserTab) -> SavedKitchen {
-  json.decode<SavedKitchen>(tab.stored(:local, "kitchen") else panic("nothing is saved"))
-}
 
 fn make(tab: BrowserTab, change: Change) {
   var kitchen = stored(tab)
@@ -159,7 +156,7 @@ fn enter_through(tab: BrowserTab, change: fn()) {
 
 test "a dish can't be made cold once another tab has put it in a hot well" {
   (first, second) = (open_tab("/"), open_tab("/"))
-  press(first, ["Edit a dish", role(:menuitem, "Sausage")])
+  edit_dish(first, "Sausage")
   first.type("Served", "Cold")
   press(second, ["Add Sausage", "2A Mac and cheese"])
   press(first, ["Save"])

@@ -1,7 +1,7 @@
 // The numbers that the fills and the batches go by.
-import json
 import test_tabs { css, open_tab }
-import ../reading { press, set_dish, set_service }
+import ../driving { press, set_dish, set_service }
+import ../reading { stored }
 import ../rules/saved { SavedKitchen }
 
 with test_tabs
@@ -38,11 +38,10 @@ test "each is saved at both ends of its range, and refused beyond them or if it 
       set_service(tab, [(label, entry)])
     }
 
-    stored = tab.stored(:local, "kitchen")
     if entry.to_int() is some(number) and least <= number <= most {
-      expect saved_value(json.decode<SavedKitchen>(stored else ""), setting) == number
+      expect saved_value(stored(tab), setting) == number
     } else {
-      expect stored is none and tab.count(css("dialog")) == 1
+      expect tab.stored(:local, "kitchen") is none and tab.count(css("dialog")) == 1
       press(tab, ["Cancel"])
     }
   }

@@ -1,5 +1,5 @@
 import test_tabs { BrowserTab, css, wait }
-import ../reading { open_kitchen }
+import ../driving { open_kitchen }
 import ../rules/fixtures { counter_of, rice, well_of }
 import ../rules/measures { Point }
 import ../rules/sizes { PanSize }

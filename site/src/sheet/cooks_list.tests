@@ -1,15 +1,12 @@
 import test_tabs { BrowserTab, css, open_tab }
-import ../reading { fill_to_need, open_kitchen, press, rows, set_dish, set_service, totals }
+import ../driving { fill_to_need, open_kitchen, press, set_dish, set_service }
+import ../reading { rows, rows_of, totals }
 import ../rules/dish { Dish }
 import ../rules/fixtures { counter_of, rice, well_of }
 
 with test_tabs
 
 const largest = "Largest batch (portions)"
-
-fn batches_of(tab: BrowserTab, dish: Str) -> List<Text> {
-  rows(tab, "#batches").filter(row => row.contains(dish))
-}
 
 fn column_of(lines: [Text], index: Size) -> List<Text> {
   lines.map(line => "{line.split_text(" | ").list()[index]}")
@@ -47,7 +44,7 @@ test "filling to need wastes less on that counter alone, and is kept or undone" 
   as_it_comes = whole_sheet(tab)
   set_service(tab, [("Fill pans", "To need")])
   expect totals(tab) == "1,366 | 1,309 | 57"
-  expect batches_of(tab, "Feta") == [
+  expect rows_of(tab, "#batches", "Feta") == [
     "10:45 am | 11:00 am | Feta | 111 | 3.5 | 51 for 5B at 11:00 am 51 for 5B at 12:15 pm 9 for 5B at 1:40 pm",
   ]
   press(tab, ["Salad bar"])
@@ -74,11 +71,11 @@ test "the chicken's batches go by how long hot food may wait, and by its largest
   tab = open_tab("/")
   for (wait, portions) in [("22", "32 64 32 32"), ("21", "32 32 64 32"), ("60", "64 96")] {
     set_service(tab, [("Hot may wait (minutes)", wait)])
-    expect column_of(batches_of(tab, "Roast chicken"), 3).join(" ") == portions
+    expect column_of(rows_of(tab, "#batches", "Roast chicken"), 3).join(" ") == portions
   }
 
   set_dish(tab, "Roast chicken", [(largest, "95")])
-  expect column_of(batches_of(tab, "Roast chicken"), 3) == ["64", "64", "32"]
+  expect column_of(rows_of(tab, "#batches", "Roast chicken"), 3) == ["64", "64", "32"]
 }
 
 test "the tomatoes wait no longer than their own holding time, or than cold food may" {
@@ -89,7 +86,7 @@ test "the tomatoes wait no longer than their own holding time, or than cold food
     set_service(tab, [("Cold may wait (minutes)", "60")])
   }
 
-  tomatoes = batches_of(tab, "Tomatoes")
+  tomatoes = rows_of(tab, "#batches", "Tomatoes")
   expect column_of(tomatoes, 3) == ["50", "50", "25"]
   expect column_of(tomatoes, 1) == ["11:00 am", "12:14 pm", "1:32 pm"]
 }
@@ -97,7 +94,7 @@ test "the tomatoes wait no longer than their own holding time, or than cold food
 test "a largest batch that's less than a pan makes a batch of each pan" {
   tab = open_tab("/")
   set_dish(tab, "Mac and cheese", [(largest, "50")])
-  mac = batches_of(tab, "Mac and cheese")
+  mac = rows_of(tab, "#batches", "Mac and cheese")
   expect column_of(mac, 1) == ["11:00 am", "11:54 am", "12:19 pm", "12:51 pm"]
   expect mac.all(row => row.contains(" | 50 | 9.4 | 50 for 2A at "))
 }
@@ -106,14 +103,13 @@ test "a dish in two places has one line, and they share its batches" {
   tab = open_tab("/")
   press(tab, ["1B Peanut tofu"])
   tab.type("Dish", "Jasmine rice")
-  expect rows(tab, "#dishes").filter(row => row.contains("rice"))
-    == ["Jasmine rice | 192 | 168 | 24"]
-  expect batches_of(tab, "rice") == [
+  expect rows_of(tab, "#dishes", "rice") == ["Jasmine rice | 192 | 168 | 24"]
+  expect rows_of(tab, "#batches", "rice") == [
     "10:30 am | 11:00 am | Jasmine rice | 96 | 12.0 | 48 for 1A at 11:00 am 48 for 1B at 11:00 am",
     "11:53 am | 12:23 pm | Jasmine rice | 96 | 12.0 | 48 for 1A at 12:23 pm 48 for 1B at 12:23 pm",
   ]
   set_dish(tab, "Jasmine rice", [(largest, "60")])
-  expect column_of(batches_of(tab, "rice"), 5) == [
+  expect column_of(rows_of(tab, "#batches", "rice"), 5) == [
     "48 for 1A at 11:00 am",
     "48 for 1B at 11:00 am",
     "48 for 1A at 12:23 pm",
@@ -132,11 +128,11 @@ test "two dishes with one name are made apart" {
 test "a start before midnight is marked, and a batch with none sorts by when it's ready" {
   tab = open_tab("/")
   set_dish(tab, "Roast chicken", [("Minutes to make", "720")])
-  expect rows(tab, "#batches")[..4] == batches_of(tab, "Roast chicken")
-  expect column_of(batches_of(tab, "Roast chicken"), 0)
+  expect rows(tab, "#batches")[..4] == rows_of(tab, "#batches", "Roast chicken")
+  expect column_of(rows_of(tab, "#batches", "Roast chicken"), 0)
     == ["11:00 pm, day before", "11:49 pm, day before", "12:30 am", "1:07 am"]
   set_dish(tab, "Roast chicken", [("Minutes to make", "")])
-  expect column_of(batches_of(tab, "Roast chicken"), 0) == List.filled(4, "Not set")
+  expect column_of(rows_of(tab, "#batches", "Roast chicken"), 0) == List.filled(4, "Not set")
   list = rows(tab, "#batches")
   expect list[9].starts_with("10:45 am | 11:00 am | Mixed greens")
   expect list[10].starts_with("Not set | 11:00 am | Roast chicken")

@@ -1,6 +1,7 @@
 // The page as it prints. Chromium applies the print styles here, but doesn't split it into sheets.
 import test_tabs { BoundingBox, BrowserTab, css, open_tab }
-import ../reading { open_early_line, open_kitchen, press, rows, set_service, set_students }
+import ../driving { open_early_line, open_kitchen, press, set_service, set_students }
+import ../reading { rows }
 import ../rules/counter { Counter }
 import ../rules/dish { Allergen, Dish }
 import ../rules/fixtures { counter_of, rice, well_of }

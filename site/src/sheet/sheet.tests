@@ -1,5 +1,6 @@
 import test_tabs { BrowserTab, css, open_tab }
-import ../reading { facts, flags, press, rows, set_dish, set_students }
+import ../driving { press, set_dish, set_service, set_students }
+import ../reading { facts, flags, rows, rows_of }
 
 with test_tabs
 
@@ -58,7 +59,7 @@ test "a pan that empties with nobody left to serve isn't refilled" {
   tab = open_tab("/")
   set_students(tab, 410)
   refills = rows(tab, "#refills")
-  expect refills.filter(row => row.contains("Feta"))
+  expect rows_of(tab, "#refills", "Feta")
     == ["12:16 pm | 5B Feta | Empty | 51 portions | 51 portions"]
   expect refills.size == 27 and rows(tab, "#pulls").has("Sixth pan, 4 in | 2 | 5 | 7")
   press(tab, ["5B Feta"])
@@ -78,22 +79,19 @@ test "with no students, each hot pan is flagged and listed for discarding, and n
 test "a refill that serves none still goes out while its place has a student to come" {
   tab = open_tab("/")
   set_students(tab, 9)
-  press(tab, ["Service settings"])
-  tab.type("Hot food (minutes)", "60")
-  press(tab, ["Save"])
-  refills = rows(tab, "#refills")
-  expect refills.filter(row => row.contains("Carrots")) == [
+  set_service(tab, [("Hot food (minutes)", "60")])
+  expect rows_of(tab, "#refills", "Carrots") == [
     "12:00 pm | 3B Carrots | Discard about 58 | 58 portions | 0 portions",
     "1:00 pm | 3B Carrots | Discard about 58 | 58 portions | 1 portion",
   ]
-  expect refills.last_where(row => row.contains("Jasmine rice"))
+  expect rows_of(tab, "#refills", "Jasmine rice").last()
     == "1:00 pm | 1A Jasmine rice | Discard about 46 |  | No refill"
 }
 
 test "no pan gets more than its dish's largest batch" {
   tab = open_tab("/")
   set_dish(tab, "Mac and cheese", [("Largest batch (portions)", "50")])
-  expect rows(tab, "#refills").filter(row => row.contains("Mac")) == [
+  expect rows_of(tab, "#refills", "Mac") == [
     "11:54 am | 2A Mac and cheese | Empty | 50 portions | 50 portions",
     "12:19 pm | 2A Mac and cheese | Empty | 50 portions | 50 portions",
     "12:51 pm | 2A Mac and cheese | Empty | 50 portions | 39 portions",
