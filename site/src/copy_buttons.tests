@@ -73,7 +73,7 @@ test "a copy brings the menu, the holding times and the counters to another brow
   }
 }
 
-// The sample kitchen, as the page saved it before it had fills and batches.
+// The sample kitchen from an early version of the page, with no fields for fills or batches.
 const older_copy: [u8] = embed "older_copy.json"
 
 test "an older copy or save opens with the starting values" {
@@ -114,7 +114,7 @@ test "a copy brings the fills, the waits and the batches to another browser" {
   expect tab.is_visible("There's nothing to make.")
 }
 
-test "a copy from before a line could be set out early opens with 0 on every counter" {
+test "a copy that doesn't say how early its lines are set out opens with 0 on every counter" {
   tab = open_early_line()
   file = json.encode(sample_kitchen()).replace(`,"set_out_early":0`, "")
   expect not file.contains("set_out_early")

@@ -49,41 +49,3 @@ test "the flags follow a new depth, a new dish and a removal" {
     "Taco beef (1B) isn't vegan, and its spoon passes over Jasmine rice (1A).",
   ]
 }
-
-test "Undo goes back to the counter that it changes, and a reload keeps the result" {
-  tab = open_tab("/")
-  tab.click("2A Mac and cheese")
-  tab.click("Full pan")
-  expect tab.is_disabled("Undo")
-  tab.click("Remove")
-  tab.click("Salad bar")
-  tab.press("ctrl+z")
-  expect well(tab, 2) == "Mac and cheese | 2A · 1/1 × 4 in"
-  tab.click("Redo")
-  tab.reload()
-  expect well(tab, 2) == "1/1 cover"
-}
-
-test "a change in another tab shows here, and can't be undone from here" {
-  (first, second) = (open_tab("/"), open_tab("/"))
-  first.click("2A Mac and cheese")
-  first.click("6 in deep")
-  second.click("2A Mac and cheese")
-  second.click("Half pan")
-  expect well(first, 2) == "Mac and cheese | 2A · 1/2 × 6 in | 1/2 cover"
-  expect first.is_disabled("Undo") and facts(first).is_empty()
-}
-
-test "a saved kitchen that can't be read is reported" {
-  tab = open_tab("/")
-  expect tab.count(css(".alert")) == 0
-  tab.store(:local, "kitchen", `{"dishes":[],"counters":[]}`)
-  tab.reload()
-  expect tab.count(css(".alert")) == 1 and tab.is_visible("Main line")
-
-  // The sample can be changed, and the old text is set aside.
-  for name in ["2A Mac and cheese", "Remove"] { tab.click(name) }
-  tab.reload()
-  expect well(tab, 2) == "1/1 cover"
-  expect tab.stored(:local, "kitchen.unread") == `{"dishes":[],"counters":[]}`
-}

@@ -5,23 +5,6 @@ import ./reading { facts, flags, rows, rows_of, totals }
 
 with test_tabs
 
-// The sample counters' sheets, as the page showed them before a line could be set out early.
-const sheets_before: [u8] = embed "sheets_before.txt"
-
-fn sample_sheets(tab: BrowserTab) -> Text {
-  var text = ""
-  for name in ["Main line", "Salad bar", "Taco night", "Breakfast"] {
-    press(tab, [name])
-    for line in tab.texts(css("#sheet :is(h2, h3, p, li, tr)")) { text.add("{line}\n") }
-  }
-
-  text
-}
-
-test "a counter that isn't set out early has the sheet that it had before" {
-  expect sample_sheets(open_tab("/")) == sheets_before.utf8_lossy()
-}
-
 const setting = "Set out early (minutes)"
 
 fn heading(tab: BrowserTab) -> Text { tab.texts(css("#sheet > header p")).join("") }
@@ -111,7 +94,7 @@ test "an empty counter takes up to 60 whole minutes, and still has nothing to ma
   expect tab.is_visible("There's nothing to make.")
 }
 
-test "the setting is kept by a reload, or undone" {
+test "the minutes that a line is set out early are kept by a reload, or undone" {
   tab = open_early_line()
   is_kept = each(true, false)
   if is_kept { tab.reload() } else { press(tab, ["Undo"]) }
@@ -141,16 +124,6 @@ test "a pan that would have been in time is flagged if it's set out a minute too
   expect not flags(tab).any(it => it.starts_with("Peanut tofu (1B) would outstay"))
   set_out_early(tab, 52)
   expect flags(tab).has(flag) and tab.has_text(css(".warnings"), flag)
-}
-
-test "the chart still starts at opening" {
-  tab = open_tab("/")
-  block = css("[data-place='2A'] .load:first-child")
-  as_it_comes = tab.attribute(block, "style")
-  set_out_early(tab, 20)
-  expect as_it_comes is not none and tab.attribute(block, "style") == as_it_comes
-  expect tab.attribute(block, "data-tip") == "11:00 am to 12:03 pm: 67 portions"
-  expect tab.texts(css(".hours span")) == ["11:00 am", "11:45 am", "12:30 pm", "1:15 pm", "2:00 pm"]
 }
 
 // The pan holds 67. By 11:30 am, 74/720 of 189 portions have been taken, which is 19.

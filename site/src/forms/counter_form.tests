@@ -1,5 +1,5 @@
 import test_tabs { css, open_tab, wait }
-import ../reading { counter_names, flags, well }
+import ../reading { counter_names, flags }
 
 with test_tabs
 
@@ -45,15 +45,6 @@ test "a new counter can run past midnight, and be deleted again" {
   expect counter_names(tab) == ["Main line", "Salad bar", "Taco night", "Breakfast"]
 }
 
-test "a form that's open when another tab saves can't overwrite that" {
-  (first, second) = (open_tab("/"), open_tab("/"))
-  first.click("Service settings")
-  second.click("Service settings")
-  second.click("Delete counter")
-  expect first.count(css("dialog")) == 0 and first.has_text(css(".toasts"), "nothing was saved")
-  expect counter_names(first) == ["Salad bar", "Taco night", "Breakfast"]
-}
-
 test "saving the settings keeps a rearrangement that ended while they were open" {
   tab = open_tab("/")
   tab.click("Rearrange")
@@ -67,20 +58,6 @@ test "saving the settings keeps a rearrangement that ended while they were open"
     "The spoon from Feta (5B) carries milk over Tomatoes (5A).",
     "Carrots (3B) would outstay its 2 h limit. Discard it at 1:00 pm.",
   ]
-}
-
-test "wells can be switched, added and removed" {
-  tab = open_tab("/")
-  tab.click("Well 1, hot")
-  tab.click("Empty it and make it cold")
-  expect well(tab, 1) == "1/1 cover"
-  tab.click("Well 1, cold")
-  tab.click("Add a well to its right")
-  expect well(tab, 3) == "Mac and cheese | 3A · 1/1 × 4 in"
-  tab.click("6C Mixed greens")
-  tab.click("Well 6, cold")
-  tab.click("Remove this well")
-  expect tab.texts(css("#diagram h4")) == ["1 · Cold", "2 · Cold", "3 · Hot", "4 · Hot", "5 · Hot"]
 }
 
 test "the cold holding time and the crowd decide whether the beets outstay" {

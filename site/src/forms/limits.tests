@@ -26,7 +26,7 @@ fn saved_value(kitchen: SavedKitchen, setting: Setting) -> Int? {
   }
 }
 
-test "each is saved at both ends of its range, and refused beyond them or if it isn't whole" {
+test "a fill or batch setting is saved just if it's a whole number in its range" {
   set_time_limit(2m)
   setting = Setting.all[each(0..Setting.all.size)]
   (label, least, most) = field(setting)

@@ -4,6 +4,23 @@ import ../reading { facts, flags, rows, rows_of }
 
 with test_tabs
 
+// Every heading, flag and row on the four sample counters' sheets, a line for each.
+const expected_sheets: [u8] = embed "sample_sheets.txt"
+
+fn sample_sheets(tab: BrowserTab) -> Text {
+  var text = ""
+  for name in ["Main line", "Salad bar", "Taco night", "Breakfast"] {
+    press(tab, [name])
+    for line in tab.texts(css("#sheet :is(h2, h3, p, li, tr)")) { text.add("{line}\n") }
+  }
+
+  text
+}
+
+test "each sample counter's sheet reads word for word as it does in sample_sheets.txt" {
+  expect sample_sheets(open_tab("/")) == expected_sheets.utf8_lossy()
+}
+
 // The figures in the next two tests were worked out by a separate script.
 test "the refills are listed in order of time, with the pan that has to be discarded" {
   tab = open_tab("/")

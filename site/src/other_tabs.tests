@@ -1,20 +1,30 @@
-// Which counter a tab and its form are on, while another tab changes the counters.
+// What a tab shows, and which counter it and its form are on, while another tab makes changes.
 import json
 import test_tabs { BrowserTab, css, open_blank_tab, open_tab, wait }
 import ./driving {
   counter_tab, delete_counter, open_copy, open_kitchen, press, set_service, set_students,
 }
-import ./reading { notices, stored }
+import ./reading { counter_names, facts, notices, stored, well }
 import ./rules/counter { Counter }
 import ./rules/dish { Heat }
 import ./rules/saved { SavedKitchen }
-import ./rules/well { Well }
+import ./rules/well as wells { Well }
 import ./samples { sample_kitchen }
 
 with test_tabs
 
 fn is_on(tab: BrowserTab, index: Int) -> Bool {
   tab.attribute(counter_tab(index), "aria-selected") == "true"
+}
+
+test "a change in another tab shows here, and can't be undone from here" {
+  (first, second) = (open_tab("/"), open_tab("/"))
+  first.click("2A Mac and cheese")
+  first.click("6 in deep")
+  second.click("2A Mac and cheese")
+  second.click("Half pan")
+  expect well(first, 2) == "Mac and cheese | 2A · 1/2 × 6 in | 1/2 cover"
+  expect first.is_disabled("Undo") and facts(first).is_empty()
 }
 
 test "the settings save to, or delete, their own counter when two have one name" {
@@ -43,6 +53,15 @@ test "a tab with no form open stays on its counter when two have one name" {
   press(second, [counter_tab(4)])
   delete_counter(first, "Main line")
   expect second.has_text(css("#sheet > header"), "100 students") and notices(second) == ""
+}
+
+test "a form closes, and saves nothing, when another tab deletes its counter" {
+  (first, second) = (open_tab("/"), open_tab("/"))
+  first.click("Service settings")
+  second.click("Service settings")
+  second.click("Delete counter")
+  expect first.count(css("dialog")) == 0 and first.has_text(css(".toasts"), "nothing was saved")
+  expect counter_names(first) == ["Salad bar", "Taco night", "Breakfast"]
 }
 
 // The supervisor is in the other tab, and may not be back for a while.

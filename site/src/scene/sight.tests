@@ -1,7 +1,7 @@
 // Drags that end where the counter can't be seen.
 import test_tabs { BrowserTab, css, open_tab, wait }
-import ./driving { open_copy, press }
-import ./reading { well }
+import ../driving { open_copy, press }
+import ../reading { well }
 
 with test_tabs
 

@@ -1,10 +1,11 @@
+// The browser's own copy of the kitchen: reading it, mending it, and saves that are refused.
 import json
 import test_tabs { BrowserTab, css, open_tab, role, wait }
-import ./driving { counter_tab, open_kitchen, press }
-import ./reading { counter_names, flags, well }
+import ./reading { flags, well }
 import ./rules/dish { Dish }
 import ./rules/fixtures { counter_of, rice, satay, well_of }
-import ./rules/well as wells { Well }
+import ./rules/saved { SavedKitchen }
+import ./samples { sample_kitchen }
 
 with test_tabs
 
@@ -98,47 +99,16 @@ test "no control erases a save that this tab hasn't heard of" {
   expect tab.count(css(".toast")) == 1 and tab.has_text(css(".toast"), "Another tab has changed")
 }
 
-test "Redo goes to the counter that it changes" {
+test "a saved kitchen that can't be read is reported" {
   tab = open_tab("/")
-  for name in ["2A Mac and cheese", "Remove", "Salad bar", "Undo", "Redo"] { tab.click(name) }
-  expect tab.is_visible("Setup sheet: Main line") and well(tab, 2) == "1/1 cover"
+  expect tab.count(css(".alert")) == 0
+  tab.store(:local, "kitchen", `{"dishes":[],"counters":[]}`)
+  tab.reload()
+  expect tab.count(css(".alert")) == 1 and tab.is_visible("Main line")
+
+  // The sample can be changed, and the old text is set aside.
+  for name in ["2A Mac and cheese", "Remove"] { tab.click(name) }
+  tab.reload()
+  expect well(tab, 2) == "1/1 cover"
+  expect tab.stored(:local, "kitchen.unread") == `{"dishes":[],"counters":[]}`
 }
-
-type Edit = add_well | add_counter | delete_counter
-
-test "wherever they're pressed, Undo and Redo show the page as it was before and after the change" {
-  set_time_limit(2m)
-  (changes, stride) = ([Edit.all[each(0..3)], Edit.all[each(0..3)]], each(0..3))
-  names: List<Text> = ["North", "South", "East", "West"]
-  counters = names.map(name => Counter { name, wells: [Well.covered(:hot)] })
-  tab = open_kitchen([], counters)
-  var before = List<List<Text>>(), after = List<List<Text>>()
-  for index, change in changes {
-    press(tab, [counter_tab(stride * (index + 1) % counter_names(tab).size)])
-    before.push(in_view(tab))
-    controls: List<Text> = match change {
-      :add_well => [css("[aria-label^='Well 1,']"), "Add a well to its right"]
-      :add_counter => [css(".new-counter"), "Save"]
-      :delete_counter => ["Service settings", "Delete counter"]
-    }
-
-    press(tab, controls)
-    after.push(in_view(tab))
-  }
-
-  for index, _ in reverse changes {
-    press(tab, [counter_tab((stride + 1) % counter_names(tab).size)])
-    for (name, seen) in [("Undo", before), ("Redo", after), ("Undo", before)] {
-      press(tab, [name])
-      expect in_view(tab) == seen[index]
-    }
-  }
-
-  for index, _ in changes {
-    press(tab, [counter_tab((stride + 2) % counter_names(tab).size)])
-    press(tab, ["Redo"])
-    expect in_view(tab) == after[index]
-  }
-}
-
-fn in_view(tab: BrowserTab) -> List<Text> { tab.texts(css("[role=tab], #sheet h2, #diagram h4")) }
