@@ -1,6 +1,6 @@
 import test_tabs { css, open_tab, wait }
 import ./driving { open_kitchen, press }
-import ./reading { facts, flags, well }
+import ./reading { facts, flags, totals, well }
 import ./rules/counter { Counter }
 import ./rules/dish { Dish, Holding }
 import ./rules/fixtures { counter_of, rice, well_of }
@@ -65,6 +65,20 @@ test "the page's own fixes clear the main line, but for the pans that are side b
   expect flags(tab) == [] and tab.count(css(".all-clear")) == 1
   press(tab, ["Undo", "Undo", "Undo"])
   expect flags(tab).size == 5
+}
+
+// This is README.md's worked example.
+test "a move and a shallower pan clear two flags, and leave less over" {
+  tab = open_tab("/")
+  expect flags(tab).size == 6 and totals(tab) == "1,569 | 1,309 | 260"
+  press(tab, ["1B Peanut tofu", "Move", "1A Jasmine rice", "Use a 4 in pan for Carrots (3B)"])
+  expect flags(tab) == [
+    "The spoon from Garlic shrimp (3C) carries milk and crustacean over Broccoli (3A).",
+    "The spoon from Garlic shrimp (3C) carries milk and crustacean over Carrots (3B).",
+    "The spoon from Meatballs (4B) carries egg and wheat / gluten over Roast chicken (4A).",
+    "The spoon from Feta (5B) carries milk over Tomatoes (5A).",
+  ]
+  expect totals(tab) == "1,531 | 1,309 | 222"
 }
 
 test "an empty counter isn't called safe" {

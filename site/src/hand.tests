@@ -1,6 +1,6 @@
 import test_tabs { css, open_tab }
 import ./driving
-import ./reading { flags, well }
+import ./reading { flags, selected, well }
 
 with test_tabs
 
@@ -75,6 +75,23 @@ test "a dish divides the very pan that it's put on, even if the well has a cover
   expect well(tab, number) == expected
 }
 
+test "a dish that's put on a small pan has the well fitted again" {
+  tab = open_tab("/")
+  driving.press(tab, ["Add Olives", "5A Tomatoes"])
+  expect well(tab, 5)
+    == "Tomatoes | 5A · 1/6 × 4 in | Feta | 5B · 1/6 × 4 in | Olives | 5C | 1/9 cover | 1/9 cover | Mixed greens | 5F · 1/3 × 4 in"
+  expect tab.texts(css(".piece[data-place='5C'] span")) == ["1/9 × 4 in"]
+  expect selected(tab) == "5C Olives"
+  expect tab.is_visible("To fit the well, Mixed greens (5F) is now a 1/3 pan.")
+}
+
+test "a pan isn't divided for a dish of the other heat" {
+  tab = open_tab("/")
+  driving.press(tab, ["Add Olives", "2A Mac and cheese"])
+  expect tab.is_visible("Olives is a cold dish, so it needs a cold well.")
+  expect well(tab, 2) == "Mac and cheese | 2A · 1/1 × 4 in" and tab.is_disabled("Undo")
+}
+
 test "a selected cover takes the next dish, unless one is hot and the other cold" {
   tab = open_tab("/")
   tab.click("Breakfast")
@@ -126,6 +143,21 @@ test "Escape, another counter or a change to the pan lets go of it" {
 
   tab.click("1A Jasmine rice")
   expect well(tab, 1) == "Jasmine rice | 1A · 1/2 × 4 in | Peanut tofu | 1B · 1/2 × 4 in"
+}
+
+test "a dish that's put back leaves the selection, which Escape then clears" {
+  tab = open_tab("/")
+  driving.press(tab, ["1B Peanut tofu"])
+  for way_back in ["Put it back", "Add Queso"] {
+    driving.press(tab, ["Add Queso"])
+    expect tab.count(css(".prompt")) == 1
+    driving.press(tab, [way_back])
+    expect tab.count(css(".prompt")) == 0 and selected(tab) == "1B Peanut tofu"
+  }
+
+  tab.press("escape")
+  expect tab.count(css(".slot[aria-pressed=true]")) == 0
+  expect tab.texts(css("#inspector h2")) == ["Set up the counter"] and tab.is_disabled("Undo")
 }
 
 test "pans and dishes can be dragged, and a drop off the counter does nothing" {

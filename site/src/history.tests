@@ -1,7 +1,7 @@
 // Undo and Redo.
 import test_tabs { BrowserTab, css, open_tab }
-import ./driving { counter_tab, open_kitchen, press }
-import ./reading { counter_names, well }
+import ./driving { counter_tab, delete_counter, open_kitchen, press }
+import ./reading { counter_names, notices, well }
 import ./rules/counter { Counter }
 import ./rules/well as wells { Well }
 
@@ -25,6 +25,18 @@ test "Redo goes to the counter that it changes" {
   tab = open_tab("/")
   for name in ["2A Mac and cheese", "Remove", "Salad bar", "Undo", "Redo"] { tab.click(name) }
   expect tab.is_visible("Setup sheet: Main line") and well(tab, 2) == "1/1 cover"
+}
+
+test "a deleted counter gives way to the first, Undo shows it again, and Redo leaves it" {
+  tab = open_tab("/")
+  delete_counter(tab, "Taco night")
+  expect tab.is_visible("Setup sheet: Main line") and notices(tab) == ""
+  tab.press("ctrl+z")
+  expect tab.is_visible("Setup sheet: Taco night")
+  press(tab, ["Breakfast"])
+  tab.press("ctrl+shift+z")
+  expect counter_names(tab) == ["Main line", "Salad bar", "Breakfast"]
+  expect tab.is_visible("Setup sheet: Main line")
 }
 
 type Edit = add_well | add_counter | delete_counter

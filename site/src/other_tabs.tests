@@ -1,9 +1,7 @@
 // What a tab shows, and which counter it and its form are on, while another tab makes changes.
 import json
 import test_tabs { BrowserTab, css, open_blank_tab, open_tab, wait }
-import ./driving {
-  counter_tab, delete_counter, open_copy, open_kitchen, press, set_service, set_students,
-}
+import ./driving { counter_tab, delete_counter, open_copy, open_kitchen, press, set_service, set_students }
 import ./reading { counter_names, facts, notices, stored, well }
 import ./rules/counter { Counter }
 import ./rules/dish { Heat }
@@ -25,6 +23,28 @@ test "a change in another tab shows here, and can't be undone from here" {
   second.click("Half pan")
   expect well(first, 2) == "Mac and cheese | 2A · 1/2 × 6 in | 1/2 cover"
   expect first.is_disabled("Undo") and facts(first).is_empty()
+}
+
+test "a tab follows its counter through a renaming, and uses the new name when it's deleted" {
+  (first, second) = (open_tab("/"), open_tab("/"))
+  for tab in [first, second] { press(tab, ["Salad bar"]) }
+  set_service([second, first][each(0, 1)], [("Name", "Greens")])
+  expect first.is_visible("Setup sheet: Greens") and notices(first) == ""
+  delete_counter(second, "Greens")
+  expect first.is_visible("Setup sheet: Taco night")
+  expect first.is_visible(
+    "Greens was deleted or replaced, so this tab went to another counter, Taco night."
+  )
+}
+
+test "a tab whose counter is deleted goes to the one that's now in its place, or else the last" {
+  (first, second) = (open_tab("/"), open_tab("/"))
+  press(first, ["Salad bar"])
+  for gone in ["Main line", "Salad bar"] { delete_counter(second, gone) }
+  expect first.is_visible("Setup sheet: Taco night")
+  press(first, ["Breakfast"])
+  delete_counter(second, "Breakfast")
+  expect first.is_visible("Setup sheet: Taco night")
 }
 
 test "the settings save to, or delete, their own counter when two have one name" {

@@ -33,3 +33,8 @@ pub fn notices(tab: BrowserTab) -> Text { tab.texts(css(".toast")).join(" ") }
 pub fn stored(tab: BrowserTab) -> SavedKitchen {
   json.decode<SavedKitchen>(tab.stored(:local, "kitchen") else panic("nothing is saved"))
 }
+
+// Returns the label of the pan or the cover that's selected.
+pub fn selected(tab: BrowserTab) -> Text? {
+  tab.attribute(css(".slot[aria-pressed=true]"), "aria-label")
+}

@@ -1,4 +1,5 @@
 import test_tabs { css, open_tab, wait }
+import ../driving { delete_counter, press }
 import ../reading { counter_names, flags }
 
 with test_tabs
@@ -43,6 +44,14 @@ test "a new counter can run past midnight, and be deleted again" {
   tab.click("Service settings")
   tab.click("Delete counter")
   expect counter_names(tab) == ["Main line", "Salad bar", "Taco night", "Breakfast"]
+}
+
+test "the last counter can't be deleted" {
+  tab = open_tab("/")
+  for name in ["Taco night", "Main line", "Breakfast"] { delete_counter(tab, name) }
+  press(tab, ["Service settings"])
+  expect counter_names(tab) == ["Salad bar"]
+  expect tab.texts(css("dialog footer button")) == ["Cancel", "Save"]
 }
 
 test "saving the settings keeps a rearrangement that ended while they were open" {

@@ -10,6 +10,8 @@ import ../rules/well { Well }
 
 with test_tabs
 
+const started_over = "Another tab changed what's in this form, so it has started over."
+
 test "an allergen that's being ticked outlasts the end of a rearrangement" {
   tab = open_tab("/")
   press(tab, ["2A Mac and cheese", "Rearrange", "Edit this dish"])
@@ -45,7 +47,14 @@ test "a ticked allergen isn't lost in silence when another tab changes the dish 
   set_dish(second, "Peanut tofu", [("Portion (fl oz)", "6")])
   press(second, ["Undo"])
   expect not first.is_checked("sesame") and first.value("Portion (fl oz)") == "5"
-  expect first.has_text(css("dialog"), "started over")
+  expect first.texts(css("dialog .alert")) == ["{started_over} That has now happened 2 times."]
+}
+
+test "the form of a dish that another tab deletes starts over, to add a dish" {
+  (first, second) = (open_tab("/"), open_tab("/"))
+  for tab in [first, second] { edit_dish(tab, "Sausage") }
+  press(second, ["Delete dish"])
+  expect first.texts(css("dialog :is(h2, .alert)")) == ["Add a dish", started_over]
 }
 
 test "typed students aren't lost in silence when another tab changes a limit and undoes that" {

@@ -1,5 +1,6 @@
 import test_tabs { BrowserTab, css, wait }
 import ../driving { open_kitchen }
+import ../reading { selected }
 import ../rules/fixtures { counter_of, rice, well_of }
 import ../rules/measures { Point }
 import ../rules/sizes { PanSize }
@@ -7,10 +8,6 @@ import ../rules/well { Well }
 import ./camera { corners, inset, top }
 
 with test_tabs
-
-fn selected(tab: BrowserTab) -> Text? {
-  tab.attribute(css(".slot[aria-pressed=true]"), "aria-label")
-}
 
 test "at the end of a long counter, a click on a small pan's label selects that pan" {
   set_time_limit(2m)

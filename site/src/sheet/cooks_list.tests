@@ -138,6 +138,28 @@ test "a start before midnight is marked, and a batch with none sorts by when it'
   expect list[10].starts_with("Not set | 11:00 am | Roast chicken")
 }
 
+test "the batches sort by their portions, which sorts neither the refills nor the dishes" {
+  tab = open_tab("/")
+  press(tab, ["Portions"])
+  list = rows(tab, "#batches")
+  expect list[0].contains("| Garlic shrimp | 29 |") and list[26].contains("| Mixed greens | 176 |")
+  press(tab, ["Portions"])
+  expect rows(tab, "#batches")[0] == list[26]
+  expect rows(tab, "#refills")[0].starts_with("11:49 am | 4A Roast chicken")
+  expect tab.count(css("#dishes th button")) == 0
+  expect rows(tab, "#dishes").last() == "Total | 1,569 | 1,309 | 260"
+}
+
+test "sorted by Start, a batch that has none goes by when it's ready" {
+  tab = open_tab("/")
+  set_dish(tab, "Roast chicken", [("Minutes to make", "")])
+  as_it_comes = rows(tab, "#batches")
+  press(tab, ["Start"])
+  expect rows(tab, "#batches") == as_it_comes
+  press(tab, ["Start"])
+  expect rows(tab, "#batches")[0].starts_with("Not set | 1:07 pm | Roast chicken")
+}
+
 test "a counter with no pans has nothing to make" {
   tab = open_tab("/")
   expect not tab.is_visible("There's nothing to make.")

@@ -72,6 +72,14 @@ test "the pull list counts the pans, their refills, the bars and the spoons" {
   ]
 }
 
+test "the pans to pull can be sorted, and stay so on another counter" {
+  tab = open_tab("/")
+  press(tab, ["Item"])
+  expect rows(tab, "#pulls")[1] == "Half pan, 4 in | 2 | 5 | 7"
+  press(tab, ["Taco night"])
+  expect rows(tab, "#pulls")[0] == "Full cover | 1 | 0 | 1"
+}
+
 test "a pan that empties with nobody left to serve isn't refilled" {
   tab = open_tab("/")
   set_students(tab, 410)
