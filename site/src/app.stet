@@ -86,7 +86,7 @@ view MendingNotice() {
 
 view TopBar() {
   var is_adding = false
-  live indexes: List<Size> = List.filled_by(plan.kitchen.counters.size, index => index)
+  live ids = plan.kitchen.counters.map(counter => copy counter.id)
 
   <header class="top-bar">
     <h1><Icon name={icons.cooking_pot}/>"Pan Setup"</h1>
@@ -94,11 +94,11 @@ view TopBar() {
       id="counters"
       class="counters"
       aria-label="Counters"
-      items={@indexes}
-      selected={plan.counter_index}
-      on.select={plan.choose_counter(value)}
+      items={@ids}
+      selected={plan.counter.id}
+      on.select={plan.show_counter(value)}
     >
-      view label(index) { {plan.kitchen.counters.get(index)?.name else ""} }
+      view label(id) { {plan.kitchen.counter(id)?.name else ""} }
     </tabs.Tabs>
     <button
       class="ghost icon new-counter"

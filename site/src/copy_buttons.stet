@@ -32,7 +32,7 @@ action open_copy(file: File) {
   name = Files.name(file)
   contents = await Files.read_bytes(file) else return refuse(name, :unreadable)
   kitchen = read_copy(contents) catch refusal { return refuse(name, refusal) }
-  if plan.replace_kitchen(kitchen, then_show: 0) {
+  if plan.replace_kitchen(kitchen, then_show: kitchen.counters[0].id) {
     toasts.show(
       "Opened the copy in {name}. Undo brings back the kitchen that was here.",
       kind: :success,

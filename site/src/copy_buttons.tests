@@ -1,6 +1,9 @@
 import json
 import test_tabs { BrowserTab, css, open_tab, role }
-import ./driving { delete_counter, fill_to_need, open_copy, open_early_line, open_kitchen, press, set_dish, set_service }
+import ./driving {
+  delete_counter, fill_to_need, open_copy, open_early_line, open_kitchen, press, set_dish,
+  set_service,
+}
 import ./reading { counter_names, rows, totals }
 import ./rules/dish { Dish }
 import ./rules/fixtures { counter_of, rice, satay, well_of }

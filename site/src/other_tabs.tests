@@ -1,7 +1,9 @@
 // What a tab shows, and which counter it and its form are on, while another tab makes changes.
 import json
 import test_tabs { BrowserTab, css, open_blank_tab, open_tab, wait }
-import ./driving { counter_tab, delete_counter, open_copy, open_kitchen, press, set_service, set_students }
+import ./driving {
+  counter_tab, delete_counter, open_copy, open_kitchen, press, set_service, set_students,
+}
 import ./reading { counter_names, facts, notices, stored, well }
 import ./rules/counter { Counter }
 import ./rules/dish { Heat }

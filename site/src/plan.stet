@@ -8,9 +8,13 @@ import ./rules/review { review }
 import ./rules/saved { SavedKitchen }
 import ./samples { sample_kitchen }
 
-// The counters that were in view when a version was made, and when it was next changed. Redo goes
-// to the first and Undo to the last, so that what they change is in view.
-data InView { first: Size = 0, last: Size = 0 }
+// The current counter is the one with this id. If another tab removes it, `name` says which one has
+// gone, and the counter that's then at `index` takes over.
+data Bookmark { id: Text, name: Text, index: Size }
+
+// The ids of the counters that were in view when a version was made, and when it was next changed.
+// Redo goes to the first and Undo to the second, so that what they change is in view.
+data InView { when_made: Text = "", when_changed: Text = "" }
 data Version { kitchen: Kitchen, in_view: InView }
 
 type Overtaken {}
@@ -24,13 +28,15 @@ live saved =
   storage.slot("kitchen", nothing_saved(), shows_notice: false, on.outside_change: start_afresh())
 
 live stored = @saved.found else sample_kitchen()
+pub live kitchen = @stored.kitchen()
 var history = History<Version>.new(max_steps: 200)
 var counters_in_view = InView {}
-var chosen_counter: Size = 0
+var bookmark = bookmark_at(0)
 pub var selection: Place? = none
 
-pub live kitchen = @stored.kitchen()
-pub live counter_index: Size = min(@chosen_counter, @kitchen.counters.size - 1)
+pub live counter_index: Size =
+  @kitchen.find_counter(@bookmark.id) else min(@bookmark.index, @kitchen.counters.size - 1)
+
 pub live counter = @kitchen.counters[@counter_index]
 pub live findings = review(@counter, @kitchen.holding)
 pub live is_unreadable = @saved.is_unreadable
@@ -39,35 +45,35 @@ pub live mended_dishes = @stored.mismatches()
 pub live can_undo = @history.can_undo()
 pub live can_redo = @history.can_redo()
 
-// These find the chosen counter again after another tab's change, or say which one has gone.
-var chosen_id: Text = @counter.id
-var chosen_name: Text = @counter.name
+pub fn show_counter(id: Str) {
+  index = @kitchen.find_counter(id) else panic("there's no such counter")
+  (@bookmark, @selection) = (bookmark_at(index), none)
+}
 
-pub fn choose_counter(index: Size) {
-  (@chosen_counter, @selection) = (index, none)
-  (@chosen_id, @chosen_name) = (@counter.id, @counter.name)
+fn bookmark_at(index: Size) -> Bookmark {
+  Bookmark { id: @kitchen.counters[index].id, name: @kitchen.counters[index].name, index }
 }
 
 pub fn select(place: Place?) { @selection = place }
 
 // Saves a change, if it's any, as one step for Undo. Returns false if another tab's came first.
-pub fn change_kitchen(change: fn(edit Kitchen), then_show: Size? = none) -> Bool {
+pub fn change_kitchen(change: fn(edit Kitchen), then_show: Text? = none) -> Bool {
   var changed = copy @kitchen
   change(edit changed)
   changed == @kitchen or replace_kitchen(changed, then_show)
 }
 
 // This saves even a kitchen that's just like the one shown, which the browser may not have.
-pub fn replace_kitchen(changed: Kitchen, then_show: Size?) -> Bool {
+pub fn replace_kitchen(changed: Kitchen, then_show: Text?) -> Bool {
   before = Version {
     kitchen: @kitchen,
-    in_view: InView { ..@counters_in_view, last: @counter_index },
+    in_view: InView { ..@counters_in_view, when_changed: @counter.id },
   }
 
   if not save(changed) { return false }
-  if then_show is some(index) { choose_counter(index) }
+  if then_show is some(id) { show_counter(id) }
   @history.record(before)
-  @counters_in_view.first = @counter_index
+  @counters_in_view.when_made = @counter.id
   true
 }
 
@@ -81,20 +87,20 @@ pub fn accept_mending() { _ = save(@kitchen) }
 
 pub fn undo() {
   var version = current_version()
-  if @history.undo(edit version) { restore(version, version.in_view.last) }
+  if @history.undo(edit version) { restore(version, version.in_view.when_changed) }
 }
 
 pub fn redo() {
   var version = current_version()
-  if @history.redo(edit version) { restore(version, version.in_view.first) }
+  if @history.redo(edit version) { restore(version, version.in_view.when_made) }
 }
 
 fn current_version() -> Version { Version { kitchen: @kitchen, in_view: @counters_in_view } }
 
-fn restore(version: Version, index: Size) {
+fn restore(version: Version, then_show: Str) {
   if not save(version.kitchen) { return }
   @counters_in_view = version.in_view
-  choose_counter(index)
+  show_counter(then_show)
 }
 
 // Returns false, and says why, if this would erase a save that this tab hadn't heard of.
@@ -114,9 +120,8 @@ fn save(changed: Kitchen) -> Bool {
 // After a change in another tab, Undo would erase that, and the selection may be another pan.
 fn start_afresh() {
   @history.clear()
-  found = @kitchen.find_counter(@chosen_id)
-  if found is none { report_move(@chosen_name, @counter.name) }
-  choose_counter(found else @counter_index)
+  if @counter.id != @bookmark.id { report_move(@bookmark.name, @counter.name) }
+  show_counter(@counter.id)
 }
 
 // The notice stays until it's dismissed or replaced, since the supervisor is in the other tab.

@@ -23,10 +23,10 @@ fn blank_counter() -> Counter {
 
 // `id` is none for a new counter.
 pub view CounterForm(id: Text?, on.close) {
-  live original: Counter? = if id is none {
-    blank_counter()
+  live original: Counter? = if id is some(known) {
+    copy plan.kitchen.counter(known)
   } else {
-    copy plan.kitchen.counters.first_where(it => it.id == id)
+    blank_counter()
   }
 
   // The form doesn't show the wells, so a change to them is no reason to start over.
@@ -64,26 +64,9 @@ view CounterDialog(original: Counter, is_new: Bool, restart_count: Int, on.close
 
   fn save() {
     if @trimmed.is_blank() { return }
-
-    // A new id is random, so that it's never one that a deleted counter had.
-    id = if is_new { page.uuid() } else { copy original.id }
-    index = plan.kitchen.find_counter(id) else plan.kitchen.counters.size
-
-    // Rearrange or another tab may have moved the pans since the draft was made.
-    wells = if is_new { @draft.wells } else { plan.kitchen.counters[index].wells }
-    counter = Counter { ..@draft, id, name: @trimmed, wells }
-    is_changed = plan.change_kitchen(kitchen => {
-      if is_new { kitchen.add_counter(counter) } else { kitchen.set_counter(counter) }
-      kitchen.holding = @holding
-    }, then_show: index)
-
-    if is_changed { on.close() }
-  }
-
-  fn delete() {
-    if plan.change_kitchen(kitchen => kitchen.remove_counter(original.id), then_show: 0) {
-      on.close()
-    }
+    entered = Counter { ..@draft, name: @trimmed }
+    is_saved = if is_new { add(entered, @holding) } else { update(entered, @holding) }
+    if is_saved { on.close() }
   }
 
   <dialog.AlertDialog aria-labelledby="counter-title" on.close={on.close()}>
@@ -101,13 +84,43 @@ view CounterDialog(original: Counter, is_new: Bool, restart_count: Int, on.close
       <HoldingFields holding={edit @holding}/>
       <footer>
         if not is_new and plan.kitchen.counters.size > 1 {
-          <button type="button" class="ghost danger" on.click={delete()}>"Delete counter"</button>
+          <button
+            type="button"
+            class="ghost danger"
+            on.click={if delete(original.id) { on.close() }}
+          >
+            "Delete counter"
+          </button>
         }
         <button type="button" on.click={on.close()}>"Cancel"</button>
         <button class="primary">"Save"</button>
       </footer>
     </form>
   </dialog.AlertDialog>
+}
+
+// A new id is random, so that it's never one that a deleted counter had.
+fn add(entered: Counter, holding: Holding) -> Bool {
+  id = page.uuid()
+  plan.change_kitchen(kitchen => {
+    kitchen.add_counter(Counter { ..entered, id })
+    kitchen.holding = holding
+  }, then_show: id)
+}
+
+// Rearrange or another tab may have moved the pans since the form opened, so those are kept.
+fn update(entered: Counter, holding: Holding) -> Bool {
+  wells = plan.kitchen.counter(entered.id)?.wells else panic("there's no such counter")
+  plan.change_kitchen(kitchen => {
+    kitchen.set_counter(Counter { ..entered, wells })
+    kitchen.holding = holding
+  }, then_show: entered.id)
+}
+
+fn delete(id: Str) -> Bool {
+  var kitchen = copy plan.kitchen
+  kitchen.remove_counter(id)
+  plan.replace_kitchen(kitchen, then_show: kitchen.counters[0].id)
 }
 
 view ServiceFields(edit counter: Counter) {

@@ -83,6 +83,8 @@ pub fn Kitchen.find_counter(self, id: Str) -> Size? {
   @counters.find_where(counter => counter.id == id)
 }
 
+pub fn Kitchen.counter(self, id: Str) -> read Counter? { @counters[try @find_counter(id)] }
+
 pub fn Kitchen.add_counter(edit self, take counter: Counter) {
   require not counter.id.is_empty() and @find_counter(counter.id) is none
   claim if (old counter).follows(@dishes) { @counters == old @counters + [old counter] }
