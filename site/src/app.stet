@@ -8,9 +8,11 @@ import ./copy_buttons { CopyButtons }
 import ./flags { Flags }
 import ./forms/counter_form { CounterForm }
 import ./hand
+import ./history
 import ./inspector { Inspector }
 import ./menu { DraggedDish, Menu }
 import ./plan
+import ./saving
 import ./sheet/sheet { Sheet }
 import ./stage { Stage }
 import ./timeline { Timeline }
@@ -26,8 +28,8 @@ const commands: List<shortcuts.Command<Command>> = [
 
 fn run(command: Command) {
   match command {
-    :undo => plan.undo()
-    :redo => plan.redo()
+    :undo => history.undo()
+    :redo => history.redo()
     :put_down => if hand.held is none { plan.select(none) } else { hand.let_go() }
   }
 }
@@ -41,22 +43,22 @@ view Page() {
     on.keydown={if @listener.press(event, commands) is some(command) { run(command) }}
   >
     <TopBar/>
-    if plan.is_unreadable {
+    if saving.is_unreadable {
       <p class="alert warning" role="alert">
         // What the browser refused to save may be a copy that was opened.
-        if plan.is_unsaved {
+        if saving.is_unsaved {
           "The kitchen that was saved here couldn't be read."
         } else {
           "The kitchen that was saved here couldn't be read, so this is the sample one."
         }
       </p>
     }
-    if plan.is_unsaved {
+    if saving.is_unsaved {
       <p class="alert danger unsaved" role="alert">
         "Your changes couldn't be saved on this device. Print the sheet before you leave."
       </p>
     }
-    if not plan.mended_dishes.is_empty() { <MendingNotice/> }
+    if not saving.mended_dishes.is_empty() { <MendingNotice/> }
     <main>
       <tabs.Panel id="counters">
         <Stage/>
@@ -78,9 +80,9 @@ view Page() {
 view MendingNotice() {
   <p class="alert warning" role="alert">
     <span>
-      "The saved menu and pans disagreed about {words.listed(plan.mended_dishes)}. The pans now follow the menu, so check them and their allergens."
+      "The saved menu and pans disagreed about {words.listed(saving.mended_dishes)}. The pans now follow the menu, so check them and their allergens."
     </span>
-    <button class="small" on.click={plan.accept_mending()}>"I've checked"</button>
+    <button class="small" on.click={saving.accept_mending()}>"I've checked"</button>
   </p>
 }
 
@@ -116,8 +118,8 @@ view TopBar() {
         class="ghost icon"
         aria-label="Undo"
         data-tip="Undo"
-        disabled={not plan.can_undo}
-        on.click={plan.undo()}
+        disabled={not history.can_undo}
+        on.click={history.undo()}
       >
         <Icon name={icons.undo_2}/>
       </button>
@@ -125,8 +127,8 @@ view TopBar() {
         class="ghost icon"
         aria-label="Redo"
         data-tip="Redo"
-        disabled={not plan.can_redo}
-        on.click={plan.redo()}
+        disabled={not history.can_redo}
+        on.click={history.redo()}
       >
         <Icon name={icons.redo_2}/>
       </button>

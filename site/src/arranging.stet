@@ -1,5 +1,6 @@
 // Makes changes to the current counter, and says so if one is refused or changes other pans.
 import widgets/toasts
+import ./history
 import ./plan
 import ./rules/counter { Counter, Outcome, Place, Placed }
 import ./rules/dish { Dish }
@@ -22,7 +23,7 @@ pub fn replace_pan(place: Place, pan: Pan) {
 }
 
 pub fn remove(place: Place) {
-  if plan.change_counter(counter => counter.remove(place)) { plan.select(none) }
+  if history.change_counter(counter => counter.remove(place)) { plan.select(none) }
 }
 
 // A new notice replaces the last. Only a toast with a button can be taken back, which it is when
@@ -40,7 +41,7 @@ fn apply(change: fn(edit Counter) -> Outcome fails Refusal) {
     return notify(words.refusal_text(refusal), kind: :warning)
   }
 
-  if not plan.change_counter(it => it = copy counter) { return }
+  if not history.change_counter(it => it = copy counter) { return }
   report_sizes(counter.pans().filter(placed => outcome.resized.has(placed.place)))
   plan.select(outcome.landed)
 }
@@ -67,7 +68,7 @@ pub action untangle() {
     return notify("No one move helps. Try a cover between the dishes, or another well.")
   }
 
-  if not plan.change_counter(it => it = copy search.best) { return }
+  if not history.change_counter(it => it = copy search.best) { return }
   plan.select(none)
   (was, now) = (risky_drips(before), risky_drips(search.best))
   notify(

@@ -3,6 +3,7 @@ import browser
 import icons { Icon }
 import uploads
 import widgets/toasts
+import ./history
 import ./plan
 import ./rules/copies { CopyRefusal, read_copy, write_copy }
 import ./words
@@ -32,7 +33,7 @@ action open_copy(file: File) {
   name = Files.name(file)
   contents = await Files.read_bytes(file) else return refuse(name, :unreadable)
   kitchen = read_copy(contents) catch refusal { return refuse(name, refusal) }
-  if plan.replace_kitchen(kitchen, then_show: kitchen.counters[0].id) {
+  if history.replace_kitchen(kitchen, then_show: kitchen.counters[0].id) {
     toasts.show(
       "Opened the copy in {name}. Undo brings back the kitchen that was here.",
       kind: :success,

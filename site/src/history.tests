@@ -1,8 +1,6 @@
-// Undo and Redo.
 import test_tabs { BrowserTab, css, open_tab }
 import ./driving { counter_tab, delete_counter, open_kitchen, press }
 import ./reading { counter_names, notices, well }
-import ./rules/counter { Counter }
 import ./rules/well as wells { Well }
 
 with test_tabs
@@ -50,7 +48,7 @@ test "wherever they're pressed, Undo and Redo show the page as it was before and
   var before = List<List<Text>>(), after = List<List<Text>>()
   for index, change in changes {
     press(tab, [counter_tab(stride * (index + 1) % counter_names(tab).size)])
-    before.push(in_view(tab))
+    before.push(outline(tab))
     controls: List<Text> = match change {
       :add_well => [css("[aria-label^='Well 1,']"), "Add a well to its right"]
       :add_counter => [css(".new-counter"), "Save"]
@@ -58,22 +56,22 @@ test "wherever they're pressed, Undo and Redo show the page as it was before and
     }
 
     press(tab, controls)
-    after.push(in_view(tab))
+    after.push(outline(tab))
   }
 
   for index, _ in reverse changes {
     press(tab, [counter_tab((stride + 1) % counter_names(tab).size)])
     for (name, seen) in [("Undo", before), ("Redo", after), ("Undo", before)] {
       press(tab, [name])
-      expect in_view(tab) == seen[index]
+      expect outline(tab) == seen[index]
     }
   }
 
   for index, _ in changes {
     press(tab, [counter_tab((stride + 2) % counter_names(tab).size)])
     press(tab, ["Redo"])
-    expect in_view(tab) == after[index]
+    expect outline(tab) == after[index]
   }
 }
 
-fn in_view(tab: BrowserTab) -> List<Text> { tab.texts(css("[role=tab], #sheet h2, #diagram h4")) }
+fn outline(tab: BrowserTab) -> List<Text> { tab.texts(css("[role=tab], #sheet h2, #diagram h4")) }

@@ -1,11 +1,8 @@
-// The browser's own copy of the kitchen: reading it, mending it, and saves that are refused.
 import json
 import test_tabs { BrowserTab, css, open_tab, role, wait }
 import ./reading { flags, well }
 import ./rules/dish { Dish }
 import ./rules/fixtures { counter_of, rice, satay, well_of }
-import ./rules/saved { SavedKitchen }
-import ./samples { sample_kitchen }
 
 with test_tabs
 

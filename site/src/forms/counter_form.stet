@@ -4,6 +4,7 @@ import time { TimeOfDay }
 import unicode
 import widgets/dialog
 import widgets/toasts
+import ../history
 import ../plan
 import ../rules/counter { Counter }
 import ../rules/dish { Holding }
@@ -102,7 +103,7 @@ view CounterDialog(original: Counter, is_new: Bool, restart_count: Int, on.close
 // A new id is random, so that it's never one that a deleted counter had.
 fn add(entered: Counter, holding: Holding) -> Bool {
   id = page.uuid()
-  plan.change_kitchen(kitchen => {
+  history.change_kitchen(kitchen => {
     kitchen.add_counter(Counter { ..entered, id })
     kitchen.holding = holding
   }, then_show: id)
@@ -111,7 +112,7 @@ fn add(entered: Counter, holding: Holding) -> Bool {
 // Rearrange or another tab may have moved the pans since the form opened, so those are kept.
 fn update(entered: Counter, holding: Holding) -> Bool {
   wells = plan.kitchen.counter(entered.id)?.wells else panic("there's no such counter")
-  plan.change_kitchen(kitchen => {
+  history.change_kitchen(kitchen => {
     kitchen.set_counter(Counter { ..entered, wells })
     kitchen.holding = holding
   }, then_show: entered.id)
@@ -120,7 +121,7 @@ fn update(entered: Counter, holding: Holding) -> Bool {
 fn delete(id: Str) -> Bool {
   var kitchen = copy plan.kitchen
   kitchen.remove_counter(id)
-  plan.replace_kitchen(kitchen, then_show: kitchen.counters[0].id)
+  history.replace_kitchen(kitchen, then_show: kitchen.counters[0].id)
 }
 
 view ServiceFields(edit counter: Counter) {

@@ -1,6 +1,7 @@
 // The dialog for adding a dish or changing one.
 import unicode
 import widgets/dialog
+import ../history
 import ../plan
 import ../rules/dish { Allergen, Color, Diet, Dish, Heat, Texture }
 import ../rules/names { name_key }
@@ -39,11 +40,11 @@ view DishDialog(original: Dish?, restart_count: Int, on.close) {
     @problem = problem_with(trimmed, @draft.id)
     if @problem is not none { return }
     dish = Dish { ..@draft, id: original?.id else plan.kitchen.unused_id(), name: trimmed }
-    if plan.change_kitchen(kitchen => kitchen.save_dish(dish)) { on.close() }
+    if history.change_kitchen(kitchen => kitchen.save_dish(dish)) { on.close() }
   }
 
   fn delete() {
-    if plan.change_kitchen(kitchen => kitchen.delete_dish(@draft.id)) { on.close() }
+    if history.change_kitchen(kitchen => kitchen.delete_dish(@draft.id)) { on.close() }
   }
 
   <dialog.AlertDialog aria-labelledby="dish-title" on.close={on.close()}>

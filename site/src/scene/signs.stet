@@ -1,6 +1,7 @@
 // The sign behind each well, which opens a menu of changes to that well.
 import icons { Icon }
 import widgets/menus
+import ../history
 import ../plan
 import ../rules/dish { Heat }
 import ../rules/measures { Area }
@@ -48,5 +49,5 @@ pub view WellSign(camera: Camera, index: Size, well: Well) {
 }
 
 fn change(change_wells: fn(edit List<Well>)) {
-  if plan.change_counter(counter => change_wells(edit counter.wells)) { plan.select(none) }
+  if history.change_counter(counter => change_wells(edit counter.wells)) { plan.select(none) }
 }
