@@ -7,7 +7,7 @@ import ./fitting { Priority, Wish }
 import ./layout { Slot }
 import ./measures { Area, slot_area }
 import ./service { Service }
-import ./sizes { PanSize, cells, halved }
+import ./sizes { PanSize, cells }
 import ./spoon { Plate }
 import ./well { Pan, Refit, Refusal, Request, Well, count_in_one, count_in_two }
 
@@ -116,7 +116,8 @@ fn resized_in(well: Size, refit: Refit) -> List<Place> {
   refit.resized.map(slot => Place { well, slot })
 }
 
-// A dish takes the place of a cover, or else shares the room of the pan that's there.
+// Adds a dish in one of two ways. A pan that can be halved is divided where it stands. For a cover
+// or a smaller pan, the whole well is fitted again.
 pub fn Counter.add_dish(edit self, target: Place, dish: Dish) -> Outcome {
   spec added = Pan { dish, depth: :medium }
 
@@ -135,20 +136,32 @@ pub fn Counter.add_dish(edit self, target: Place, dish: Dish) -> Outcome {
         or @wells[target.well].is_divided_from(old @wells[target.well], target.slot, added))
   }
 
-  near = @slot_at(target) else panic("there's no such place")
-  (pan, is_on_pan) = (Pan { dish, depth: :medium }, @pan_at(target) is not none)
-  if is_on_pan and near.size.can_be_halved() {
-    slot = @wells[target.well].divide(target.slot, pan)
-    return Outcome { landed: target, resized: [Place { ..target, slot }] }
+  slot = @slot_at(target) else panic("there's no such place")
+  pan = Pan { dish, depth: :medium }
+  if @pan_at(target) is none {
+    @add_by_refitting(target.well, pan, slot.size, near: slot)
+  } else if slot.size.can_be_halved() {
+    @add_by_dividing(target, pan)
+  } else {
+    @add_by_refitting(target.well, pan, slot.size.next_smaller(), near: slot)
   }
+}
 
-  size = if is_on_pan { halved(near.size) } else { near.size }
+// The new pan gets the front or left half of the place, and the pan that was there keeps the other.
+fn Counter.add_by_dividing(edit self, target: Place, pan: Pan) -> Outcome {
+  other_half = @wells[target.well].divide(target.slot, pan)
+  Outcome { landed: target, resized: [Place { ..target, slot: other_half }] }
+}
+
+// The size and the position are only wishes. The new pan may get others, and any pan in the well
+// may move or change size.
+fn Counter.add_by_refitting(edit self, well: Size, pan: Pan, size: PanSize, near: Slot) -> Outcome {
   wish = Wish { size, near, priority: :newcomer }
-  refit = @wells[target.well].refitted([], [Request { pan, wish }])
-  @wells[target.well] = refit.well
+  refit = @wells[well].refitted([], [Request { pan, wish }])
+  @wells[well] = refit.well
 
   // The new pan had no size to change from.
-  Outcome { landed, resized } = Outcome(target.well, refit)
+  Outcome { landed, resized } = Outcome(well, refit)
   Outcome { landed, resized: resized.filter(place => place != landed) }
 }
 

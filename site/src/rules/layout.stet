@@ -1,6 +1,6 @@
 // The ways to divide a well into standard sizes.
 import json { Json }
-import ./sizes { PanSize, cells, halved }
+import ./sizes { PanSize, cells, half_of }
 
 pub type Cell = Int where 0 <= it < cells
 
@@ -58,7 +58,8 @@ fn Slot.halves(self) -> (Slot, Slot) {
     and result.0.is_inside_well()
     and result.1.is_inside_well()
 
-  first = Slot { ..self, size: halved(@size) }
+  size = half_of(@size) else panic("it can't be halved")
+  first = Slot { ..self, size }
   if first.size.rows == @size.rows {
     (first, Slot { ..first, column: first.end_column() })
   } else {

@@ -17,16 +17,22 @@ pub table PanSize | label: Str   | mark: Str | columns: Int | rows: Int | volume
   ninth           | "Ninth"      | "1/9"     | 2            | 2         | [6, 11, 15]
 }
 
-// The size for a dish that shares this one's room. It's just half of a third or more.
-pub table halved(size: PanSize) -> PanSize {
+// Two pans of the half size take up exactly this one's place. No size is half of a quarter or less.
+pub table half_of(size: PanSize) -> PanSize? {
   :full               => :half
   :two_thirds         => :third
   :half or :half_long => :quarter
-  :third or :quarter  => :sixth
-  :sixth or :ninth    => :ninth
+  :third              => :sixth
+  else                => none
 }
 
-pub fn PanSize.can_be_halved(self) -> Bool { self is not (:quarter | :sixth | :ninth) }
+pub fn PanSize.can_be_halved(self) -> Bool { half_of(self) is not none }
+
+// The sizes are listed from the largest down. A ninth, which is the last, stays a ninth.
+pub fn PanSize.next_smaller(self) -> PanSize { PanSize.all.get(Int(self) + 1) else self }
+
+expect [PanSize.quarter, :sixth, :ninth].map(size => size.next_smaller())
+  == [:sixth, :ninth, :ninth]
 
 pub table Depth | label: Str | millimeters: Int {
   shallow       | "2½ in"    | 65
