@@ -111,7 +111,7 @@ view DepthButton(placed: Placed, depth: Depth) {
     on.click={arranging.replace_pan(placed.place, Pan { ..placed.pan, depth })}
   >
     <b>"{depth.label} deep"</b>
-    <span>{portions.with_noun("portion", "portions")}</span>
+    <span>{words.portions(portions)}</span>
   </button>
 }
 
@@ -126,7 +126,7 @@ view Facts(outlook: Outlook) {
     <dd>{crossings(outlook.placed.place)}</dd>
     <dt>"Serves"</dt>
     <dd>
-      "{outlook.served().with_noun("portion", "portions")} of {dish.portion} fl oz, from {outlook.loads.size.with_noun("pan", "pans")}"
+      "{words.portions(outlook.served())} of {dish.portion} fl oz, from {outlook.loads.size.with_noun("pan", "pans")}"
     </dd>
     if opening < capacity {
       <dt>"Opens with"</dt>

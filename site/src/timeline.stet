@@ -64,7 +64,7 @@ view PanRow(outlook: Outlook) {
 
 fn describe(load: Load) -> Text {
   (from, until) = (words.clock(@service, load.serves_from()), words.clock(@service, load.until))
-  "{from} to {until}: {load.served.with_noun("portion", "portions")}"
+  "{from} to {until}: {words.portions(load.served)}"
 }
 
 view Hours() {

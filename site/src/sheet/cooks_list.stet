@@ -4,15 +4,15 @@ import extra/data_table { column }
 import ../plan
 import ../rules/batches { Batch, batches, dish_totals }
 import ../words
-import ./tables { long_pages }
+import ./paged_table { PagedTable }
 
 // `id` is none in the row of totals.
 data DishRow { id: Int?, dish: Text, to_make: Int, served: Int, left_over: Int }
 
 data BatchRow {
   number: Int,
-  start: Int,
-  has_start: Bool,
+  start: Int?,
+  listed_at: Int,  // The Start column sorts by this, which is the ready time if there's no start.
   ready: Int,
   dish: Text,
   portions: Int,
@@ -24,8 +24,6 @@ DishRow is fields.Fields
 BatchRow is fields.Fields
 
 pub view DishTable() {
-  live pages = long_pages()
-
   // Sorting would put the totals among the dishes.
   live columns = [
     column("dish", "Dish", sortable: false, cell_class: "wrap"),
@@ -34,15 +32,13 @@ pub view DishTable() {
     column("left_over", "Left over", sortable: false),
   ]
   live rows = dish_rows()
-  live table = data_table.table(
-    @rows,
-    row => row.id.map(id => "{id}") else "total",
-    @columns,
-    @pages.query,
-    on.query: @pages.show(value),
-  )
 
-  <data_table.Table table={@table} label="Portions of each dish" cards={false}>
+  <PagedTable
+    label="Portions of each dish"
+    columns={@columns}
+    rows={@rows}
+    id_of={row => row.id.map(id => "{id}") else "total"}
+  >
     view cell(row, field) {
       <span class.total={row.id is none}>
         match field {
@@ -53,8 +49,7 @@ pub view DishTable() {
         }
       </span>
     }
-  </data_table.Table>
-  if @table.page_count > 1 { <data_table.Footer table={@table}/> }
+  </PagedTable>
 }
 
 fn dish_rows() -> List<DishRow> {
@@ -68,9 +63,8 @@ fn dish_row(id: Int?, dish: Str, to_make: Int, served: Int) -> DishRow {
 }
 
 pub view BatchTable() {
-  live pages = long_pages()
   live columns = [
-    column("start", "Start"),
+    column("listed_at", "Start"),
     column("ready", "Ready"),
     column("dish", "Dish", sortable: false, cell_class: "wrap"),
     column("portions", "Portions"),
@@ -79,34 +73,29 @@ pub view BatchTable() {
   ]
   live due = batches(plan.findings.outlooks, plan.kitchen.holding)
   live rows = List.filled_by(@due.size, number => batch_row(number, @due[number]))
-  live table = data_table.table(
-    @rows,
-    row => "{row.number}",
-    @columns,
-    @pages.query,
-    on.query: @pages.show(value),
-  )
 
-  <data_table.Table table={@table} label="Batches" cards={false}>
+  <PagedTable label="Batches" columns={@columns} rows={@rows} id_of={row => "{row.number}"}>
     view cell(row, field) {
       service = plan.counter.service
-      is_crowded = words.is_day_before(service, row.ready)
+
+      // If a batch is ready the day before, its start and its first pan are marked so too. That's
+      // too wide for paper, so the marks in these two columns go under their times.
+      stacks_marks = words.is_day_before(service, row.ready)
 
       match field {
-        "start" => if row.has_start {
-          <span class.stacked={is_crowded}>{words.cooks_time(service, row.start)}</span>
+        "listed_at" => if row.start is some(start) {
+          <span class.stacked={stacks_marks}>{words.cooks_time(service, start)}</span>
         } else {
           "Not set"
         }
-        "ready" => <span class.stacked={is_crowded}>{words.cooks_time(service, row.ready)}</span>
+        "ready" => <span class.stacked={stacks_marks}>{words.cooks_time(service, row.ready)}</span>
         "portions" => "{row.portions.with_commas()}"
         "tenths" => "{(row.tenths / 10).with_commas()}.{row.tenths % 10}"
         "pans" => <span class="pans">{row.pans}</span>
         else => "{row.dish}"
       }
     }
-  </data_table.Table>
-  if @table.page_count > 1 { <data_table.Footer table={@table}/> }
+  </PagedTable>
 }
 
 fn batch_row(number: Int, batch: Batch) -> BatchRow {
@@ -116,8 +105,8 @@ fn batch_row(number: Int, batch: Batch) -> BatchRow {
   )
   BatchRow {
     number,
-    start: batch.listed_at(),
-    has_start: batch.start() is not none,
+    start: batch.start(),
+    listed_at: batch.listed_at(),
     ready: batch.ready,
     dish: batch.dish.name,
     portions: batch.portions,

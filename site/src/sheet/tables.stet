@@ -1,9 +1,10 @@
 // The setup sheet's pans to pull and refill times.
 import fields
-import extra/data_table { Query, column }
+import extra/data_table { column }
 import ../plan
 import ../rules/chores { Equipment, Pull, Refill, pull_list, refills }
 import ../words
+import ./paged_table { PagedTable }
 
 data PullRow { item: Text, at_opening: Int, for_refills: Int, total: Int }
 
@@ -20,19 +21,23 @@ data RefillRow {
 PullRow is fields.Fields
 RefillRow is fields.Fields
 
-// Only the current page prints, so it has to hold the whole of any plan that a crew could follow.
-const one_long_page = Query { page_size: 1000 }
-
 pub view PullTable() {
-  var query = one_long_page
   live columns = [
     column("item", "Item"), column("at_opening", "To open"), column("for_refills", "Refills"),
     column("total", "Total"),
   ]
   live rows = pull_list(plan.counter, plan.findings.outlooks).map(pull_row)
-  live table = data_table.table(@rows, row => row.item, @columns, @query, on.query: @query = value)
 
-  <data_table.Table table={@table} label="Pans to pull" cards={false}/>
+  <PagedTable label="Pans to pull" columns={@columns} rows={@rows} id_of={row => row.item}>
+    view cell(row, field) {
+      match field {
+        "at_opening" => "{row.at_opening}"
+        "for_refills" => "{row.for_refills}"
+        "total" => "{row.total}"
+        else => "{row.item}"
+      }
+    }
+  </PagedTable>
 }
 
 fn pull_row(pull: Pull) -> PullRow {
@@ -50,21 +55,7 @@ fn name_of(equipment: Equipment) -> Text {
   }
 }
 
-// Paging that was chosen for one list would leave rows of the next off the paper.
-pub helper long_pages() {
-  pub var query = one_long_page
-
-  pub fn show(next: Query) { @query = next }
-
-  task start_from_the_top {
-    restart on plan.counter, plan.kitchen.holding
-
-    @query = Query { ..one_long_page, sort: @query.sort }
-  }
-}
-
 pub view RefillTable() {
-  live pages = long_pages()
   live columns = [
     column("minute", "Time", width: 80),
     column("pan", "Pan", cell_class: "wrap"),
@@ -74,19 +65,13 @@ pub view RefillTable() {
   ]
   live due = refills(plan.findings.outlooks)
   live rows = List.filled_by(@due.size, number => refill_row(number, @due[number]))
-  live table = data_table.table(
-    @rows,
-    row => "{row.number}",
-    @columns,
-    @pages.query,
-    on.query: @pages.show(value),
-  )
 
-  <data_table.Table
-    table={@table}
+  <PagedTable
     label="Refill times"
+    columns={@columns}
+    rows={@rows}
+    id_of={row => "{row.number}"}
     empty="No pan needs a refill."
-    cards={false}
   >
     view cell(row, field) {
       match field {
@@ -97,8 +82,7 @@ pub view RefillTable() {
         else => "{row.pan}"
       }
     }
-  </data_table.Table>
-  if @table.page_count > 1 { <data_table.Footer table={@table}/> }
+  </PagedTable>
 }
 
 fn refill_row(number: Int, refill: Refill) -> RefillRow {
