@@ -2,10 +2,10 @@
 import ./counter { Counter, Placed }
 import ./dish { Dish, Holding }
 import ./fills { Filling }
+import ./outstaying { full_pans_go_stale, leaves_stale_food, times_out }
 import ./refills {
-  Load, follows_the_filling, is_refilled_on_time, keeps_time, leaves_stale_food, meets_demand,
-  never_overfills, schedule, serves_nobody_before_opening, times_out, wastes_no_refill,
-  would_outstay,
+  Load, follows_the_filling, is_refilled_on_time, keeps_time, meets_demand, never_overfills,
+  schedule, serves_nobody_before_opening, wastes_no_refill,
 }
 import ./service { Demand, HeadStart }
 import ./sizes { Depth, PanSize, portions_in }
@@ -48,18 +48,17 @@ fn filling_for(placed: Placed, counter: Counter) -> Filling {
 
 pub fn outlook_for(placed: Placed, counter: Counter, holding: Holding) -> Outlook {
   claim result.is_for(placed, counter, holding)
-  claim result.has_stale_food() == result.outstays()
+  claim result.outstays() == leaves_stale_food(result.loads, result.demand, result.limit)
   claim if counter.fill_rule == :full {
-    full_pans_would_outstay(placed, counter, holding) == result.outstays()
+    result.outstays()
+      == full_pans_go_stale(result.demand, result.filling.most(), result.limit, result.early)
   }
-
-  claim every load in result.loads { load.until - load.from <= holding.limit_for(placed.pan.dish) }
 
   dish = placed.pan.dish
   filling = filling_for(placed, counter)
   (demand, limit) = (demand_for(counter, dish), holding.limit_for(dish))
   early = counter.service.set_out_early
-  loads = schedule(demand, filling, limit, early: early)
+  loads = schedule(demand, filling, limit, early)
   Outlook { placed, filling, limit, early, demand, loads }
 }
 
@@ -75,15 +74,7 @@ pub spec fn Outlook.is_for(self, placed: Placed, counter: Counter, holding: Hold
     and @demand == demand_for(counter, dish)
 }
 
-pub spec fn Outlook.has_stale_food(self) -> Bool { leaves_stale_food(@loads, @demand, @limit) }
-
-pub spec fn full_pans_would_outstay(placed: Placed, counter: Counter, holding: Holding) -> Bool {
-  dish = placed.pan.dish
-  portions = filling_for(placed, counter).most()
-  early = counter.service.set_out_early
-  would_outstay(demand_for(counter, dish), portions, holding.limit_for(dish), early)
-}
-
+// The "Past holding time" flag goes by this. outstaying.stet has what it's checked against.
 pub fn Outlook.outstays(self) -> Bool { times_out(@loads) }
 
 pub fn Outlook.last_load(self) -> Load { @loads[@loads.size - 1] }
@@ -118,7 +109,7 @@ pub fn Outlook.suits_a_smaller_size(self) -> Bool {
 
 fn Outlook.would_suit(self, size: PanSize, depth: Depth) -> Bool {
   filling = Filling { ..@filling, capacity: portions_in(size, depth, @placed.pan.dish.portion) }
-  trial = Outlook { ..self, filling, loads: schedule(@demand, filling, @limit, early: @early) }
+  trial = Outlook { ..self, filling, loads: schedule(@demand, filling, @limit, @early) }
   not trial.outstays() and not trial.is_rushed()
 }
 

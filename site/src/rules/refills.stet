@@ -1,5 +1,6 @@
 // The pans that follow one another through a slot, for as long as anybody is left to serve.
 import ./fills { Filling }
+import ./outstaying { full_pans_go_stale, is_same_pan_later, leaves_stale_food, times_out }
 import ./service { Demand }
 
 pub type Ending = emptied | timed_out | closed
@@ -17,7 +18,7 @@ pub fn Load.minutes(self) -> Int { max(@until, 0) - @serves_from() }
 // A pan is done when it's empty, or else when it reaches the holding time. A fresh one replaces it
 // if there are portions left to serve, and otherwise it stays in the well, empty. The first goes
 // out `early` minutes before opening, and its holding time runs from then.
-pub fn schedule(demand: Demand, filling: Filling, limit: Int, early: Size = 0) -> List<Load> {
+pub fn schedule(demand: Demand, filling: Filling, limit: Int, early: Size) -> List<Load> {
   require limit >= 1
   spec portions = filling.most()
   spec is_full = filling.rule == :full
@@ -29,9 +30,11 @@ pub fn schedule(demand: Demand, filling: Filling, limit: Int, early: Size = 0) -
   claim serves_nobody_before_opening(result)
   claim is_refilled_on_time(result, demand)
   claim wastes_no_refill(result, demand)
+
+  // A pan is marked as timed out just when food would go stale.
   claim leaves_stale_food(result, demand, limit) == times_out(result)
   claim if is_full {
-    would_outstay(demand, portions, limit, early) == times_out(result)
+    full_pans_go_stale(demand, portions, limit, early) == times_out(result)
   }
 
   // Filled to need, no pan leaves more than the spare, or the one portion that it has to have.
@@ -50,7 +53,7 @@ pub fn schedule(demand: Demand, filling: Filling, limit: Int, early: Size = 0) -
     invariant from == (loads.last()?.until else -early)
     invariant loads.is_empty() or keeps_time(loads, demand, limit, early)
     invariant is_refilled_on_time(loads, demand)
-    invariant if is_full and times_out(loads) { would_outstay(demand, portions, limit, early) }
+    invariant if is_full and times_out(loads) { full_pans_go_stale(demand, portions, limit, early) }
 
     // Until a pan times out, every full pan has been eaten to the bottom, and none has outstayed.
     invariant not is_full
@@ -59,7 +62,7 @@ pub fn schedule(demand: Demand, filling: Filling, limit: Int, early: Size = 0) -
       or served_before == loads.size * portions
     invariant not is_full
       or times_out(loads)
-      or every minute in -early..from { not outstays(demand, portions, limit, minute) }
+      or every minute in -early..from { not is_same_pan_later(demand, portions, limit, minute) }
 
     load = next_load(demand, filling, limit, from, served_before)
 
@@ -83,8 +86,6 @@ fn next_load(demand: Demand, filling: Filling, limit: Int, from: Int, served_bef
   ending = if deadline == demand.closing() { Ending.closed } else { Ending.timed_out }
   Load { from, until: deadline, fill, served: demand.taken_by(deadline) - served_before, ending }
 }
-
-pub fn times_out(loads: [Load]) -> Bool { loads.any(load => load.ending == :timed_out) }
 
 // The pans follow one another from when the line is set, and none has food past the holding time.
 // One that isn't eaten keeps its food until just then, or until closing.
@@ -155,28 +156,4 @@ spec fn is_on_time(load: Load, served_before: Int, demand: Demand) -> Bool {
 // A refill only goes out if the pans before it have left somebody unserved.
 pub spec fn wastes_no_refill(loads: [Load], demand: Demand) -> Bool {
   every index in 1..loads.size { loads[..index].sum(load => load.served) < demand.total() }
-}
-
-// Whether a whole holding time after some pan went out, and before closing, students won't have
-// taken all that it was given.
-pub spec fn leaves_stale_food(loads: [Load], demand: Demand, limit: Int) -> Bool {
-  any index, load in loads {
-    load.from + limit < demand.closing()
-      and demand.taken_by(load.from + limit) < loads[..index].sum(it => it.served) + load.fill
-  }
-}
-
-// Says when food would outstay in pans that all get the same, without using the schedule. If pans
-// were only changed when empty, the one that's out at any minute would be number
-// `taken / portions`. Food outstays if that's still the same pan a whole holding time later, before
-// closing. After the first, a pan only goes out if those before it don't meet the demand.
-pub spec fn would_outstay(demand: Demand, portions: Int, limit: Int, early: Int) -> Bool {
-  any minute in -early..demand.closing() { outstays(demand, portions, limit, minute) }
-}
-
-spec fn outstays(demand: Demand, portions: Int, limit: Int, minute: Int) -> Bool {
-  number = demand.taken_by(minute) / portions
-  minute + limit < demand.closing()
-    and number == demand.taken_by(minute + limit) / portions
-    and (number == 0 or number * portions < demand.total())
 }

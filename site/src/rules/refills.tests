@@ -13,45 +13,47 @@ fn outline(loads: [Load]) -> List<(Int, Int, Ending)> {
   loads.map(load => (load.until, load.served, load.ending))
 }
 
-expect outline(schedule(steady(), full(40), 60))
+expect outline(schedule(steady(), full(40), 60, early: 0))
   == [(40, 40, :emptied), (80, 40, :emptied), (100, 20, :closed)]
 
 test "a pan that empties just at the limit is in time, and one with a portion left isn't" {
-  expect not times_out(schedule(steady(), full(60), 60))
-  expect outline(schedule(steady(), full(61), 60)) == [(60, 60, :timed_out), (100, 40, :closed)]
+  expect not times_out(schedule(steady(), full(60), 60, early: 0))
+  expect outline(schedule(steady(), full(61), 60, early: 0))
+    == [(60, 60, :timed_out), (100, 40, :closed)]
 }
 
 test "a pan that reaches the limit just at closing is in time" {
-  expect outline(schedule(steady(), full(500), 100)) == [(100, 100, :closed)]
-  expect times_out(schedule(steady(), full(500), 99))
+  expect outline(schedule(steady(), full(500), 100, early: 0)) == [(100, 100, :closed)]
+  expect times_out(schedule(steady(), full(500), 99, early: 0))
 }
 
 test "a pan that runs out in the last minute is refilled, unless everyone has been served" {
   double = Service { opens: 0, closes: 100, students: 200 }.demand(100, 1)
-  expect outline(schedule(double, full(199), 120)) == [(100, 199, :emptied), (100, 1, :closed)]
-  expect outline(schedule(double, full(200), 120)) == [(100, 200, :emptied)]
+  expect outline(schedule(double, full(199), 120, early: 0))
+    == [(100, 199, :emptied), (100, 1, :closed)]
+  expect outline(schedule(double, full(200), 120, early: 0)) == [(100, 200, :emptied)]
 }
 
 test "a dish that nobody takes goes out at opening, and is discarded once" {
   nobody = Service { opens: 0, closes: 100 }.demand(0, 1)
-  expect outline(schedule(nobody, full(9), 45)) == [(45, 0, :timed_out)]
+  expect outline(schedule(nobody, full(9), 45, early: 0)) == [(45, 0, :timed_out)]
 }
 
 test "a refill that will serve none goes out if a student is still to come" {
   one = Service { opens: 0, closes: 100, students: 1 }.demand(100, 1)
-  expect outline(schedule(one, full(9), 45))
+  expect outline(schedule(one, full(9), 45, early: 0))
     == [(45, 0, :timed_out), (90, 0, :timed_out), (100, 1, :closed)]
 }
 
 test "a pan that was eaten to the bottom doesn't outstay, however long it then stands" {
   // The only portion is taken after 31 minutes, of 80.
   one = Service { opens: 0, closes: 80, students: 3, rush: :early }.demand(50, 1)
-  expect outline(schedule(one, full(1), 35)) == [(31, 1, :emptied)]
+  expect outline(schedule(one, full(1), 35, early: 0)) == [(31, 1, :emptied)]
 }
 
 test "a refill that comes after the rush can outstay, though the first pan didn't" {
   rush = Service { opens: 0, closes: 80, students: 320, rush: :early }.demand(100, 1)
-  expect outline(schedule(rush, full(160), 30))
+  expect outline(schedule(rush, full(160), 30, early: 0))
     == [(20, 160, :emptied), (50, 120, :timed_out), (80, 40, :closed)]
 }
 
@@ -103,15 +105,16 @@ test "whatever the crowd, the last refill serves somebody" (
   size: u8,
   minutes: u8,
 ) {
-  loads = schedule(Service { students, rush }.demand(70, 1), full(size % 20 + 1), Int(minutes) + 1)
+  demand = Service { students, rush }.demand(70, 1)
+  loads = schedule(demand, full(size % 20 + 1), Int(minutes) + 1, early: 0)
   expect loads.size == 1 or loads[loads.size - 1].served > 0
 }
 
 test "a pan that's filled to need gets what's taken by its holding time, or by closing" {
   filling = Filling { capacity: 95, rule: :to_need }
-  expect schedule(steady(), filling, 60).map(load => (load.fill, load.until, load.ending))
+  expect schedule(steady(), filling, 60, early: 0).map(load => (load.fill, load.until, load.ending))
     == [(60, 60, :emptied), (40, 100, :emptied)]
-  expect schedule(steady(), Filling { ..filling, spare: 10 }, 60)
+  expect schedule(steady(), Filling { ..filling, spare: 10 }, 60, early: 0)
       .map(load => (load.fill, load.until, load.ending))
     == [(70, 60, :timed_out), (50, 100, :closed)]
 }

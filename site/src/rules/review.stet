@@ -2,7 +2,8 @@
 import ./counter { Counter, Place, Placed }
 import ./dish { Allergen, Holding }
 import ./drips { Drip, Risk, crosses, find_drips }
-import ./outlook { Outlook, full_pans_would_outstay, outlook_for }
+import ./outlook { Outlook, outlook_for }
+import ./outstaying { full_pans_go_stale, leaves_stale_food }
 import ./spoon { Spoonful, no_path_is_missed }
 
 pub table FlagKind | title: Str          | is_about_safety: Bool {
@@ -20,17 +21,18 @@ pub fn review(counter: Counter, holding: Holding) -> Review {
   claim result.outlooks.map(outlook => outlook.placed) == counter.pans()
   claim every outlook in result.outlooks { outlook.is_for(outlook.placed, counter, holding) }
 
+  // So every pan has its own outlook, which is flagged if either check finds stale food in it.
   claim every outlook in result.outlooks {
-    if outlook.has_stale_food() { result.flags.has(:outstays(outlook)) }
+    if leaves_stale_food(outlook.loads, outlook.demand, outlook.limit) {
+      result.flags.has(:outstays(outlook))
+    }
   }
 
-  claim every placed: Placed {
-    if counter.has(placed)
-        and counter.fill_rule == :full
-        and full_pans_would_outstay(placed, counter, holding) {
-      any outlook in result.outlooks {
-        outlook.placed == placed and result.flags.has(:outstays(outlook))
-      }
+  claim every outlook in result.outlooks {
+    portions = outlook.filling.most()
+    if counter.fill_rule == :full
+        and full_pans_go_stale(outlook.demand, portions, outlook.limit, outlook.early) {
+      result.flags.has(:outstays(outlook))
     }
   }
 
