@@ -4,8 +4,8 @@ import ./history
 import ./plan
 import ./rules/counter { Counter, Outcome, Place, Placed }
 import ./rules/dish { Dish }
+import ./rules/rearranging { Search, risky_drips }
 import ./rules/sizes { PanSize }
-import ./rules/untangle { Search, risky_drips }
 import ./rules/well { Pan, Refusal }
 import ./words
 
@@ -51,7 +51,7 @@ fn report_sizes(resized: [Placed]) {
   if not changes.is_empty() { notify("To fit the well, {words.listed(changes)}.") }
 }
 
-pub action untangle() {
+pub action rearrange() {
   skip if running
 
   before = copy plan.counter

@@ -15,8 +15,8 @@ pub view Flags() {
         <button
           class="small"
           data-tip="Moves pans to avoid drips, and keeps their sizes"
-          aria-busy={arranging.untangle.running}
-          on.click={arranging.untangle()}
+          aria-busy={arranging.rearrange.running}
+          on.click={arranging.rearrange()}
         >
           <Icon name={icons.shuffle}/>"Rearrange"
         </button>

@@ -126,7 +126,7 @@ test "a smaller size is advised just when one would clear the flag" {
 }
 
 fn alone(dish: Dish, size: PanSize, depth: Depth) -> Counter {
-  var counter = counter_of([Well.holding(:hot, [(dish, :full, depth)])])
+  var counter = counter_of([Well.filled_with(:hot, [(dish, :full, depth)])])
   _ = counter.resize(counter.pans()[0], size)
   counter
 }

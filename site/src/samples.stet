@@ -57,7 +57,7 @@ fn Sample.dish(self) -> Dish {
 
 fn well(pans: [(Sample, PanSize, Depth)]) -> Well {
   dishes = pans.map(((sample, size, depth)) => (sample.dish(), size, depth))
-  Well.holding(pans[0].0.heat, dishes) catch _ { panic("a sample well doesn't fit") }
+  Well.filled_with(pans[0].0.heat, dishes) catch _ { panic("a sample well doesn't fit") }
 }
 
 fn main_line() -> Counter {

@@ -31,9 +31,10 @@ fn pans_of(size: PanSize, depth: Depth, outlooks: [Outlook]) -> Pull {
   Pull { equipment: :pan(size, depth), at_opening: alike.size, for_refills }
 }
 
-// A visit to a pan that's empty or at its holding time. `discarded` portions are thrown out, and
-// the new pan gets `fill` and will serve `needed`, which are none if no pan goes out.
-pub data Refill { minute: Int, placed: Placed, discarded: Int, fill: Int?, needed: Int? }
+// A visit to a pan that's empty or at its holding time. `discarded` portions are thrown out. The
+// new pan gets `fill` portions, and `serves` is how many of those are taken. Both are none if no
+// pan goes out.
+pub data Refill { minute: Int, placed: Placed, discarded: Int, fill: Int?, serves: Int? }
 
 pub fn refills(outlooks: [Outlook]) -> List<Refill> {
   claim every index in 1..result.size { result[index - 1].minute <= result[index].minute }
@@ -77,7 +78,7 @@ pub spec fn Refill.ends(self, outlook: Outlook, index: Int) -> Bool {
     and @minute == outlook.loads[index].until
     and @discarded + outlook.loads[index].served == outlook.loads[index].fill
     and @fill == outlook.loads.get(index + 1)?.fill
-    and @needed == outlook.loads.get(index + 1)?.served
+    and @serves == outlook.loads.get(index + 1)?.served
 }
 
 fn refills_of(outlook: Outlook) -> List<Refill> {
@@ -92,7 +93,7 @@ fn refills_of(outlook: Outlook) -> List<Refill> {
       placed: outlook.placed,
       discarded: spent.fill - spent.served,
       fill: next?.fill,
-      needed: next?.served,
+      serves: next?.served,
     }
   })
 }

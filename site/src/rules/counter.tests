@@ -41,8 +41,8 @@ test "pans swap within a well, and keep their size in an empty one" {
 
 test "two pans of one dish that trade sizes are noticed, if their depths differ" {
   var counter = counter_of([
-    Well.holding(:hot, [(rice, :half, :shallow), (tofu, :half, :medium)]),
-    Well.holding(:hot, [(rice, :half_long, :deep), (tofu, :half_long, :medium)]),
+    Well.filled_with(:hot, [(rice, :half, :shallow), (tofu, :half, :medium)]),
+    Well.filled_with(:hot, [(rice, :half_long, :deep), (tofu, :half_long, :medium)]),
   ])
 
   resized = counter.move(counter.pan("1A"), at("2A")).resized

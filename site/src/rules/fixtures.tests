@@ -10,7 +10,7 @@ pub const tofu = Dish { id: 3, name: "Tofu", heat: :hot, allergens: [:soy] }
 pub const slaw = Dish { id: 4, name: "Slaw", heat: :cold, allergens: [:egg], diet: :vegetarian }
 
 pub fn well_of(pans: [(Dish, PanSize)]) -> Well {
-  Well.holding(pans[0].0.heat, pans.map(((dish, size)) => (dish, size, Depth.medium)))
+  Well.filled_with(pans[0].0.heat, pans.map(((dish, size)) => (dish, size, Depth.medium)))
 }
 
 pub fn counter_of(wells: [Well]) -> Counter { Counter { id: "test", name: "Test", wells } }

@@ -125,8 +125,8 @@ test "a runner who follows the list serves everyone in time, and sees what the p
     for refill in list.filter(it => it.minute == minute) {
       expect refill.discarded == max(left, 0)
       left -= refill.discarded
-      expect (refill.needed is not none) == (left < 0 or is_anyone_to_come)
-      expect (refill.fill is none) == (refill.needed is none)
+      expect (refill.serves is not none) == (left < 0 or is_anyone_to_come)
+      expect (refill.fill is none) == (refill.serves is none)
       if refill.fill is some(fill) { (left, put_out, pans) = (left + fill, minute, pans + 1) }
     }
 

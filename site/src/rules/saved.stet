@@ -27,7 +27,7 @@ pub fn SavedKitchen.kitchen(self) -> Kitchen {
 
   claim result.holding == @holding
 
-  Kitchen(first_of_each_id(@copies()), identified(@counters), @holding)
+  Kitchen(first_of_each_id(@menu_and_pan_dishes()), identified(@counters), @holding)
 }
 
 // The page works on what it reads back, so every change passes through this.
@@ -58,12 +58,12 @@ fn first_of_each_id(dishes: [Dish]) -> List<Dish> {
 
 // Names the dishes that `kitchen` has to mend.
 pub fn SavedKitchen.mismatches(self) -> List<Text> {
-  odd = @copies().filter(dish => @dishes.first_where(it => it.id == dish.id) != dish)
+  odd = @menu_and_pan_dishes().filter(dish => @dishes.first_where(it => it.id == dish.id) != dish)
   Set.of(odd.map(dish => "{dish.name}")).map(name => name)
 }
 
-// Returns the menu's dishes, and then those in the pans.
-fn SavedKitchen.copies(self) -> List<Dish> {
+// The menu's dishes come first, and then the dish in each pan.
+fn SavedKitchen.menu_and_pan_dishes(self) -> List<Dish> {
   claim result.size >= @dishes.size and result[..@dishes.size] == @dishes
   claim if (every counter in @counters { counter.follows(@dishes) }) {
     every dish in result { @dishes.has(dish) }

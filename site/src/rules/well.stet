@@ -91,7 +91,7 @@ fn arrange(heat: Heat, requests: [Request]) -> Refit {
 }
 
 // Returns a well that's filled by these pans, which are in the order of a layout's slots.
-pub fn Well.holding(heat: Heat, pans: [(Dish, PanSize, Depth)]) -> Well {
+pub fn Well.filled_with(heat: Heat, pans: [(Dish, PanSize, Depth)]) -> Well {
   sizes = pans.map(pan => pan.1)
   layout =
     layouts.first_where(it => it.slots.map(slot => slot.size) == sizes) else fail Refusal.no_room

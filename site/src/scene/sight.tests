@@ -80,13 +80,13 @@ test "a place that's hidden under a warning or a notice isn't a target" {
   tab = open_window(1400, 400)
   tab.set_storage_full(true)
   press(tab, ["2A Mac and cheese", "6 in deep"])
-  (cover, place, scroll) =
+  (overlay, place, scroll) =
     each((".unsaved", "3C Garlic shrimp", 200.0), (".toast", "1A Jasmine rice", 0.0))
   tab.scroll_by(css("#scene"), 0.0, -1000.0)
   tab.scroll_by(css("#scene"), 0.0, scroll)
   open_copy(tab, "")
   grab(tab, "4B Meatballs")
-  (over, under) = (tab.bounding_box(css(cover)), tab.bounding_box(place))
+  (over, under) = (tab.bounding_box(css(overlay)), tab.bounding_box(place))
   (top, bottom) = (max(over.y, under.y), min(over.y + over.height, under.y + under.height))
   expect bottom - top > 4.0
   drag_to(tab, middle(tab, place).0, (top + bottom) / 2.0)

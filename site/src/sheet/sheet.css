@@ -31,7 +31,7 @@ h3 { margin: 0; font-size: 0.95rem; }
 #batches :global(td) { vertical-align: top; }
 .lists :global(:is(td, th)) { height: auto; padding-block: 0.25rem; }
 
-.lists :global(tr:has(.late)) {
+.lists :global(tr:has(.discard)) {
   --row-background: color-mix(in srgb, var(--late) 28%, var(--card));
 }
 

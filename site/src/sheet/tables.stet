@@ -13,9 +13,9 @@ data RefillRow {
   minute: Int,
   pan: Text,
   chore: Text,
-  is_late: Bool,
+  has_discard: Bool,
   fill: Int?,
-  needed: Int?,
+  serves: Int?,
 }
 
 PullRow is fields.Fields
@@ -61,7 +61,7 @@ pub view RefillTable() {
     column("pan", "Pan", cell_class: "wrap"),
     column("chore", "Old pan", cell_class: "wrap"),
     column("fill", "Fill with"),
-    column("needed", "New pan serves"),
+    column("serves", "New pan serves"),
   ]
   live due = refills(plan.findings.outlooks)
   live rows = List.filled_by(@due.size, number => refill_row(number, @due[number]))
@@ -76,9 +76,9 @@ pub view RefillTable() {
     view cell(row, field) {
       match field {
         "minute" => "{words.clock(plan.counter.service, row.minute)}"
-        "chore" => if row.is_late { <b class="late">{row.chore}</b> } else { {row.chore} }
+        "chore" => if row.has_discard { <b class="discard">{row.chore}</b> } else { {row.chore} }
         "fill" => "{row.fill.map(words.portions) else ""}"
-        "needed" => "{row.needed.map(words.portions) else "No refill"}"
+        "serves" => "{row.serves.map(words.portions) else "No refill"}"
         else => "{row.pan}"
       }
     }
@@ -86,14 +86,14 @@ pub view RefillTable() {
 }
 
 fn refill_row(number: Int, refill: Refill) -> RefillRow {
-  is_late = refill.discarded > 0
+  has_discard = refill.discarded > 0
   RefillRow {
     number,
     minute: refill.minute,
     pan: "{refill.placed.place.label()} {refill.placed.pan.dish.name}",
-    chore: if is_late { "Discard about {refill.discarded}" } else { "Empty" },
-    is_late,
+    chore: if has_discard { "Discard about {refill.discarded}" } else { "Empty" },
+    has_discard,
     fill: refill.fill,
-    needed: refill.needed,
+    serves: refill.serves,
   }
 }

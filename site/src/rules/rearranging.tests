@@ -5,7 +5,7 @@ import ./sizes { Depth, PanSize }
 import ./spoon { Plate }
 import ./well { Well }
 
-fn untangled(counter: Counter) -> Counter {
+fn rearranged(counter: Counter) -> Counter {
   var search = Search(counter)
   while not search.is_done() { search.step() }
 
@@ -14,7 +14,7 @@ fn untangled(counter: Counter) -> Counter {
 
 test "the dish with the most allergens goes to the front" {
   counter = counter_of([well_of([(rice, :third), (tofu, :third), (satay, :third)])])
-  expect outline(untangled(counter)) == "1A 1/3 Satay, 1B 1/3 Tofu, 1C 1/3 Rice"
+  expect outline(rearranged(counter)) == "1A 1/3 Satay, 1B 1/3 Tofu, 1C 1/3 Rice"
 }
 
 test "if the dripping pan has nowhere to go, the one below it moves" {
@@ -24,7 +24,7 @@ test "if the dripping pan has nowhere to go, the one below it moves" {
     plate: :right,
   }
 
-  expect outline(untangled(counter)).ends_with("2A 1/1 cover, 3A 1/1 Slaw")
+  expect outline(rearranged(counter)).ends_with("2A 1/1 cover, 3A 1/1 Slaw")
 }
 
 test "a harmless pan moves, if that brings dripping ones to the front" {
@@ -35,7 +35,7 @@ test "a harmless pan moves, if that brings dripping ones to the front" {
   ]
 
   counter = Counter { ..counter_of(wells), plate: :right }
-  expect risky_drips(untangled(counter)) < risky_drips(counter)
+  expect risky_drips(rearranged(counter)) < risky_drips(counter)
 }
 
 fn inventory(counter: Counter) -> List<(Int, Int, Int)> {
@@ -52,11 +52,11 @@ test "the pans stay the same, and the drips never get worse" (
       ([rice, tofu, satay][dishes[at] % 3], slots[at].size, Depth.all[dishes[at] / 3 % 3])
     })
 
-    Well.holding(:hot, pans)
+    Well.filled_with(:hot, pans)
   })
 
   counter = Counter { ..counter_of(wells), plate }
-  after = untangled(counter)
+  after = rearranged(counter)
   expect inventory(after) == inventory(counter)
   expect risky_drips(after) <= risky_drips(counter)
 }
@@ -68,7 +68,7 @@ test "in every layout, once the search ends, no one move that keeps the sizes wo
       pans =
         List.filled_by(slots.size, at => (if at < split { front } else { back }, slots[at].size))
       next = well_of([(rice, :third), (rice, :third), (rice, :sixth), (rice, :sixth)])
-      after = untangled(Counter { ..counter_of([well_of(pans), next]), plate })
+      after = rearranged(Counter { ..counter_of([well_of(pans), next]), plate })
       for mover in after.pans() {
         for to in after.places() {
           var trial = copy after
